@@ -1,0 +1,3 @@
+// Finds all intersections among line segments with integer endpoints, without rounding.
+
+pub module
