@@ -1,0 +1,61 @@
+// Points whose coordinates are fractions.
+
+import ./geometry { Point, Segment, Share, step }
+
+// The point (x / denominator, y / denominator). The denominator is positive and as small as it can
+// be, so the same place always has the same three numbers, and can be compared or used as a key.
+pub type ExactPoint { pub readonly x: i128, pub readonly y: i128, pub readonly denominator: i128 }
+
+pub ExactPoint is Shown {
+  fn text(self) -> Text {
+    "({fraction_text(@x, @denominator)}, {fraction_text(@y, @denominator)})"
+  }
+}
+
+fn fraction_text(numerator: i128, denominator: i128) -> Text {
+  common = gcd(numerator.abs(), denominator)
+  if common == denominator {
+    "{numerator / common}"
+  } else {
+    "{numerator / common}/{denominator / common}"
+  }
+}
+
+pub fn ExactPoint.of(point: Point) -> ExactPoint {
+  ExactPoint { x: point.x, y: point.y, denominator: 1 }
+}
+
+// Returns x and y as floats, for drawing. They're rounded, so different points may come out equal.
+pub fn ExactPoint.to_floats(self) -> (F64, F64) {
+  (F64(@x) / F64(@denominator), F64(@y) / F64(@denominator))
+}
+
+// The point that's a share of the way along a segment.
+pub fn point_along(segment: Segment, share: Share) -> ExactPoint {
+  require 0 < share.along < share.whole
+
+  // The whole is a cross product with the direction, so it has any factor that x and y share.
+  direction = step(segment.start, segment.end)
+  stride = direction.x.gcd(direction.y)
+  whole = share.whole / stride
+  common = gcd(share.along, whole)
+  along = share.along / common
+  denominator = whole / common
+  ExactPoint {
+    x: segment.start.x * denominator + direction.x / stride * along,
+    y: segment.start.y * denominator + direction.y / stride * along,
+    denominator,
+  }
+}
+
+fn gcd(first: i128, second: i128) -> i128 {
+  require first >= 0, second >= 0
+
+  var a = first, b = second
+  while b != 0 {
+    if u64.of(a) is some(narrow_a) and u64.of(b) is some(narrow_b) { return narrow_a.gcd(narrow_b) }
+    (a, b) = (b, a % b)
+  }
+
+  a
+}

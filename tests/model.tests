@@ -1,0 +1,67 @@
+// A slow, plain version of the package, which shares none of its code.
+
+import big { Integer }
+import crossings { ExactPoint, Meeting, Point, Segment }
+
+// A point as (x, y, denominator), in lowest terms.
+pub type Place = (i128, i128, i128)
+pub type Common = cross(Place) | touch(Point) | overlap(Point, Point)
+
+pub fn place_of(point: ExactPoint) -> Place { (point.x, point.y, point.denominator) }
+
+// Puts the package's answer in the model's terms.
+pub fn common_of(meeting: Meeting) -> Common {
+  match meeting {
+    :cross(point) => :cross(place_of(point))
+    :touch(point) => :touch(point)
+    :overlap(stretch) => :overlap(stretch.start, stretch.end)
+  }
+}
+
+// The line through a segment, as a * x + b * y == c.
+fn line_through(s: Segment) -> (i128, i128, i128) {
+  a = i128(s.end.y) - s.start.y
+  b = i128(s.start.x) - s.end.x
+  (a, b, a * s.start.x + b * s.start.y)
+}
+
+fn side(s: Segment, p: Point) -> i128 {
+  (a, b, c) = line_through(s)
+  (a * p.x + b * p.y - c).sign()
+}
+
+fn is_on(s: Segment, p: Point) -> Bool {
+  min(s.start.x, s.end.x) <= p.x <= max(s.start.x, s.end.x)
+    and min(s.start.y, s.end.y) <= p.y <= max(s.start.y, s.end.y)
+    and side(s, p) == 0
+}
+
+fn euclid(a: i128, b: i128) -> i128 {
+  if b == 0 { a.abs() } else { euclid(b, a % b) }
+}
+
+pub fn common(s: Segment, t: Segment) -> Common? {
+  ends = [s.start, s.end, t.start, t.end].filter(p => is_on(s, p) and is_on(t, p))
+  if ends.min_by(p => (p.x, p.y)) is some(first) and ends.max_by(p => (p.x, p.y)) is some(last) {
+    return if first == last { :touch(first) } else { :overlap(first, last) }
+  }
+
+  if side(s, t.start) * side(s, t.end) >= 0 or side(t, s.start) * side(t, s.end) >= 0 {
+    return none
+  }
+
+  // This is Cramer's rule.
+  (a, b, c) = line_through(s)
+  (d, e, f) = line_through(t)
+  (x, y, denominator) = (c * e - b * f, a * f - c * d, a * e - b * d)
+  divisor = euclid(euclid(x, y), denominator) * denominator.sign()
+  :cross((x / divisor, y / divisor, denominator / divisor))
+}
+
+// Whether a point is on a segment's line, worked out in integers that can't overflow.
+pub fn is_on_line(s: Segment, point: ExactPoint) -> Bool {
+  (a, b, c) = line_through(s)
+  product(a, point.x).add(product(b, point.y)) == product(c, point.denominator)
+}
+
+fn product(a: i128, b: i128) -> Integer { Integer.from_i128(a).mul(Integer.from_i128(b)) }
