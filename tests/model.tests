@@ -65,3 +65,15 @@ pub fn is_on_line(s: Segment, point: ExactPoint) -> Bool {
 }
 
 fn product(a: i128, b: i128) -> Integer { Integer.from_i128(a).mul(Integer.from_i128(b)) }
+
+// Tries every pair.
+pub fn all_common(segments: [Segment]) -> List<(Int, Int, Common)> {
+  var all = List<(Int, Int, Common)>()
+  for i in 0..segments.size {
+    for j in i + 1..segments.size {
+      if common(segments[i], segments[j]) is some(found) { all.push((i, j, found)) }
+    }
+  }
+
+  all
+}

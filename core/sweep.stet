@@ -1,0 +1,57 @@
+// Sweeps pieces from bottom to top, and tests those whose boxes overlap.
+
+import masks
+import ./geometry { contact }
+import ./piece { Pair, Piece }
+
+// How many boxes are compared at a time.
+const lanes = 16
+
+// The sides of the pieces' boxes, in separate lists so that they load as vectors. Each list has a
+// block of padding at its end.
+data Boxes { lows: List<i32>, lefts: List<i32>, rights: List<i32> }
+
+fn Boxes.of(pieces: [Piece]) -> Boxes {
+  size = pieces.size + lanes
+  var lows = List.filled(size, i32(0))
+  var lefts = List.filled(size, i32(0))
+  var rights = List.filled(size, i32(0))
+  for i, piece in pieces {
+    lows[i] = piece.low
+    lefts[i] = piece.segment.start.x
+    rights[i] = piece.segment.end.x
+  }
+
+  Boxes { lows, lefts, rights }
+}
+
+// Returns a bit for each box in the block at `at` that overlaps that of an earlier piece.
+inline fn Boxes.overlapping(self, piece: Piece, at: Int) -> u64 {
+  lows = @lows[at..at + lanes]
+  lefts = @lefts[at..at + lanes]
+  rights = @rights[at..at + lanes]
+  masks.bitmask_x16(k => {
+    (lows[k] <= piece.high)
+      & (lefts[k] <= piece.segment.end.x)
+      & (rights[k] >= piece.segment.start.x)
+  })
+}
+
+// Adds each pair of pieces that meet to `found`. The pieces have to be sorted by `low`.
+pub simd fn sweep(pieces: [Piece], edit found: List<Pair>) {
+  boxes = Boxes.of(pieces)
+  for i, piece in pieces {
+    var at = i + 1
+    while at < pieces.size and boxes.lows[at] <= piece.high {
+      var near = boxes.overlapping(piece, at)
+      if pieces.size - at < lanes { near &= (u64(1) << (pieces.size - at)) - 1 }
+      while near != 0 {
+        other = pieces[at + masks.first_set_bit(near)]
+        if contact(piece.segment, other.segment) is not :apart { found.push(Pair.of(piece, other)) }
+        near = masks.clear_first_set_bit(near)
+      }
+
+      at += lanes
+    }
+  }
+}

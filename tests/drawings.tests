@@ -1,0 +1,53 @@
+// Random drawings that are full of awkward cases.
+
+import crossings { Segment }
+import random { Rng }
+
+pub type Style =
+  | tiny_grid  // Most segments share ends, overlap, are vertical or are single points.
+  | short_strokes
+  | long_strokes
+  | few_columns  // Ends have only a few different x coordinates.
+  | hatching     // Nearly parallel lines, with short strokes among them.
+  | star         // Many lines pass through one point that isn't whole.
+  | extremes     // Coordinates are at or near the ends of their range.
+  | full_range
+
+pub fn drawing(style: Style, seed: Int, size: Size) -> List<Segment> {
+  var rng = random.new(seed)
+  List.filled_by(size, _ => {
+    (x0, y0, x1, y1) = stroke(style, edit rng)
+    if rng.below(2) == 0 {
+      Segment(i32(x0), i32(y0), i32(x1), i32(y1))
+    } else {
+      Segment(i32(x1), i32(y1), i32(x0), i32(y0))
+    }
+  })
+}
+
+fn stroke(style: Style, edit rng: Rng) -> (Int, Int, Int, Int) {
+  match style {
+    :tiny_grid => four(() => rng.between(-3, 3))
+    :short_strokes => short_stroke(edit rng)
+    :long_strokes => four(() => rng.between(-40, 40))
+    :few_columns => (rng.below(3) * 5, rng.between(-20, 20), rng.below(3) * 5, rng.between(-20, 20))
+    :hatching => {
+      if rng.below(3) == 0 { return short_stroke(edit rng) }
+      (left, right, lift) = (-rng.below(20), rng.below(20), rng.between(-15, 15))
+      (left, left + lift, right, right + lift + rng.below(2))
+    }
+    :star => {
+      (x, y) = (rng.between(-6, 6), rng.between(-6, 6))
+      (x, y, 1 - x, 1 - y)
+    }
+    :extremes => four(() => [-(1 << 31), -1, (1 << 31) - 3][rng.below(3)] + rng.below(3))
+    :full_range => four(() => rng.between(-(1 << 31), (1 << 31) - 1))
+  }
+}
+
+fn short_stroke(edit rng: Rng) -> (Int, Int, Int, Int) {
+  (x, y) = (rng.between(-15, 15), rng.between(-15, 15))
+  (x, y, x + rng.below(5), y + rng.between(-4, 4))
+}
+
+fn four(next: fn() -> Int) -> (Int, Int, Int, Int) { (next(), next(), next(), next()) }

@@ -1,0 +1,29 @@
+import crossings { Intersection, Point, Segment, intersections }
+import ./drawings { Style, drawing }
+import ./model
+
+expect intersections([]).is_empty()
+expect intersections([Segment(0, 0, 1, 1)]).is_empty()
+
+test "pairs are listed by their first segment, and then by their second" {
+  triangle = [Segment(9, 9, 5, 0), Segment(5, 0, 0, 9), Segment(0, 9, 9, 9)]
+  expect intersections(triangle) == [
+    Intersection { first: 0, second: 1, meeting: :touch(Point { x: 5, y: 0 }) },
+    Intersection { first: 0, second: 2, meeting: :touch(Point { x: 9, y: 9 }) },
+    Intersection { first: 1, second: 2, meeting: :touch(Point { x: 0, y: 9 }) },
+  ]
+}
+
+fn expect_model_agrees(segments: [Segment]) {
+  found = intersections(segments)
+    .map(each => (Int(each.first), Int(each.second), model.common_of(each.meeting)))
+  expect found == model.all_common(segments)
+}
+
+test "any segments give what trying every pair does" (segments: List<Segment>) {
+  expect_model_agrees(segments)
+}
+
+test "awkward drawings give what trying every pair does" (style: Style, seed: Int) {
+  expect_model_agrees(drawing(style, seed, 60))
+}
