@@ -1,8 +1,8 @@
-// Sweeps pieces from bottom to top, and tests those whose boxes overlap.
+// Sweeps a strip's pieces from bottom to top, and tests those whose boxes overlap.
 
 import masks
-import ./geometry { contact }
 import ./piece { Pair, Piece }
+import ./strip { Strip }
 
 // How many boxes are compared at a time.
 const lanes = 16
@@ -37,8 +37,8 @@ inline fn Boxes.overlapping(self, piece: Piece, at: Int) -> u64 {
   })
 }
 
-// Adds each pair of pieces that meet to `found`. The pieces have to be sorted by `low`.
-pub simd fn sweep(pieces: [Piece], edit found: List<Pair>) {
+// Adds each pair that the strip owns to `found`. The pieces have to be sorted by `low`.
+pub simd fn sweep(strip: Strip, pieces: [Piece], edit found: List<Pair>) {
   boxes = Boxes.of(pieces)
   for i, piece in pieces {
     var at = i + 1
@@ -47,7 +47,7 @@ pub simd fn sweep(pieces: [Piece], edit found: List<Pair>) {
       if pieces.size - at < lanes { near &= (u64(1) << (pieces.size - at)) - 1 }
       while near != 0 {
         other = pieces[at + masks.first_set_bit(near)]
-        if contact(piece.segment, other.segment) is not :apart { found.push(Pair.of(piece, other)) }
+        if strip.owns(piece.segment, other.segment) { found.push(Pair.of(piece, other)) }
         near = masks.clear_first_set_bit(near)
       }
 

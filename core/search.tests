@@ -1,0 +1,29 @@
+import ../tests/drawings { Style, drawing }
+import ../tests/model
+
+fn expect_model_agrees(segments: [Segment]) {
+  expected = model.all_common(segments).map(((i, j, _)) => Pair { first: u32(i), second: u32(j) })
+  for strip_size in [1, 7, 1000] {
+    expect find_pairs(segments, Tuning { strip_size }) == expected
+  }
+}
+
+test "each pair is found once, however the plane is cut" (style: Style, seed: Int) {
+  expect_model_agrees(drawing(style, seed, 50))
+}
+
+test "pairs that meet on a boundary are found once" {
+  // Short strokes put a boundary at x = 10, where the others cross, touch and overlap.
+  var segments = List.filled_by(21, x => Segment(i32(x), 50, i32(x), 51))
+  segments.extend([
+    Segment(9, 0, 11, 2),
+    Segment(9, 2, 11, 0),
+    Segment(10, -5, 10, 5),
+    Segment(10, 1, 10, 9),
+    Segment(8, 1, 10, 1),
+    Segment(10, 1, 12, 3),
+  ])
+
+  expect Plan(segments, 1).strips.any(strip => strip.left == 10)
+  expect_model_agrees(segments)
+}

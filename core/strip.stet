@@ -1,0 +1,25 @@
+// Vertical strips of the plane, and which of them owns an intersection.
+
+import ./geometry { Segment, contact }
+
+// A strip's edge, which may be just past the largest coordinate.
+pub type Edge = Int where -(1 << 31) <= it <= 1 << 31
+
+// The points with `left <= x < right`. So a boundary belongs to the strip on its right.
+pub data Strip { left: Edge, right: Edge }
+
+pub const whole_plane = Strip { left: -(1 << 31), right: 1 << 31 }
+
+// Whether two segments meet, and the leftmost point that they share is in this strip. A pair has
+// just one such point, so it has just one owner.
+pub inline fn Strip.owns(self, a: Segment, b: Segment) -> Bool {
+  match contact(a, b) {
+    :apart => false
+    :touch(point) => @left <= point.x < @right
+    :overlap(stretch) => @left <= stretch.start.x < @right
+    :cross(share) => {
+      past_start = share.along * (Int(a.end.x) - a.start.x)
+      share.whole * (@left - a.start.x) <= past_start < share.whole * (@right - a.start.x)
+    }
+  }
+}
