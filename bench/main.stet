@@ -1,0 +1,60 @@
+// Times the package on a large drawing. It prints what it found, with a checksum that depends on
+// the order, and logs the time.
+
+import crossings { ExactPoint, Intersection, Segment }
+import ./shapes { Shape }
+
+type Checksum { value: u64 = 0 }
+
+fn Checksum.add(edit self, n: i128) {
+  @value = (@value.rotate_left(23) ^ u64.wrap(n) ^ u64.wrap(n >> 64)) *% 0x9e37_79b9_7f4a_7c15
+}
+
+fn Checksum.add_point(edit self, point: ExactPoint) {
+  for n in [point.x, point.y, point.denominator] { @add(n) }
+}
+
+fn summary(found: [Intersection]) -> Text {
+  var checksum = Checksum {}, crosses = 0, touches = 0, overlaps = 0
+  for each in found {
+    checksum.add(each.first)
+    checksum.add(each.second)
+    match each.meeting {
+      :cross(point) => {
+        crosses += 1
+        checksum.add_point(point)
+      }
+      :touch(point) => {
+        touches += 1
+        checksum.add_point(ExactPoint.of(point))
+      }
+      :overlap(stretch) => {
+        overlaps += 1
+        checksum.add_point(ExactPoint.of(stretch.start))
+        checksum.add_point(ExactPoint.of(stretch.end))
+      }
+    }
+  }
+
+  "{crosses} crossings, {touches} touches, {overlaps} overlaps, checksum {checksum.value.hex(16)}"
+}
+
+fn run(segments: [Segment]) {
+  start = Clock.monotonic()
+  found = crossings.intersections(segments)
+  Log.line("intersections: {(Clock.monotonic() - start).ms()} ms")
+  Console.print(summary(found))
+}
+
+fn main() -> u8 {
+  if Env.args() is [name, count]
+      and Shape.all.first_where(shape => "{name}" == shape.name) is some(shape)
+      and count.to_int() is some(size)
+      and 0 <= size <= 40_000_000 {
+    run(shapes.draw(shape, size))
+    return 0
+  }
+
+  Log.line("usage: bench SHAPE SEGMENTS, with a shape from shapes.stet and up to 40000000 segments")
+  2
+}

@@ -1,0 +1,76 @@
+// Large drawings to time the package on.
+
+import crossings { Segment }
+import random { Rng }
+
+pub type Shape =
+  | scatter   // Short strokes, spread evenly, with about one crossing for each.
+  | wide      // The same, over the whole range of coordinates.
+  | roads     // Winding polylines, crowded into a few towns.
+  | hatching  // Long parallel diagonals whose boxes overlap, and short strokes across them.
+  | rings     // Nested diamonds, which meet only at their own corners.
+  | fan       // Lines between two columns, each crossing a few of its neighbors.
+  | grid      // Every horizontal line crosses every vertical one.
+  | tangle    // Long random lines, of which about a quarter of the pairs cross.
+  | star      // Every line passes through one point.
+
+pub fn draw(shape: Shape, size: Size) -> List<Segment> {
+  var rng = random.new(1)
+  match shape {
+    :scatter => scatter(edit rng, size, size.isqrt() * 500)
+    :wide => scatter(edit rng, size, 1_900_000_000)
+    :roads => roads(edit rng, size)
+    :hatching => List.filled_by(size, k => {
+      x = rng.below(size)
+      if k % 4 == 0 {
+        line(x, x + 8 * k, x + 9, x + 8 * k - 9)
+      } else {
+        line(x, x + 8 * k, x + size, x + size + 8 * k)
+      }
+    })
+    :rings => List.filled_by(size, k => {
+      radius = 1 + k / 4
+      line([radius, -radius][k % 2], 0, 0, [radius, -radius][k / 2 % 2])
+    })
+    :fan => List.filled_by(size, k => line(0, 10 * k, 1000, 50 * k + rng.below(300)))
+    :grid => List.filled_by(size, k => if k % 2 == 0 {
+      line(-1, k, size, k)
+    } else {
+      line(k, -1, k, size)
+    })
+    :tangle => List.filled_by(size, _ => {
+      line(rng.below(1 << 20), rng.below(1 << 20), rng.below(1 << 20), rng.below(1 << 20))
+    })
+    :star => List.filled_by(size, k => line(-k, k - size, k + 1, size - k + 1))
+  }
+}
+
+fn line(x0: Int, y0: Int, x1: Int, y1: Int) -> Segment {
+  Segment(i32(x0), i32(y0), i32(x1), i32(y1))
+}
+
+fn scatter(edit rng: Rng, size: Size, radius: Int) -> List<Segment> {
+  reach = radius / (size.isqrt() + 40) * 9 / 2
+  List.filled_by(size, _ => {
+    (x, y) = (rng.between(-radius, radius), rng.between(-radius, radius))
+    line(x, y, x + rng.between(-reach, reach), y + rng.between(-reach, reach))
+  })
+}
+
+fn roads(edit rng: Rng, size: Size) -> List<Segment> {
+  spread = F64(size.isqrt() * 300)
+  towns = List.filled_by(12, _ => (rng.below(1 << 26), rng.below(1 << 26)))
+  var x = 0, y = 0, dx = 0, dy = 0
+  List.filled_by(size, k => {
+    if k % 50 == 0 {
+      (town_x, town_y) = towns[rng.below(towns.size)]
+      x = town_x + ((rng.normal() * spread).to_int() else panic("it's finite"))
+      y = town_y + ((rng.normal() * spread).to_int() else panic("it's finite"))
+      (dx, dy) = (rng.between(-1500, 1500), rng.between(-1500, 1500))
+    }
+
+    (dx, dy) = (dx + rng.between(-200, 200), dy + rng.between(-200, 200))
+    (x, y) = (x + dx, y + dy)
+    line(x - dx, y - dy, x, y)
+  })
+}
