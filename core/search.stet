@@ -1,15 +1,20 @@
 // Finds which pairs of segments meet.
+//
+// Each strip is swept, and reports only the pairs that it owns. If it proves crowded, the pieces
+// that the sweep didn't finish are shared between its two halves, where their boxes are smaller.
 
 import parallel
 import ./geometry { Segment, rightward }
 import ./piece { Pair, Piece }
 import ./plan { Plan }
+import ./strip { Strip }
 import ./sweep { sweep }
 
 // These change how the work is divided, and never the answer. Tests make them tiny, so that a small
 // drawing is handled as a large one is.
 pub data Tuning {
   strip_size: Size = 8192,  // A strip of this many pieces fits in a core's cache.
+  patience: Size = 32,      // A sweep may make this many comparisons for each piece.
 }
 
 // Returns each pair once, sorted by its first id and then by its second.
@@ -18,15 +23,53 @@ pub fn find_pairs(segments: [Segment], tuning: Tuning = Tuning {}) -> List<Pair>
   var pairs = parallel
     .filled_by(plan.strips.size, k => {
       strip = plan.strips[k]
-      var pieces = plan.ids_in(k).map(id => Piece.of(rightward(segments[id]), id, strip))
-      pieces.sort_by_int(piece => piece.low)
-
-      var found = List<Pair>()
-      sweep(strip, pieces, edit found)
-      found
+      pieces = plan.ids_in(k).map(id => Piece.of(rightward(segments[id]), id, strip))
+      search_strip(strip, pieces, tuning.patience)
     })
     .flatten()
 
   parallel.sort_by_int(edit pairs, pair => (Int(pair.first) - (1 << 31)) * (1 << 32) + pair.second)
   pairs
+}
+
+// Returns the pairs among these pieces that the strip owns.
+fn search_strip(strip: Strip, take pieces: List<Piece>, patience: Size) -> List<Pair> {
+  var found = List<Pair>()
+  pieces.sort_by_int(piece => piece.low)
+  pieces.remove_range(0, sweep(strip, pieces, patience, edit found))
+  if pieces.is_empty() { return found }
+
+  middle = median_end(strip, pieces) else {
+    _ = sweep(strip, pieces, none, edit found)
+    return found
+  }
+
+  halves = [Strip { ..strip, right: middle }, Strip { ..strip, left: middle }]
+  found_in_halves = parallel.map(halves, half => search_strip(half, clip(pieces, half), patience))
+  for pairs in found_in_halves { found.extend(pairs) }
+  found
+}
+
+fn clip(pieces: [Piece], strip: Strip) -> List<Piece> {
+  pieces.filter_map(piece => {
+    if strip.is_reached_by(piece.segment) { Piece.of(piece.segment, piece.id, strip) } else { none }
+  })
+}
+
+// Returns where to split a strip, or none if no segment ends strictly between its edges. It's the
+// median of every eighth end, so neither half keeps more than about 15 in 16 of them, and the
+// recursion is shallow for any drawing.
+fn median_end(strip: Strip, pieces: [Piece]) -> i32? {
+  var sample = List<i32>(), count = 0
+  for piece in pieces {
+    for x in [piece.segment.start.x, piece.segment.end.x] {
+      if strip.left < x < strip.right {
+        if count % 8 == 0 { sample.push(x) }
+        count += 1
+      }
+    }
+  }
+
+  sample.sort()
+  sample.get(sample.size / 2)
 }

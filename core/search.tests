@@ -4,7 +4,9 @@ import ../tests/model
 fn expect_model_agrees(segments: [Segment]) {
   expected = model.all_common(segments).map(((i, j, _)) => Pair { first: u32(i), second: u32(j) })
   for strip_size in [1, 7, 1000] {
-    expect find_pairs(segments, Tuning { strip_size }) == expected
+    for patience in [0, 2, 1000] {
+      expect find_pairs(segments, Tuning { strip_size, patience }) == expected
+    }
   }
 }
 

@@ -10,6 +10,11 @@ pub data Strip { left: Edge, right: Edge }
 
 pub const whole_plane = Strip { left: -(1 << 31), right: 1 << 31 }
 
+// Whether a segment that points right has a point in this strip.
+pub inline fn Strip.is_reached_by(self, segment: Segment) -> Bool {
+  segment.start.x < @right and segment.end.x >= @left
+}
+
 // Whether two segments meet, and the leftmost point that they share is in this strip. A pair has
 // just one such point, so it has just one owner.
 pub inline fn Strip.owns(self, a: Segment, b: Segment) -> Bool {

@@ -37,14 +37,23 @@ inline fn Boxes.overlapping(self, piece: Piece, at: Int) -> u64 {
   })
 }
 
-// Adds each pair that the strip owns to `found`. The pieces have to be sorted by `low`.
-pub simd fn sweep(strip: Strip, pieces: [Piece], edit found: List<Pair>) {
+// Adds the pairs that the strip owns to `found`. The pieces have to be sorted by `low`.
+//
+// It stops early if the strip proves crowded, which is when it has made many more than `patience`
+// comparisons for each piece. It returns how many pieces it finished. Every pair that includes one
+// of those has been dealt with, and no other pair has.
+pub simd fn sweep(strip: Strip, pieces: [Piece], patience: Size?, edit found: List<Pair>) -> Int {
   boxes = Boxes.of(pieces)
+  head_start = pieces.size / 16 + 16  // This lets it get through a small knot.
+  var comparisons = 0
   for i, piece in pieces {
+    if patience is some(each) and comparisons > each * (i + head_start) { return i }
+
     var at = i + 1
     while at < pieces.size and boxes.lows[at] <= piece.high {
       var near = boxes.overlapping(piece, at)
       if pieces.size - at < lanes { near &= (u64(1) << (pieces.size - at)) - 1 }
+      comparisons += 1 + near.count_ones()
       while near != 0 {
         other = pieces[at + masks.first_set_bit(near)]
         if strip.owns(piece.segment, other.segment) { found.push(Pair.of(piece, other)) }
@@ -54,4 +63,6 @@ pub simd fn sweep(strip: Strip, pieces: [Piece], edit found: List<Pair>) {
       at += lanes
     }
   }
+
+  pieces.size
 }
