@@ -28,6 +28,8 @@ pub inline fn Piece.of(segment: Segment, id: u32, strip: Strip) -> Piece {
 // Two segments that meet, by their ids.
 pub data Pair { first: u32, second: u32 }
 
-pub inline fn Pair.of(a: Piece, b: Piece) -> Pair {
-  Pair { first: min(a.id, b.id), second: max(a.id, b.id) }
+pub inline fn add_if_owned(strip: Strip, a: Piece, b: Piece, edit found: List<Pair>) {
+  if strip.owns(a.segment, b.segment) {
+    found.push(Pair { first: min(a.id, b.id), second: max(a.id, b.id) })
+  }
 }

@@ -1,12 +1,14 @@
 // Finds which pairs of segments meet.
 //
 // Each strip is swept, and reports only the pairs that it owns. If it proves crowded, the pieces
-// that the sweep didn't finish are shared between its two halves, where their boxes are smaller.
+// that span it without crossing are dealt with as stairs, and the rest are shared between its two
+// halves, where their boxes are smaller.
 
 import parallel
 import ./geometry { Segment, rightward }
 import ./piece { Pair, Piece }
 import ./plan { Plan }
+import ./stairs
 import ./strip { Strip }
 import ./sweep { sweep }
 
@@ -44,6 +46,7 @@ fn search_strip(strip: Strip, take pieces: List<Piece>, patience: Size) -> List<
     return found
   }
 
+  stairs.remove_stairs(strip, edit pieces, edit found)
   halves = [Strip { ..strip, right: middle }, Strip { ..strip, left: middle }]
   found_in_halves = parallel.map(halves, half => search_strip(half, clip(pieces, half), patience))
   for pairs in found_in_halves { found.extend(pairs) }

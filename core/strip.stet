@@ -15,6 +15,11 @@ pub inline fn Strip.is_reached_by(self, segment: Segment) -> Bool {
   segment.start.x < @right and segment.end.x >= @left
 }
 
+// Whether a segment that points right goes all the way from one edge to the other.
+pub inline fn Strip.is_spanned_by(self, segment: Segment) -> Bool {
+  segment.start.x <= @left and segment.end.x >= @right
+}
+
 // Whether two segments meet, and the leftmost point that they share is in this strip. A pair has
 // just one such point, so it has just one owner.
 pub inline fn Strip.owns(self, a: Segment, b: Segment) -> Bool {

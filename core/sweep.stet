@@ -1,7 +1,7 @@
 // Sweeps a strip's pieces from bottom to top, and tests those whose boxes overlap.
 
 import masks
-import ./piece { Pair, Piece }
+import ./piece { Pair, Piece, add_if_owned }
 import ./strip { Strip }
 
 // How many boxes are compared at a time.
@@ -55,8 +55,7 @@ pub simd fn sweep(strip: Strip, pieces: [Piece], patience: Size?, edit found: Li
       if pieces.size - at < lanes { near &= (u64(1) << (pieces.size - at)) - 1 }
       comparisons += 1 + near.count_ones()
       while near != 0 {
-        other = pieces[at + masks.first_set_bit(near)]
-        if strip.owns(piece.segment, other.segment) { found.push(Pair.of(piece, other)) }
+        add_if_owned(strip, piece, pieces[at + masks.first_set_bit(near)], edit found)
         near = masks.clear_first_set_bit(near)
       }
 

@@ -1,0 +1,115 @@
+// Deals with segments that span a whole strip, which no amount of splitting would thin out.
+//
+// Those that don't cross each other in the strip are stacked like stairs, so a binary search finds
+// the ones that any other piece meets. The stairs are then finished, and aren't handed on to the
+// strip's halves. Every spanning piece that is handed on meets a stair, so its cost is paid for by
+// an intersection. The idea is from Balaban, "An optimal algorithm for finding segments
+// intersections" (1995).
+
+import parallel
+import ./geometry { Point, Segment }
+import ./height { Height, compare, compare_line, height_at }
+import ./piece { Pair, Piece, add_if_owned }
+import ./strip { Strip }
+
+// A spanning piece, by its place in the strip's list, and its heights at the strip's edges.
+data Span { at: u32, left: Height, right: Height }
+
+// Removes as many spanning pieces as don't cross each other, and adds the pairs that they're in to
+// `found`. The other pieces keep their order.
+pub fn remove_stairs(strip: Strip, edit pieces: List<Piece>, edit found: List<Pair>) {
+  spans = longest_staircase(sorted_spans(strip, pieces))
+  if spans.is_empty() { return }
+
+  stairs = spans.map(span => pieces[span.at])
+  var is_stair = List.filled(pieces.size, false)
+  for i, span in spans {
+    is_stair[span.at] = true
+
+    // Two stairs can only meet within the strip by lying along each other.
+    for j in i + 1..spans.size {
+      if compare(spans[j].left, span.left) != 0 { break }
+      add_if_owned(strip, stairs[i], stairs[j], edit found)
+    }
+  }
+
+  var kept = 0
+  for at in 0..pieces.size {
+    if is_stair[at] { continue }
+    meet_stairs(strip, stairs, pieces[at], edit found)
+    pieces[kept] = pieces[at]
+    kept += 1
+  }
+
+  pieces.truncate(kept)
+}
+
+// Returns the spanning pieces from bottom to top at the left edge. Those that are level there go
+// from top to bottom at the right edge, so two meet exactly when the first isn't lower on the
+// right.
+fn sorted_spans(strip: Strip, pieces: [Piece]) -> List<Span> {
+  var spans = List<Span>()
+  for at, piece in pieces {
+    if strip.is_spanned_by(piece.segment) {
+      spans.push(Span {
+        at: u32(at),
+        left: height_at(piece.segment, strip.left),
+        right: height_at(piece.segment, strip.right),
+      })
+    }
+  }
+
+  parallel.sort_with(edit spans, (a, b) => {
+    order = compare(a.left, b.left)
+    if order != 0 { order < 0 } else { compare(a.right, b.right) > 0 }
+  })
+
+  spans
+}
+
+// Returns the longest subsequence in which the heights at the right edge never fall.
+fn longest_staircase(spans: [Span]) -> List<Span> {
+  // `tops[k]` is the lowest last step of any staircase of k + 1 steps so far.
+  var tops = List<u32>(), step_below = List<u32?>()
+  for i, span in spans {
+    is_highest = tops.last() is some(top) and compare(spans[top].right, span.right) <= 0
+    k = if is_highest {
+      tops.size
+    } else {
+      tops.partition_point(top => compare(spans[top].right, span.right) <= 0)
+    }
+
+    step_below.push(tops.get(k - 1))
+    if k == tops.size { tops.push(u32(i)) } else { tops[k] = u32(i) }
+  }
+
+  var staircase = List<Span>(), next: u32? = tops.last()
+  while next is some(i) {
+    staircase.push(spans[i])
+    next = step_below[i]
+  }
+
+  staircase.reverse()
+  staircase
+}
+
+// Adds the pairs of this piece and a stair. The stairs have to be in order from bottom to top at
+// both of the piece's ends. It meets those that aren't below both ends, or above both.
+fn meet_stairs(strip: Strip, stairs: [Piece], piece: Piece, edit found: List<Pair>) {
+  (x0, y0) = end_within(strip, piece.segment, piece.segment.start)
+  (x1, y1) = end_within(strip, piece.segment, piece.segment.end)
+  lowest = stairs.partition_point(stair => {
+    compare_line(stair.segment, x0, y0) < 0 and compare_line(stair.segment, x1, y1) < 0
+  })
+
+  for stair in stairs[lowest..] {
+    if compare_line(stair.segment, x0, y0) > 0 and compare_line(stair.segment, x1, y1) > 0 { break }
+    add_if_owned(strip, piece, stair, edit found)
+  }
+}
+
+// Returns an end of a segment, or if that's outside the strip, where the segment leaves the strip.
+inline fn end_within(strip: Strip, segment: Segment, end: Point) -> (i32, Height) {
+  x = i32(Int(end.x).clamp(strip.left, strip.right))
+  (x, if x == end.x { Height { whole: end.y, part: 0, run: 1 } } else { height_at(segment, x) })
+}

@@ -1,0 +1,26 @@
+const band = Strip { left: 0, right: 10 }
+
+fn pieces_of(segments: [Segment]) -> List<Piece> {
+  List.filled_by(segments.size, id => Piece.of(segments[id], u32(id), band))
+}
+
+test "a steep line doesn't keep the lines that it crosses from being stairs" {
+  var found = List<Pair>()
+  var pieces = pieces_of([
+    Segment(0, 0, 10, 99),
+    Segment(-5, 1, 15, 2),
+    Segment(0, 5, 10, 6),
+    Segment(4, 5, 4, 7),
+  ])
+
+  remove_stairs(band, edit pieces, edit found)
+  expect pieces.map(piece => piece.id) == [0, 3]
+  expect found.map(pair => (pair.first, pair.second)) == [(0, 1), (0, 2), (2, 3)]
+}
+
+test "copies of one line are all stairs, and each overlaps the others" {
+  var found = List<Pair>(), pieces = pieces_of(List.filled(3, Segment(0, 0, 30, 1)))
+  remove_stairs(band, edit pieces, edit found)
+  expect pieces.is_empty()
+  expect found.map(pair => (pair.first, pair.second)) == [(0, 1), (0, 2), (1, 2)]
+}
