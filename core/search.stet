@@ -42,6 +42,8 @@ fn search_strip(strip: Strip, take pieces: List<Piece>, patience: Size) -> List<
   if pieces.is_empty() { return found }
 
   middle = median_end(strip, pieces) else {
+    // This leaves pieces on one vertical line, whose boxes overlap only if they really meet.
+    stairs.remove_spanning(strip, edit pieces, edit found)
     _ = sweep(strip, pieces, none, edit found)
     return found
   }

@@ -44,6 +44,35 @@ pub fn remove_stairs(strip: Strip, edit pieces: List<Piece>, edit found: List<Pa
   pieces.truncate(kept)
 }
 
+// Like `remove_stairs`, for a strip that can't be split because no segment ends between its edges.
+// It removes every spanning piece, and leaves those that have nothing to the right of the left
+// edge.
+pub fn remove_spanning(strip: Strip, edit pieces: List<Piece>, edit found: List<Pair>) {
+  var spans = sorted_spans(strip, pieces)
+
+  // The other pieces lie on the left edge, and there even spans that cross are in order.
+  stairs = spans.map(span => pieces[span.at])
+  for piece in pieces {
+    if not strip.is_spanned_by(piece.segment) { meet_stairs(strip, stairs, piece, edit found) }
+  }
+
+  // As an insertion sort puts them in order at the right edge, each passes just those that it
+  // meets.
+  for i in 1..spans.size {
+    span = spans[i]
+    var at = i
+    while at > 0 and compare(spans[at - 1].right, span.right) >= 0 {
+      add_if_owned(strip, pieces[span.at], pieces[spans[at - 1].at], edit found)
+      spans[at] = spans[at - 1]
+      at -= 1
+    }
+
+    spans[at] = span
+  }
+
+  pieces.retain(piece => not strip.is_spanned_by(piece.segment))
+}
+
 // Returns the spanning pieces from bottom to top at the left edge. Those that are level there go
 // from top to bottom at the right edge, so two meet exactly when the first isn't lower on the
 // right.

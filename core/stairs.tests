@@ -24,3 +24,18 @@ test "copies of one line are all stairs, and each overlaps the others" {
   expect pieces.is_empty()
   expect found.map(pair => (pair.first, pair.second)) == [(0, 1), (0, 2), (1, 2)]
 }
+
+test "in a strip with no ends inside it, spanning lines meet each other and its left edge" {
+  var found = List<Pair>()
+  var pieces = pieces_of([
+    Segment(0, 0, 10, 9),
+    Segment(0, 4, 10, 5),
+    Segment(0, 8, 10, 9),  // This touches the first on the right edge, which the next strip owns.
+    Segment(0, 3, 0, 5),
+    Segment(-7, 0, 0, 8),
+  ])
+
+  remove_spanning(band, edit pieces, edit found)
+  expect pieces.map(piece => piece.id) == [3, 4]
+  expect found.map(pair => (pair.first, pair.second)).sorted() == [(0, 1), (1, 3), (2, 4)]
+}

@@ -25,6 +25,7 @@ check wide 1000000
 check roads 2000000
 check hatching 1000000
 check rings 1000000 "0 crossings, 1000000 touches, 0 overlaps"
+check fan 1000000
 check tangle 3000
 check grid 2000 "1000000 crossings, 0 touches, 0 overlaps"
 check star 1000 "499500 crossings, 0 touches, 0 overlaps"
