@@ -5,16 +5,13 @@
 // the edge between them would cut too many segments, since each one that's cut is handled twice.
 
 import parallel
+import ./buckets { Buckets, batch_count }
 import ./geometry { Segment, rightward }
 import ./strip { Edge, Strip, whole_plane }
 
 const samples_per_column = 16
 
-// The list of segments is shared among threads in this many batches.
-const batch_count = 32
-
-// `members[batch][k]` has the ids of that batch's segments that reach into strip k.
-pub type Plan { pub readonly strips: List<Strip>, members: List<List<List<u32>>> }
+pub type Plan { pub readonly strips: List<Strip>, members: Buckets<u32> }
 
 // The first and last columns that a segment reaches.
 data Reach { first: u32, last: u32 }
@@ -25,27 +22,16 @@ pub fn Plan.new(segments: [Segment], strip_size: Size) -> Plan {
   edges = propose_edges(segments, segments.size / strip_size)
   reaches = parallel.map(segments, segment => reach_of(rightward(segment), edges))
   (strips, strip_of_column) = join_columns(edges, count_ends(reaches, edges.size + 1))
-  members = parallel.filled_by(batch_count, batch => {
-    var lists = List.filled(strips.size, List<u32>())
-    for id in batch_start(batch, segments.size)..batch_start(batch + 1, segments.size) {
-      reach = reaches[id]
-      for k in strip_of_column[reach.first]..=strip_of_column[reach.last] { lists[k].push(u32(id)) }
-    }
-
-    lists
+  members = Buckets<u32>.fill(strips.size, segments.size, (id, edit lists) => {
+    reach = reaches[id]
+    for k in strip_of_column[reach.first]..=strip_of_column[reach.last] { lists[k].push(u32(id)) }
   })
 
   Plan { strips, members }
 }
 
 // The ids of the segments that reach into strip k.
-pub fn Plan.ids_in(self, k: Int) -> List<u32> {
-  var ids = List<u32>()
-  for lists in @members { ids.extend(lists[k]) }
-  ids
-}
-
-fn batch_start(batch: Int, total: Size) -> Int { total * batch / batch_count }
+pub fn Plan.ids_in(self, k: Int) -> List<u32> { @members.contents(k) }
 
 // Returns rising edges, between which similar numbers of segments start.
 fn propose_edges(segments: [Segment], column_count: Size) -> List<i32> {
