@@ -3,19 +3,18 @@
 pub module
 
 import parallel
+import ./core/cuts
 import ./core/exact
 import ./core/geometry
+import ./core/intersection
 import ./core/search
 
 pub type Point = geometry.Point
 pub type Segment = geometry.Segment
 pub type ExactPoint = exact.ExactPoint
-
-// What two segments have in common.
-// - `cross`: one point, which isn't an end of either.
-// - `touch`: one point, which is an end of one or both.
-// - `overlap`: a stretch of some length. It points right, or up if it's vertical.
-pub type Meeting = cross(ExactPoint) | touch(Point) | overlap(Segment)
+pub type Meeting = intersection.Meeting
+pub type Intersection = intersection.Intersection
+pub type CutPoints = cuts.CutPoints
 
 // Returns how two segments meet, or none if they have no point in common.
 pub fn meeting(a: Segment, b: Segment) -> Meeting? {
@@ -27,9 +26,6 @@ pub fn meeting(a: Segment, b: Segment) -> Meeting? {
   }
 }
 
-// Two segments that meet. `first` and `second` are their places in the list, and `first < second`.
-pub data Intersection { first: u32, second: u32, meeting: Meeting }
-
 // Returns every pair of segments that meet, once each, sorted by `first` and then by `second`.
 pub fn intersections(segments: [Segment]) -> List<Intersection> {
   require segments.size <= 1 << 32  // A segment's place has to fit in a u32.
@@ -40,4 +36,10 @@ pub fn intersections(segments: [Segment]) -> List<Intersection> {
 
     Intersection { first: pair.first, second: pair.second, meeting: found }
   })
+}
+
+// Returns the points inside each segment where it's crossed or touched, or where an overlap begins
+// or ends. `found` has to come from `intersections(segments)`, but you may leave some of it out.
+pub fn cut_points(segments: [Segment], found: [Intersection]) -> CutPoints {
+  cuts.find_cut_points(segments, found)
 }

@@ -1,7 +1,7 @@
 // Times the package on a large drawing. It prints what it found, with a checksum that depends on
 // the order, and logs the time.
 
-import crossings { ExactPoint, Intersection, Segment }
+import crossings { CutPoints, ExactPoint, Intersection, Segment }
 import ./shapes { Shape }
 
 type Checksum { value: u64 = 0 }
@@ -39,11 +39,27 @@ fn summary(found: [Intersection]) -> Text {
   "{crosses} crossings, {touches} touches, {overlaps} overlaps, checksum {checksum.value.hex(16)}"
 }
 
+fn cuts_summary(cuts: CutPoints, segment_count: Size) -> Text {
+  var checksum = Checksum {}, count = 0
+  for segment in 0..segment_count {
+    count += cuts.along(segment).size
+    checksum.add(count)
+    for point in cuts.along(segment) { checksum.add_point(point) }
+  }
+
+  "{count} cut points, checksum {checksum.value.hex(16)}"
+}
+
 fn run(segments: [Segment]) {
   start = Clock.monotonic()
   found = crossings.intersections(segments)
   Log.line("intersections: {(Clock.monotonic() - start).ms()} ms")
   Console.print(summary(found))
+
+  cuts_start = Clock.monotonic()
+  cuts = crossings.cut_points(segments, found)
+  Log.line("cut points: {(Clock.monotonic() - cuts_start).ms()} ms")
+  Console.print(cuts_summary(cuts, segments.size))
 }
 
 fn main() -> u8 {

@@ -59,3 +59,39 @@ fn gcd(first: i128, second: i128) -> i128 {
 
   a
 }
+
+// Returns how far a point on a segment is from its start, measured along x, or along y if the
+// segment is vertical. That's this number over the point's denominator.
+inline fn distance_along(segment: Segment, point: ExactPoint) -> i128 {
+  if segment.start.x != segment.end.x {
+    (point.x - segment.start.x * point.denominator).abs()
+  } else {
+    (point.y - segment.start.y * point.denominator).abs()
+  }
+}
+
+// That distance in steps of 2^-29, rounded down. A point with a smaller one comes first.
+pub fn rough_distance(segment: Segment, point: ExactPoint) -> Int {
+  Int(distance_along(segment, point) * (1 << 29) / point.denominator)
+}
+
+// Whether `a` is nearer than `b` to the start of a segment that both are on.
+pub fn is_nearer(segment: Segment, a: ExactPoint, b: ExactPoint) -> Bool {
+  a != b
+    and is_less(
+      distance_along(segment, a),
+      a.denominator,
+      distance_along(segment, b),
+      b.denominator,
+    )
+}
+
+// Whether a / b < c / d. Multiplying across could overflow, so this compares the whole parts, and
+// then the reciprocals of what's left.
+fn is_less(a: i128, b: i128, c: i128, d: i128) -> Bool {
+  require a >= 0, b > 0, c >= 0, d > 0
+
+  if a / b != c / d { return a / b < c / d }
+  if c % d == 0 { return false }
+  a % b == 0 or is_less(d, c % d, b, a % b)
+}

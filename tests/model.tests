@@ -77,3 +77,33 @@ pub fn all_common(segments: [Segment]) -> List<(Int, Int, Common)> {
 
   all
 }
+
+// The places inside a segment where any of the others meets it, from its start to its end.
+pub fn cut_places(s: Segment, others: [Segment]) -> List<Place> {
+  var places = List<Place>()
+  for other in others {
+    match common(s, other) else continue {
+      :cross(place) => places.push_unique(place)
+      :touch(point) => places.push_unique(whole_place(point))
+      :overlap(first, last) => {
+        places.push_unique(whole_place(first))
+        places.push_unique(whole_place(last))
+      }
+    }
+  }
+
+  places.retain(place => place != whole_place(s.start) and place != whole_place(s.end))
+  places.sort_with((p, q) => {
+    progress(s, p).mul(Integer.from_i128(q.2)).compare(progress(s, q).mul(Integer.from_i128(p.2)))
+      < 0
+  })
+
+  places
+}
+
+fn whole_place(point: Point) -> Place { (point.x, point.y, 1) }
+
+// The dot product of the segment's direction and a place, times the place's denominator.
+fn progress(s: Segment, place: Place) -> Integer {
+  product(i128(s.end.x) - s.start.x, place.0).add(product(i128(s.end.y) - s.start.y, place.1))
+}

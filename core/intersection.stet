@@ -1,0 +1,13 @@
+// What the package reports about two segments.
+
+import ./exact { ExactPoint }
+import ./geometry { Point, Segment }
+
+// What two segments have in common.
+// - `cross`: one point, which isn't an end of either.
+// - `touch`: one point, which is an end of one or both.
+// - `overlap`: a stretch of some length. It points right, or up if it's vertical.
+pub type Meeting = cross(ExactPoint) | touch(Point) | overlap(Segment)
+
+// Two segments that meet. `first` and `second` are their places in the list, and `first < second`.
+pub data Intersection { first: u32, second: u32, meeting: Meeting }

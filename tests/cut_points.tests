@@ -1,0 +1,59 @@
+import crossings { Segment, cut_points, intersections }
+import ./drawings { Style, drawing }
+import ./model
+
+fn cuts_of_first(segments: [Segment]) -> Text {
+  cut_points(segments, intersections(segments)).along(0).map(point => "{point}").join(" ")
+}
+
+test "cut points run from a segment's start to its end, once each and without its ends" {
+  segments = [
+    Segment(10, 0, 0, 0),
+    Segment(1, -1, 2, 1),
+    Segment(2, -1, 1, 1),
+    Segment(8, 0, 8, 5),
+    Segment(4, 0, 6, 0),
+    Segment(9, 0, 20, 0),
+    Segment(0, 0, 0, 5),
+  ]
+
+  expect cuts_of_first(segments) == "(9, 0) (8, 0) (6, 0) (4, 0) (3/2, 0)"
+}
+
+test "an intersection that the caller leaves out makes no cut" {
+  segments = [Segment(0, 0, 0, 9), Segment(-1, 1, 1, 1), Segment(-1, 2, 1, 2)]
+  cuts = cut_points(segments, intersections(segments).filter(each => each.second != 1))
+  expect cuts.along(0).map(model.place_of) == [(0, 2, 1)]
+  expect cuts.along(1).is_empty()
+}
+
+expect cut_points([], []).segment_count == 0
+
+fn expect_model_agrees(segments: [Segment]) {
+  cuts = cut_points(segments, intersections(segments))
+  for k, segment in segments {
+    expect cuts.along(k).map(model.place_of) == model.cut_places(segment, segments)
+  }
+}
+
+test "awkward drawings are cut where the model says" (style: Style, seed: Int) {
+  expect_model_agrees(drawing(style, seed, 25))
+}
+
+test "cuts that no float could tell apart are in order" {
+  // These cross the first segment at x = 1000 + 1 / height, which are about 2^-62 apart.
+  heights = [5, 2, 7, 1, 4, 2].map(k => i32(0x7fff_fff0 + k))
+  across = heights.map(height => Segment(1000, -1, 1001, height))
+  expect_model_agrees([each(Segment(0, 0, 2000, 0), Segment(2000, 0, 0, 0))] + across)
+}
+
+test "each segment of a long list gets its own cuts" {
+  // Each vertical stroke crosses just the first segment.
+  strokes = List.filled_by(2500, k => Segment(i32(k), -1, i32(k), 1))
+  segments = [Segment(-1, 0, 2500, 0)] + strokes
+  cuts = cut_points(segments, intersections(segments))
+  expect cuts.along(0).map(model.place_of) == List.filled_by(2500, k => (i128(k), i128(0), i128(1)))
+  for k in 0..2500 {
+    expect cuts.along(k + 1).map(model.place_of) == [(i128(k), 0, 1)]
+  }
+}
