@@ -30,7 +30,10 @@ pub fn meeting(a: Segment, b: Segment) -> Meeting? {
 pub fn intersections(segments: [Segment]) -> List<Intersection> {
   require segments.size <= 1 << 32  // A segment's place has to fit in a u32.
 
-  parallel.map(search.find_pairs(segments), pair => {
+  pairs = search.find_pairs(segments)
+  parallel.filled_by(pairs.size, at => {
+    if pairs.get(at + 16) is some(later) { segments.prefetch(later.second) }
+    pair = pairs[at]
     found = meeting(segments[pair.first], segments[pair.second])
       else panic("the search only finds pairs that meet")
 

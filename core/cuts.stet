@@ -59,6 +59,7 @@ fn Block.of(
   for k, segment in segments {
     cuts.clear()
     while mentions.get(next) is some(mention) and mention.segment == first_id + k {
+      if mentions.get(next + 16) is some(later) { found.prefetch(later.at) }
       add_cuts(segment, found[mention.at].meeting, edit cuts)
       next += 1
     }

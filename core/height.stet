@@ -5,6 +5,8 @@ import ./geometry { Segment, step }
 // The number `whole + part / run`, where `part < run`.
 pub data Height { whole: i32, part: u32, run: u32 }
 
+pub inline fn Height.of(y: i32) -> Height { Height { whole: y, part: 0, run: 1 } }
+
 pub inline fn height_at(segment: Segment, x: Int) -> Height {
   require segment.start.x <= x <= segment.end.x, segment.start.x < segment.end.x
 

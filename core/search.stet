@@ -15,23 +15,28 @@ import ./sweep { sweep }
 // These change how the work is divided, and never the answer. Tests make them tiny, so that a small
 // drawing is handled as a large one is.
 pub data Tuning {
-  strip_size: Size = 8192,  // A strip of this many pieces fits in a core's cache.
-  patience: Size = 32,      // A sweep may make this many comparisons for each piece.
+  strip_size: Size = 16384,  // A strip of this many pieces fits in a core's cache.
+  patience: Size = 16,       // A sweep may make this many comparisons for each piece.
 }
 
 // Returns each pair once, sorted by its first id and then by its second.
 pub fn find_pairs(segments: [Segment], tuning: Tuning = Tuning {}) -> List<Pair> {
   plan = Plan(segments, tuning.strip_size)
-  var pairs = parallel
-    .filled_by(plan.strips.size, k => {
-      strip = plan.strips[k]
-      pieces = plan.ids_in(k).map(id => Piece.of(rightward(segments[id]), id, strip))
-      search_strip(strip, pieces, tuning.patience)
-    })
-    .flatten()
+  found_in_strips = parallel.filled_by(plan.strips.size, k => {
+    strip = plan.strips[k]
+    search_strip(strip, gather(segments, plan.ids_in(k), strip), tuning.patience)
+  })
 
+  var pairs = found_in_strips.flatten()
   parallel.sort_by_int(edit pairs, pair => (Int(pair.first) - (1 << 31)) * (1 << 32) + pair.second)
   pairs
+}
+
+fn gather(segments: [Segment], ids: [u32], strip: Strip) -> List<Piece> {
+  List.filled_by(ids.size, at => {
+    if ids.get(at + 32) is some(later) { segments.prefetch(later) }
+    Piece.of(rightward(segments[ids[at]]), ids[at], strip)
+  })
 }
 
 // Returns the pairs among these pieces that the strip owns.

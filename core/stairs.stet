@@ -127,18 +127,33 @@ fn longest_staircase(spans: [Span]) -> List<Span> {
 fn meet_stairs(strip: Strip, stairs: [Piece], piece: Piece, edit found: List<Pair>) {
   (x0, y0) = end_within(strip, piece.segment, piece.segment.start)
   (x1, y1) = end_within(strip, piece.segment, piece.segment.end)
-  lowest = stairs.partition_point(stair => {
-    compare_line(stair.segment, x0, y0) < 0 and compare_line(stair.segment, x1, y1) < 0
-  })
 
-  for stair in stairs[lowest..] {
+  // The search is cheaper from a whole point, and most pieces have one at an end.
+  below = if y0.part == 0 {
+    count_below(stairs, x0, Height.of(y0.whole))
+  } else if y1.part == 0 {
+    count_below(stairs, x1, Height.of(y1.whole))
+  } else {
+    count_below(stairs, x0, y0)
+  }
+
+  for stair in reverse stairs[..below] {
+    if compare_line(stair.segment, x0, y0) < 0 and compare_line(stair.segment, x1, y1) < 0 { break }
+    add_if_owned(strip, piece, stair, edit found)
+  }
+
+  for stair in stairs[below..] {
     if compare_line(stair.segment, x0, y0) > 0 and compare_line(stair.segment, x1, y1) > 0 { break }
     add_if_owned(strip, piece, stair, edit found)
   }
 }
 
+inline fn count_below(stairs: [Piece], x: i32, y: Height) -> Int {
+  stairs.partition_point(stair => compare_line(stair.segment, x, y) < 0)
+}
+
 // Returns an end of a segment, or if that's outside the strip, where the segment leaves the strip.
 inline fn end_within(strip: Strip, segment: Segment, end: Point) -> (i32, Height) {
   x = i32(Int(end.x).clamp(strip.left, strip.right))
-  (x, if x == end.x { Height { whole: end.y, part: 0, run: 1 } } else { height_at(segment, x) })
+  (x, if x == end.x { Height.of(end.y) } else { height_at(segment, x) })
 }
