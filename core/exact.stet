@@ -91,7 +91,23 @@ pub fn is_nearer(segment: Segment, a: ExactPoint, b: ExactPoint) -> Bool {
 fn is_less(a: i128, b: i128, c: i128, d: i128) -> Bool {
   require a >= 0, b > 0, c >= 0, d > 0
 
+  claim result == (a * d < c * b)
+  decreases b + d
+
+  proof compare_by_parts(a, b, c, d)
   if a / b != c / d { return a / b < c / d }
   if c % d == 0 { return false }
+
+  // allow(deep-input): These are the steps of Euclid's algorithm, so there are fewer than 100.
   a % b == 0 or is_less(d, c % d, b, a % b)
+}
+
+proof fn compare_by_parts(a: Int, b: Int, c: Int, d: Int) {
+  require a >= 0, b > 0, c >= 0, d > 0
+
+  claim (a * d < c * b) == if a / b != c / d { a / b < c / d } else { a % b * d < c % d * b }
+
+  prove a * d - c * b == (a / b - c / d) * (b * d) + a % b * d - c % d * b
+  prove 0 <= a % b * d < b * d
+  prove 0 <= c % d * b < b * d
 }

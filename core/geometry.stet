@@ -34,6 +34,8 @@ pub type Contact = apart | cross(Share) | touch(Point) | overlap(Segment)
 pub data Share { along: i128, whole: i128 }
 
 pub inline fn contact(a: Segment, b: Segment) -> Contact {
+  claim never panics
+
   u = step(a.start, a.end)
   v = step(b.start, b.end)
   w = step(a.start, b.start)

@@ -55,6 +55,8 @@ fn search_strip(strip: Strip, take pieces: List<Piece>, patience: Size) -> List<
 
   stairs.remove_stairs(strip, edit pieces, edit found)
   halves = [Strip { ..strip, right: middle }, Strip { ..strip, left: middle }]
+
+  // allow(may-not-terminate): Each half is narrower, and `median_end` keeps the recursion shallow.
   found_in_halves = parallel.map(halves, half => search_strip(half, clip(pieces, half), patience))
   for pairs in found_in_halves { found.extend(pairs) }
   found

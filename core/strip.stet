@@ -23,6 +23,8 @@ pub inline fn Strip.is_spanned_by(self, segment: Segment) -> Bool {
 // Whether two segments meet, and the leftmost point that they share is in this strip. A pair has
 // just one such point, so it has just one owner.
 pub inline fn Strip.owns(self, a: Segment, b: Segment) -> Bool {
+  claim never panics
+
   match contact(a, b) {
     :apart => false
     :touch(point) => @left <= point.x < @right

@@ -1,0 +1,167 @@
+// What's proved about two segments, and about which strip owns them. Arithmetic here is exact.
+
+import ./core/geometry { Point, Segment, contact }
+import ./core/strip { Edge, Strip, whole_plane }
+
+// Positive if the point (x / d, y / d) is to the left of the segment's line, and zero if it's on
+// it.
+spec fn turn(s: Segment, x: Int, y: Int, d: Int) -> Int {
+  (s.end.x - s.start.x) * (y - s.start.y * d) - (s.end.y - s.start.y) * (x - s.start.x * d)
+}
+
+spec fn is_on(s: Segment, p: Point) -> Bool {
+  turn(s, p.x, p.y, 1) == 0
+    and min(s.start.x, s.end.x) <= p.x <= max(s.start.x, s.end.x)
+    and min(s.start.y, s.end.y) <= p.y <= max(s.start.y, s.end.y)
+}
+
+spec fn is_end(s: Segment, p: Point) -> Bool { p == s.start or p == s.end }
+
+// Whether b's ends are strictly on opposite sides of a's line.
+spec fn separates(a: Segment, b: Segment) -> Bool {
+  first = turn(a, b.start.x, b.start.y, 1)
+  second = turn(a, b.end.x, b.end.y, 1)
+  first < 0 < second or second < 0 < first
+}
+
+pub proof fn crossings_are_exact(a: Segment, b: Segment) {
+  claim (contact(a, b) is :cross(_)) == (separates(a, b) and separates(b, a))
+}
+
+pub proof fn a_touch_is_an_end_on_both(a: Segment, b: Segment) {
+  claim if contact(a, b) is :touch(p) {
+    is_on(a, p) and is_on(b, p) and (is_end(a, p) or is_end(b, p))
+  }
+
+  ends_on_other(a, b)
+  ends_on_other(b, a)
+}
+
+pub proof fn an_overlap_is_on_both(a: Segment, b: Segment) {
+  claim if contact(a, b) is :overlap(s) {
+    s.start != s.end
+      and is_on(a, s.start)
+      and is_on(b, s.start)
+      and is_on(a, s.end)
+      and is_on(b, s.end)
+  }
+
+  ends_on_other(a, b)
+  ends_on_other(b, a)
+}
+
+// Segments that share a point either cross, or have an end of one on the other. So this says that
+// no contact is missed, that an overlap isn't taken for a touch, and that it's reported in full.
+pub proof fn no_shared_end_is_missed(a: Segment, b: Segment, p: Point) {
+  require is_end(a, p) or is_end(b, p), is_on(a, p), is_on(b, p)
+
+  claim match contact(a, b) {
+    :apart | :cross(_) => false
+    :touch(point) => p == point
+    :overlap(stretch) => is_end(stretch, p)
+  }
+
+  if contact(a, b) is :touch(point) {
+    a_touch_is_an_end_on_both(a, b)
+    lines_meet_once(a, b, p, point)
+  }
+
+  ends_on_other(a, b)
+  ends_on_other(b, a)
+}
+
+pub proof fn the_plane_owns_every_pair_that_meets(a: Segment, b: Segment) {
+  claim whole_plane.owns(a, b) == (contact(a, b) is not :apart)
+}
+
+pub proof fn a_split_leaves_one_owner(
+  left: Edge,
+  middle: Edge,
+  right: Edge,
+  a: Segment,
+  b: Segment,
+) {
+  require left <= middle <= right
+
+  claim Int(Strip { left, right }.owns(a, b))
+    == Int(Strip { left, right: middle }.owns(a, b)) + Int(Strip { left: middle, right }.owns(a, b))
+}
+
+// The cross product of the step from p to q and the segment's direction.
+spec fn across(p: Point, q: Point, s: Segment) -> Int {
+  (q.x - p.x) * (s.end.y - s.start.y) - (q.y - p.y) * (s.end.x - s.start.x)
+}
+
+spec fn is_within(n: Int, limit: Int) -> Bool { 0 <= n <= limit or limit <= n <= 0 }
+
+spec fn is_before(p: Point, q: Point) -> Bool { p.x < q.x or (p.x == q.x and p.y <= q.y) }
+
+spec fn is_between(s: Segment, p: Point) -> Bool {
+  (is_before(s.start, p) and is_before(p, s.end)) or (is_before(s.end, p) and is_before(p, s.start))
+}
+
+// Says when each end of b is on a, in the terms that `contact` uses.
+proof fn ends_on_other(a: Segment, b: Segment) {
+  spec whole = across(a.start, a.end, b)
+  spec along = across(a.start, b.start, b)
+
+  claim is_on(a, a.start) and is_on(a, a.end)
+  claim every p in [b.start, b.end] {
+    is_on(a, p) == (turn(a, p.x, p.y, 1) == 0 and is_between(a, p))
+      and if whole != 0 {
+        is_on(a, p) == (turn(a, p.x, p.y, 1) == 0 and is_within(along, whole))
+      }
+      and if whole == 0 and is_on(a, p) { along == 0 }
+  }
+
+  on_by_order(a, b.start)
+  on_by_order(a, b.end)
+  on_by_share(a, b.start, b)
+  on_by_share(a, b.end, b)
+}
+
+proof fn lines_meet_once(a: Segment, b: Segment, p: Point, q: Point) {
+  require is_on(a, p), is_on(b, p), is_on(a, q), is_on(b, q)
+
+  claim across(a.start, a.end, b) == 0 or p == q
+
+  prove (p.x - q.x) * across(a.start, a.end, b) == 0
+  prove (p.y - q.y) * across(a.start, a.end, b) == 0
+}
+
+proof fn on_by_order(s: Segment, p: Point) {
+  claim is_on(s, p) == (turn(s, p.x, p.y, 1) == 0 and is_between(s, p))
+
+  if s.start.x != s.end.x and turn(s, p.x, p.y, 1) == 0 {
+    in_proportion(p.y - s.start.y, s.end.y - s.start.y, p.x - s.start.x, s.end.x - s.start.x)
+  }
+}
+
+proof fn on_by_share(s: Segment, p: Point, other: Segment) {
+  spec whole = across(s.start, s.end, other)
+  spec along = across(s.start, p, other)
+
+  claim if whole != 0 {
+    is_on(s, p) == (turn(s, p.x, p.y, 1) == 0 and is_within(along, whole))
+  }
+
+  claim if whole == 0 and is_on(s, p) { along == 0 }
+
+  if turn(s, p.x, p.y, 1) == 0 {
+    prove (p.x - s.start.x) * whole == (s.end.x - s.start.x) * along
+    prove (p.y - s.start.y) * whole == (s.end.y - s.start.y) * along
+    if whole != 0 {
+      in_proportion(p.x - s.start.x, s.end.x - s.start.x, along, whole)
+      in_proportion(p.y - s.start.y, s.end.y - s.start.y, along, whole)
+    }
+  }
+}
+
+// If n / limit is along / whole, they're both between 0 and 1, or neither is.
+proof fn in_proportion(n: Int, limit: Int, along: Int, whole: Int) {
+  require whole != 0, n * whole == limit * along
+
+  claim if limit == 0 { n == 0 } else { is_within(n, limit) == is_within(along, whole) }
+  claim if along == 0 { n == 0 }
+  claim if along == whole { n == limit }
+}
