@@ -115,7 +115,7 @@ proof fn ends_on_other(a: Segment, b: Segment) {
   }
 
   on_by_order(a, b.start)
-  on_by_order(a, b.end)
+  on_by_order(a, b.end)  // Both ends are treated alike.
   on_by_share(a, b.start, b)
   on_by_share(a, b.end, b)
 }
@@ -131,10 +131,6 @@ proof fn lines_meet_once(a: Segment, b: Segment, p: Point, q: Point) {
 
 proof fn on_by_order(s: Segment, p: Point) {
   claim is_on(s, p) == (turn(s, p.x, p.y, 1) == 0 and is_between(s, p))
-
-  if s.start.x != s.end.x and turn(s, p.x, p.y, 1) == 0 {
-    in_proportion(p.y - s.start.y, s.end.y - s.start.y, p.x - s.start.x, s.end.x - s.start.x)
-  }
 }
 
 proof fn on_by_share(s: Segment, p: Point, other: Segment) {
@@ -152,6 +148,8 @@ proof fn on_by_share(s: Segment, p: Point, other: Segment) {
     prove (p.y - s.start.y) * whole == (s.end.y - s.start.y) * along
     if whole != 0 {
       in_proportion(p.x - s.start.x, s.end.x - s.start.x, along, whole)
+
+      // If the segment is vertical, it's y that decides.
       in_proportion(p.y - s.start.y, s.end.y - s.start.y, along, whole)
     }
   }

@@ -106,8 +106,4 @@ proof fn compare_by_parts(a: Int, b: Int, c: Int, d: Int) {
   require a >= 0, b > 0, c >= 0, d > 0
 
   claim (a * d < c * b) == if a / b != c / d { a / b < c / d } else { a % b * d < c % d * b }
-
-  prove a * d - c * b == (a / b - c / d) * (b * d) + a % b * d - c % d * b
-  prove 0 <= a % b * d < b * d
-  prove 0 <= c % d * b < b * d
 }
