@@ -1,5 +1,5 @@
 // Times the package on a large drawing. It prints what it found, with a checksum that depends on
-// the order, and logs the time.
+// the order, and logs the time. It panics if a spot check of the list fails.
 
 import crossings { CutPoints, ExactPoint, Intersection, Segment }
 import ./shapes { Shape }
@@ -50,11 +50,28 @@ fn cuts_summary(cuts: CutPoints, segment_count: Size) -> Text {
   "{count} cut points, checksum {checksum.value.hex(16)}"
 }
 
+// Tries some of the segments against every later one, and compares that with the list.
+fn spot_check(segments: [Segment], found: [Intersection]) {
+  for first in 0..segments.size by segments.size / 25 + 1 {
+    var expected = List<Intersection>()
+    for second in first + 1..segments.size {
+      if crossings.meeting(segments[first], segments[second]) is some(meeting) {
+        expected.push(Intersection { first: u32(first), second: u32(second), meeting })
+      }
+    }
+
+    start = found.partition_point(each => each.first < first)
+    end = found.partition_point(each => each.first <= first)
+    if found[start..end] != expected { panic("the list is wrong for segment {first}") }
+  }
+}
+
 fn run(segments: [Segment]) {
   start = Clock.monotonic()
   found = crossings.intersections(segments)
   Log.line("intersections: {(Clock.monotonic() - start).ms()} ms")
   Console.print(summary(found))
+  spot_check(segments, found)
 
   cuts_start = Clock.monotonic()
   cuts = crossings.cut_points(segments, found)

@@ -1,5 +1,6 @@
 #!/bin/sh
 # Runs large drawings on real threads, and expects the same list at every thread count.
+# Each run takes a few seconds at most. One that compared every pair would reach the time limit.
 set -e
 
 folder=$(mktemp -d)
@@ -8,14 +9,14 @@ stet build bench/main.stet -o "$folder/bench"
 
 # Takes a shape, a number of segments, and how the output has to begin if that's known.
 check() {
-  first=$(STET_CORES=1 "$folder/bench" "$1" "$2")
+  first=$(STET_CORES=1 timeout 120 "$folder/bench" "$1" "$2")
   case $first in
     "$3"*) ;;
     *) echo "$1: expected $3, but got $first"; exit 1 ;;
   esac
 
   for threads in 2 3 8; do
-    again=$(STET_CORES=$threads "$folder/bench" "$1" "$2")
+    again=$(STET_CORES=$threads timeout 120 "$folder/bench" "$1" "$2")
     [ "$again" = "$first" ] || { echo "$1: $first on 1 thread, but $again on $threads"; exit 1; }
   done
 }
