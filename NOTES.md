@@ -12,3 +12,7 @@
 4. The list and its order are the same at any thread count.
 5. A segment's cut points are all the places inside it where it's crossed or touched, or where an overlap begins or ends. Each is listed once, in order from its start to its end.
 6. A drawing with few intersections is quick, whatever its shape. No drawing makes the package compare every segment with every other, unless they really meet.
+
+## Other rules
+- A segment that's a single point touches whatever it lies on, including a copy of itself. It never crosses or overlaps.
+- `cut_points` panics if an intersection names a segment that isn't in the list, and `along` panics if it's asked for one. Neither checks that the intersections came from those segments.
