@@ -2,21 +2,26 @@
 
 import crossings { Segment }
 import random { Rng }
+import ./sheets
 
 pub type Shape =
-  | scatter   // Short strokes, spread evenly, with about one crossing for each.
-  | wide      // The same, over the whole range of coordinates.
-  | roads     // Winding polylines, crowded into a few towns.
+  | map  // Parcels that are each a closed ring, under roads in towns and lines across the sheet.
+  | illustration  // Short strokes in no order, and patches of hatching.
+  | scatter  // Short strokes, spread evenly, with about one crossing for each.
+  | wide  // The same, over the whole range of coordinates.
+  | roads  // Winding polylines, crowded into a few towns.
   | hatching  // Long parallel diagonals whose boxes overlap, and short strokes across them.
-  | rings     // Nested diamonds, which meet only at their own corners.
-  | fan       // Lines between two columns, each crossing a few of its neighbors.
-  | grid      // Every horizontal line crosses every vertical one.
-  | tangle    // Long random lines, of which about a quarter of the pairs cross.
-  | star      // Every line passes through one point.
+  | rings  // Nested diamonds, which meet only at their own corners.
+  | fan  // Lines between two columns, each crossing a few of its neighbors.
+  | grid  // Every horizontal line crosses every vertical one.
+  | tangle  // Long random lines, of which about a quarter of the pairs cross.
+  | star  // Every line passes through one point.
 
 pub fn draw(shape: Shape, size: Size) -> List<Segment> {
   var rng = random.new(1)
   match shape {
+    :map => sheets.map(edit rng, size)
+    :illustration => sheets.illustration(edit rng, size)
     :scatter => scatter(edit rng, size, size.isqrt() * 500)
     :wide => scatter(edit rng, size, 1_900_000_000)
     :roads => roads(edit rng, size)

@@ -21,6 +21,8 @@ check() {
   done
 }
 
+check map 1000000
+check illustration 1000000
 check scatter 2000000
 check wide 1000000
 check roads 2000000
