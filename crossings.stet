@@ -2,11 +2,11 @@
 
 pub module
 
-import parallel
 import ./core/cuts
 import ./core/exact
 import ./core/geometry
 import ./core/intersection
+import ./core/listing
 import ./core/search
 
 pub type Point = geometry.Point
@@ -17,28 +17,13 @@ pub type Intersection = intersection.Intersection
 pub type CutPoints = cuts.CutPoints
 
 // Returns how two segments meet, or none if they have no point in common.
-pub fn meeting(a: Segment, b: Segment) -> Meeting? {
-  match geometry.contact(a, b) {
-    :apart => none
-    :cross(share) => :cross(exact.point_along(a, share))
-    :touch(point) => :touch(point)
-    :overlap(stretch) => :overlap(stretch)
-  }
-}
+pub fn meeting(a: Segment, b: Segment) -> Meeting? { intersection.meeting(a, b) }
 
 // Returns every pair of segments that meet, once each, sorted by `first` and then by `second`.
 pub fn intersections(segments: [Segment]) -> List<Intersection> {
   require segments.size <= 1 << 32  // A segment's place has to fit in a u32.
 
-  pairs = search.find_pairs(segments)
-  parallel.filled_by(pairs.size, at => {
-    if pairs.get(at + 16) is some(later) { segments.prefetch(later.second) }
-    pair = pairs[at]
-    found = meeting(segments[pair.first], segments[pair.second])
-      else panic("the search only finds pairs that meet")
-
-    Intersection { first: pair.first, second: pair.second, meeting: found }
-  })
+  listing.list_intersections(segments, search.find_pairs(segments))
 }
 
 // Returns the points inside each segment where it's crossed or touched, or where an overlap begins

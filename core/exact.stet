@@ -6,6 +6,9 @@ import ./geometry { Point, Segment, Share, step }
 // be, so the same place always has the same three numbers, and can be compared or used as a key.
 pub type ExactPoint { pub readonly x: i128, pub readonly y: i128, pub readonly denominator: i128 }
 
+// This isn't a point. It fills a list until the real ones are written.
+pub const blank = ExactPoint { x: 0, y: 0, denominator: 0 }
+
 pub ExactPoint is Shown {
   fn text(self) -> Text {
     "({fraction_text(@x, @denominator)}, {fraction_text(@y, @denominator)})"

@@ -11,3 +11,12 @@ pub type Meeting = cross(ExactPoint) | touch(Point) | overlap(Segment)
 
 // Two segments that meet. `first` and `second` are their places in the list, and `first < second`.
 pub data Intersection { first: u32, second: u32, meeting: Meeting }
+
+pub fn meeting(a: Segment, b: Segment) -> Meeting? {
+  match geometry.contact(a, b) {
+    :apart => none
+    :cross(share) => :cross(exact.point_along(a, share))
+    :touch(point) => :touch(point)
+    :overlap(stretch) => :overlap(stretch)
+  }
+}

@@ -2,6 +2,7 @@
 
 import ./geometry { Segment }
 import ./height { height_at }
+import ./pairs { Pairs }
 import ./strip { Strip }
 
 // `segment` is the whole segment, pointing right, and `id` is its place in the caller's list. Its
@@ -25,11 +26,6 @@ pub inline fn Piece.of(segment: Segment, id: u32, strip: Strip) -> Piece {
   Piece { segment, id, low: min(y0, y1), high: max(y0, y1) }
 }
 
-// Two segments that meet, by their ids.
-pub data Pair { first: u32, second: u32 }
-
-pub inline fn add_if_owned(strip: Strip, a: Piece, b: Piece, edit found: List<Pair>) {
-  if strip.owns(a.segment, b.segment) {
-    found.push(Pair { first: min(a.id, b.id), second: max(a.id, b.id) })
-  }
+pub inline fn add_if_owned(strip: Strip, a: Piece, b: Piece, edit found: Pairs) {
+  if strip.owns(a.segment, b.segment) { found.add(a.id, b.id, pairs.other) }
 }

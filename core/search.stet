@@ -5,8 +5,10 @@
 // halves, where their boxes are smaller.
 
 import parallel
+import ./batch { Blocks }
 import ./geometry { Segment, rightward }
-import ./piece { Pair, Piece }
+import ./pairs { Pairs }
+import ./piece { Piece }
 import ./plan { Plan }
 import ./stairs
 import ./strip { Strip }
@@ -19,17 +21,18 @@ pub data Tuning {
   patience: Size = 16,       // A sweep may make this many comparisons for each piece.
 }
 
-// Returns each pair once, sorted by its first id and then by its second.
-pub fn find_pairs(segments: [Segment], tuning: Tuning = Tuning {}) -> List<Pair> {
+// Finds each pair once.
+pub fn find_pairs(segments: [Segment], tuning: Tuning = Tuning {}) -> Pairs {
   plan = Plan(segments, tuning.strip_size)
+  blocks = Blocks.of(segments.size)
   found_in_strips = parallel.filled_by(plan.strips.size, k => {
     strip = plan.strips[k]
-    search_strip(strip, gather(segments, plan.ids_in(k), strip), tuning.patience)
+    search_strip(strip, gather(segments, plan.ids_in(k), strip), blocks, tuning.patience).finish()
   })
 
-  var pairs = found_in_strips.flatten()
-  parallel.sort_by_int(edit pairs, pair => (Int(pair.first) - (1 << 31)) * (1 << 32) + pair.second)
-  pairs
+  var found = Pairs(blocks)
+  for more in take found_in_strips { found.add_all(more) }
+  found
 }
 
 fn gather(segments: [Segment], ids: [u32], strip: Strip) -> List<Piece> {
@@ -40,8 +43,8 @@ fn gather(segments: [Segment], ids: [u32], strip: Strip) -> List<Piece> {
 }
 
 // Returns the pairs among these pieces that the strip owns.
-fn search_strip(strip: Strip, take pieces: List<Piece>, patience: Size) -> List<Pair> {
-  var found = List<Pair>()
+fn search_strip(strip: Strip, take pieces: List<Piece>, blocks: Blocks, patience: Size) -> Pairs {
+  var found = Pairs(blocks)
   pieces.sort_by_int(piece => piece.low)
   pieces.remove_range(0, sweep(strip, pieces, patience, edit found))
   if pieces.is_empty() { return found }
@@ -57,8 +60,9 @@ fn search_strip(strip: Strip, take pieces: List<Piece>, patience: Size) -> List<
   halves = [Strip { ..strip, right: middle }, Strip { ..strip, left: middle }]
 
   // allow(may-not-terminate): Each half is narrower, and `median_end` keeps the recursion shallow.
-  found_in_halves = parallel.map(halves, half => search_strip(half, clip(pieces, half), patience))
-  for pairs in found_in_halves { found.extend(pairs) }
+  found_in_halves =
+    parallel.map(halves, half => search_strip(half, clip(pieces, half), blocks, patience))
+  for more in take found_in_halves { found.add_all(more) }
   found
 }
 

@@ -1,11 +1,13 @@
 import ../tests/drawings { Style, drawing }
 import ../tests/model
+import ./listing { list_intersections }
 
 fn expect_model_agrees(segments: [Segment]) {
-  expected = model.all_common(segments).map(((i, j, _)) => Pair { first: u32(i), second: u32(j) })
+  expected = model.all_common(segments)
   for strip_size in [1, 7, 1000] {
     for patience in [0, 2, 1000] {
-      expect find_pairs(segments, Tuning { strip_size, patience }) == expected
+      found = list_intersections(segments, find_pairs(segments, Tuning { strip_size, patience }))
+      expect model.all_common_of(found) == expected
     }
   }
 }

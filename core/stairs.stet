@@ -9,7 +9,8 @@
 import parallel
 import ./geometry { Point, Segment }
 import ./height { Height, compare, compare_line, height_at }
-import ./piece { Pair, Piece, add_if_owned }
+import ./pairs { Pairs }
+import ./piece { Piece, add_if_owned }
 import ./strip { Strip }
 
 // A spanning piece, by its place in the strip's list, and its heights at the strip's edges.
@@ -17,7 +18,7 @@ data Span { at: u32, left: Height, right: Height }
 
 // Removes as many spanning pieces as don't cross each other, and adds the pairs that they're in to
 // `found`. The other pieces keep their order.
-pub fn remove_stairs(strip: Strip, edit pieces: List<Piece>, edit found: List<Pair>) {
+pub fn remove_stairs(strip: Strip, edit pieces: List<Piece>, edit found: Pairs) {
   spans = longest_staircase(sorted_spans(strip, pieces))
   if spans.is_empty() { return }
 
@@ -47,7 +48,7 @@ pub fn remove_stairs(strip: Strip, edit pieces: List<Piece>, edit found: List<Pa
 // Like `remove_stairs`, for a strip that can't be split because no segment ends between its edges.
 // It removes every spanning piece, and leaves those that have nothing to the right of the left
 // edge.
-pub fn remove_spanning(strip: Strip, edit pieces: List<Piece>, edit found: List<Pair>) {
+pub fn remove_spanning(strip: Strip, edit pieces: List<Piece>, edit found: Pairs) {
   var spans = sorted_spans(strip, pieces)
 
   // The other pieces lie on the left edge, and there even spans that cross are in order.
@@ -124,7 +125,7 @@ fn longest_staircase(spans: [Span]) -> List<Span> {
 
 // Adds the pairs of this piece and a stair. The stairs have to be in order from bottom to top at
 // both of the piece's ends. It meets those that aren't below both ends, or above both.
-fn meet_stairs(strip: Strip, stairs: [Piece], piece: Piece, edit found: List<Pair>) {
+fn meet_stairs(strip: Strip, stairs: [Piece], piece: Piece, edit found: Pairs) {
   (x0, y0) = end_within(strip, piece.segment, piece.segment.start)
   (x1, y1) = end_within(strip, piece.segment, piece.segment.end)
 

@@ -1,11 +1,17 @@
+import ./batch { Blocks }
+
 const band = Strip { left: 0, right: 10 }
 
 fn pieces_of(segments: [Segment]) -> List<Piece> {
   List.filled_by(segments.size, id => Piece.of(segments[id], u32(id), band))
 }
 
+fn ids_in(take found: Pairs) -> List<(Int, u32)> {
+  found.finish().sorted_keys(0).map(key => (pairs.place_of_first(key), pairs.id_of_second(key)))
+}
+
 test "a steep line doesn't keep the lines that it crosses from being stairs" {
-  var found = List<Pair>()
+  var found = Pairs(Blocks.of(5))
   var pieces = pieces_of([
     Segment(0, 0, 10, 99),
     Segment(-5, 1, 15, 2),
@@ -15,18 +21,18 @@ test "a steep line doesn't keep the lines that it crosses from being stairs" {
 
   remove_stairs(band, edit pieces, edit found)
   expect pieces.map(piece => piece.id) == [0, 3]
-  expect found.map(pair => (pair.first, pair.second)) == [(0, 1), (0, 2), (2, 3)]
+  expect ids_in(found) == [(0, 1), (0, 2), (2, 3)]
 }
 
 test "copies of one line are all stairs, and each overlaps the others" {
-  var found = List<Pair>(), pieces = pieces_of(List.filled(3, Segment(0, 0, 30, 1)))
+  var found = Pairs(Blocks.of(5)), pieces = pieces_of(List.filled(3, Segment(0, 0, 30, 1)))
   remove_stairs(band, edit pieces, edit found)
   expect pieces.is_empty()
-  expect found.map(pair => (pair.first, pair.second)) == [(0, 1), (0, 2), (1, 2)]
+  expect ids_in(found) == [(0, 1), (0, 2), (1, 2)]
 }
 
 test "in a strip with no ends inside it, spanning lines meet each other and its left edge" {
-  var found = List<Pair>()
+  var found = Pairs(Blocks.of(5))
   var pieces = pieces_of([
     Segment(0, 0, 10, 9),
     Segment(0, 4, 10, 5),
@@ -37,5 +43,5 @@ test "in a strip with no ends inside it, spanning lines meet each other and its 
 
   remove_spanning(band, edit pieces, edit found)
   expect pieces.map(piece => piece.id) == [3, 4]
-  expect found.map(pair => (pair.first, pair.second)).sorted() == [(0, 1), (1, 3), (2, 4)]
+  expect ids_in(found) == [(0, 1), (1, 3), (2, 4)]
 }

@@ -1,7 +1,8 @@
 // Sweeps a strip's pieces from bottom to top, and tests those whose boxes overlap.
 
 import masks
-import ./piece { Pair, Piece, add_if_owned }
+import ./pairs { Pairs }
+import ./piece { Piece, add_if_owned }
 import ./strip { Strip }
 
 // How many boxes are compared at a time.
@@ -42,7 +43,7 @@ inline fn Boxes.overlapping(self, piece: Piece, at: Int) -> u64 {
 // It stops early if the strip proves crowded, which is when it has made many more than `patience`
 // comparisons for each piece. It returns how many pieces it finished. Every pair that includes one
 // of those has been dealt with, and no other pair has.
-pub simd fn sweep(strip: Strip, pieces: [Piece], patience: Size?, edit found: List<Pair>) -> Int {
+pub simd fn sweep(strip: Strip, pieces: [Piece], patience: Size?, edit found: Pairs) -> Int {
   boxes = Boxes.of(pieces)
   head_start = pieces.size / 16 + 16  // This lets it get through a small knot.
   var comparisons = 0

@@ -15,9 +15,7 @@ test "pairs are listed by their first segment, and then by their second" {
 }
 
 fn expect_model_agrees(segments: [Segment]) {
-  found = intersections(segments)
-    .map(each => (Int(each.first), Int(each.second), model.common_of(each.meeting)))
-  expect found == model.all_common(segments)
+  expect model.all_common_of(intersections(segments)) == model.all_common(segments)
 }
 
 test "any segments give what trying every pair does" (segments: List<Segment>) {

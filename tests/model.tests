@@ -1,7 +1,7 @@
 // A slow, plain version of the package, which shares none of its code.
 
 import big { Integer }
-import crossings { ExactPoint, Meeting, Point, Segment }
+import crossings { ExactPoint, Intersection, Meeting, Point, Segment }
 
 // A point as (x, y, denominator), in lowest terms.
 pub type Place = (i128, i128, i128)
@@ -16,6 +16,10 @@ pub fn common_of(meeting: Meeting) -> Common {
     :touch(point) => :touch(point)
     :overlap(stretch) => :overlap(stretch.start, stretch.end)
   }
+}
+
+pub fn all_common_of(found: [Intersection]) -> List<(Int, Int, Common)> {
+  found.map(each => (Int(each.first), Int(each.second), common_of(each.meeting)))
 }
 
 // The line through a segment, as a * x + b * y == c.

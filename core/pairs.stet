@@ -1,0 +1,98 @@
+// Collects the pairs of segments that meet, in any order, and gives them back sorted.
+
+import cpu/simd512
+import sorted/numbers
+import ./batch { Batch, Blocks }
+
+// What the search has already found out about how two segments meet.
+pub type Kind = u32
+
+pub const crossing: Kind = 0
+pub const other: Kind = 1
+
+// A pair in a block, as one number. From the top, it has the first segment's place in the block,
+// the second's id and the kind, so sorting the numbers sorts the pairs.
+pub type Key = u64
+
+const kind_bits = 3
+
+pub inline fn place_of_first(key: Key) -> Int { Int(key >> (32 + kind_bits)) }
+
+pub inline fn id_of_second(key: Key) -> u32 { u32.wrap(key >> kind_bits) }
+
+pub inline fn kind_of(key: Key) -> Kind { u32(key & ((1 << kind_bits) - 1)) }
+
+// This many pairs are gathered before they're sorted into blocks, while they're still in the cache.
+const batch_size = 1 << 15
+
+// The newest pairs are the first `waiting` items of `ids`, `other_ids` and `kinds`.
+pub type Pairs {
+  pub readonly blocks: Blocks,
+  batches: List<Batch<Key>> = [],
+  waiting: Size = 0,
+  ids: List<u32> = [],
+  other_ids: List<u32> = [],
+  kinds: List<Kind> = [],
+}
+
+pub fn Pairs.new(blocks: Blocks) -> Pairs { Pairs { blocks } }
+
+pub fn Pairs.add(edit self, id: u32, other_id: u32, kind: Kind) {
+  if @waiting == @ids.size { @make_room() }
+  (@ids[@waiting], @other_ids[@waiting], @kinds[@waiting]) = (id, other_id, kind)
+  @waiting += 1
+}
+
+pub fn Pairs.add_all(edit self, take more: Pairs) {
+  for at in 0..more.waiting { @add(more.ids[at], more.other_ids[at], more.kinds[at]) }
+  @batches.append(take more.batches)
+}
+
+fn Pairs.make_room(edit self) {
+  if @ids.size >= batch_size { return @sort_waiting() }
+
+  size = max(@ids.size * 8, 64)
+  @ids.grow_to(size, 0)
+  @other_ids.grow_to(size, 0)
+  @kinds.grow_to(size, 0)
+}
+
+fn Pairs.sort_waiting(edit self) {
+  @batches.push(batch_of(@blocks, @ids[..@waiting], @other_ids[..@waiting], @kinds[..@waiting]))
+  @waiting = 0
+}
+
+simd fn batch_of(blocks: Blocks, ids: [u32], other_ids: [u32], kinds: [Kind]) -> Batch<Key> {
+  require ids.size == other_ids.size == kinds.size
+
+  simd512.enable()
+  buckets = List.filled_by(ids.size, at => blocks.holding(min(ids[at], other_ids[at])))
+  keys = List.filled_by(ids.size, at => {
+    (first, second) = (min(ids[at], other_ids[at]), max(ids[at], other_ids[at]))
+    (((u64(blocks.place_of(first)) << 32) | second) << kind_bits) | kinds[at]
+  })
+
+  Batch.of(keys, buckets, blocks.count)
+}
+
+// Makes the pairs ready to be read.
+pub fn Pairs.finish(take self) -> Pairs {
+  if @waiting > 0 { @sort_waiting() }
+  Pairs { blocks: @blocks, batches: take @batches }
+}
+
+// Returns where each block's pairs start in the whole sorted list, and where the last one's end.
+pub fn Pairs.bounds(self) -> List<Int> {
+  require @waiting == 0
+
+  batch.collected_bounds(@batches, @blocks.count)
+}
+
+// Returns the pairs whose first segment is in this block, in order.
+pub fn Pairs.sorted_keys(self, block: Int) -> List<Key> {
+  require @waiting == 0
+
+  var keys = batch.collect(@batches, block)
+  numbers.sort_u64s(edit keys)
+  keys
+}
