@@ -1,14 +1,22 @@
 // Collects the pairs of segments that meet, in any order, and gives them back sorted.
 
+import hint
+import cpu/filters { append_selected_u32 }
 import cpu/simd512
 import sorted/numbers
 import ./batch { Batch, Blocks }
 
-// What the search has already found out about how two segments meet.
+// What the search has already found out about how two segments meet. It's a number so that it can
+// be chosen in a vector's lanes. The ends are those of the pair's first segment, pointing right.
 pub type Kind = u32
 
 pub const crossing: Kind = 0
-pub const other: Kind = 1
+pub const left_end: Kind = 1  // They touch at this end.
+pub const right_end: Kind = 2
+pub const both_ends: Kind = left_end | right_end  // They're the same segment, which isn't a point.
+pub const other: Kind = 4
+
+pub const lanes = 16
 
 // A pair in a block, as one number. From the top, it has the first segment's place in the block,
 // the second's id and the kind, so sorting the numbers sorts the pairs.
@@ -41,6 +49,24 @@ pub fn Pairs.add(edit self, id: u32, other_id: u32, kind: Kind) {
   if @waiting == @ids.size { @make_room() }
   (@ids[@waiting], @other_ids[@waiting], @kinds[@waiting]) = (id, other_id, kind)
   @waiting += 1
+}
+
+// Adds the pair in each lane that `chosen` has a bit for.
+pub inline fn Pairs.add_lanes(
+  edit self,
+  ids: [u32; lanes],
+  other_ids: [u32; lanes],
+  kinds: [Kind; lanes],
+  chosen: u16,
+) {
+  if @waiting + lanes > @ids.size {
+    hint.cold_path()
+    @make_room()
+  }
+
+  _ = append_selected_u32(ids, chosen, edit @ids, @waiting)
+  _ = append_selected_u32(other_ids, chosen, edit @other_ids, @waiting)
+  @waiting = append_selected_u32(kinds, chosen, edit @kinds, @waiting)
 }
 
 pub fn Pairs.add_all(edit self, take more: Pairs) {

@@ -18,7 +18,7 @@ import ./sweep { sweep }
 // drawing is handled as a large one is.
 pub data Tuning {
   strip_size: Size = 16384,  // A strip of this many pieces fits in a core's cache.
-  patience: Size = 16,       // A sweep may make this many comparisons for each piece.
+  patience: Size = 32,       // A sweep may make this many comparisons for each piece.
 }
 
 // Finds each pair once.
@@ -27,7 +27,7 @@ pub fn find_pairs(segments: [Segment], tuning: Tuning = Tuning {}) -> Pairs {
   blocks = Blocks.of(segments.size)
   found_in_strips = parallel.filled_by(plan.strips.size, k => {
     strip = plan.strips[k]
-    search_strip(strip, gather(segments, plan.ids_in(k), strip), blocks, tuning.patience).finish()
+    search_strip(strip, gather(segments, plan.ids_in(k)), blocks, tuning.patience).finish()
   })
 
   var found = Pairs(blocks)
@@ -35,24 +35,23 @@ pub fn find_pairs(segments: [Segment], tuning: Tuning = Tuning {}) -> Pairs {
   found
 }
 
-fn gather(segments: [Segment], ids: [u32], strip: Strip) -> List<Piece> {
+fn gather(segments: [Segment], ids: [u32]) -> List<Piece> {
   List.filled_by(ids.size, at => {
     if ids.get(at + 32) is some(later) { segments.prefetch(later) }
-    Piece.of(rightward(segments[ids[at]]), ids[at], strip)
+    Piece { segment: rightward(segments[ids[at]]), id: ids[at] }
   })
 }
 
 // Returns the pairs among these pieces that the strip owns.
 fn search_strip(strip: Strip, take pieces: List<Piece>, blocks: Blocks, patience: Size) -> Pairs {
   var found = Pairs(blocks)
-  pieces.sort_by_int(piece => piece.low)
-  pieces.remove_range(0, sweep(strip, pieces, patience, edit found))
+  sweep(strip, edit pieces, patience, edit found)
   if pieces.is_empty() { return found }
 
   middle = median_end(strip, pieces) else {
     // This leaves pieces on one vertical line, whose boxes overlap only if they really meet.
     stairs.remove_spanning(strip, edit pieces, edit found)
-    _ = sweep(strip, pieces, none, edit found)
+    sweep(strip, edit pieces, none, edit found)
     return found
   }
 
@@ -67,9 +66,7 @@ fn search_strip(strip: Strip, take pieces: List<Piece>, blocks: Blocks, patience
 }
 
 fn clip(pieces: [Piece], strip: Strip) -> List<Piece> {
-  pieces.filter_map(piece => {
-    if strip.is_reached_by(piece.segment) { Piece.of(piece.segment, piece.id, strip) } else { none }
-  })
+  pieces.filter(piece => strip.is_reached_by(piece.segment))
 }
 
 // Returns where to split a strip, or none if no segment ends strictly between its edges. It's the

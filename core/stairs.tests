@@ -3,7 +3,7 @@ import ./batch { Blocks }
 const band = Strip { left: 0, right: 10 }
 
 fn pieces_of(segments: [Segment]) -> List<Piece> {
-  List.filled_by(segments.size, id => Piece.of(segments[id], u32(id), band))
+  List.filled_by(segments.size, id => Piece { segment: segments[id], id: u32(id) })
 }
 
 fn ids_in(take found: Pairs) -> List<(Int, u32)> {

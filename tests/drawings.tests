@@ -12,11 +12,13 @@ pub type Style =
   | star         // Many lines pass through one point that isn't whole.
   | extremes     // Coordinates are at or near the ends of their range.
   | full_range
+  | near_misses  // Long segments meet or miss by a hair, which floats can't see.
 
 pub fn drawing(style: Style, seed: Int, size: Size) -> List<Segment> {
   var rng = random.new(seed)
+  scale = rng.below(1 << rng.between(10, 29))
   List.filled_by(size, _ => {
-    (x0, y0, x1, y1) = stroke(style, edit rng)
+    (x0, y0, x1, y1) = stroke(style, scale, edit rng)
     if rng.below(2) == 0 {
       Segment(i32(x0), i32(y0), i32(x1), i32(y1))
     } else {
@@ -25,7 +27,7 @@ pub fn drawing(style: Style, seed: Int, size: Size) -> List<Segment> {
   })
 }
 
-fn stroke(style: Style, edit rng: Rng) -> (Int, Int, Int, Int) {
+fn stroke(style: Style, scale: Int, edit rng: Rng) -> (Int, Int, Int, Int) {
   match style {
     :tiny_grid => four(() => rng.between(-3, 3))
     :short_strokes => short_stroke(edit rng)
@@ -42,7 +44,17 @@ fn stroke(style: Style, edit rng: Rng) -> (Int, Int, Int, Int) {
     }
     :extremes => four(() => [-(1 << 31), -1, (1 << 31) - 3][rng.below(3)] + rng.below(3))
     :full_range => four(() => rng.between(-(1 << 31), (1 << 31) - 1))
+    :near_misses => {
+      (start, end) = (near_lattice(scale, edit rng), near_lattice(scale, edit rng))
+      (start.0, start.1, end.0, end.1)
+    }
   }
+}
+
+// A point at or beside a corner of a slanted lattice.
+fn near_lattice(scale: Int, edit rng: Rng) -> (Int, Int) {
+  (i, j) = (rng.between(-2, 2), rng.between(-1, 1))
+  (i * scale + j * (scale / 7) + rng.below(2), i * (scale / 3) + j * scale + rng.below(2))
 }
 
 fn short_stroke(edit rng: Rng) -> (Int, Int, Int, Int) {

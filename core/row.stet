@@ -1,0 +1,113 @@
+// Tests sixteen pairs of pieces at once.
+//
+// Cross products are estimated in floats, and an estimate's sign is used only if it's further from
+// zero than rounding could have taken it. Shared ends are compared as integers. Any pair that's
+// still in doubt is left to `geometry.contact`, so no answer depends on rounding.
+
+import masks { bitmask_x16 }
+import ./pairs { Kind, lanes }
+
+// A piece in each lane. Its whole segment runs right from (x0, y0) to (x1, y1).
+pub data Row {
+  id: [u32; lanes],
+  x0: [i32; lanes],
+  y0: [i32; lanes],
+  x1: [i32; lanes],
+  y1: [i32; lanes],
+  enter: [F32; lanes],  // The share of the segment that's left of the strip.
+  leave: [F32; lanes],  // The share that's left of the strip's right edge.
+  low: [i32; lanes],    // Its least height in the strip, rounded down.
+  high: [i32; lanes],   // Its greatest, rounded up.
+  tolerance: [F32; lanes],
+}
+
+// A segment's part of the most that rounding can change an estimate by.
+//
+// Call a segment's size 1 more than the longer side of its box. If two pieces' boxes overlap, their
+// coordinates differ by at most S, the sum of their sizes. In units of S^2 / 2^24, a cross product
+// is then off by at most 7, and `a_enter` or `a_leave` below by 24. Two tolerances add up to at
+// least 32.
+pub inline fn tolerance_for(width: F64, height: F64) -> F32 {
+  size = greater(width, height) + 1.0
+
+  // Past this size a difference may not fit in an i32, so every estimate has to be doubted.
+  F32(if size < F64(1 << 30) { size * size * (1.0 / F64(1 << 18)) } else { F64.infinity() })
+}
+
+// `met` has a bit for each lane whose pair surely meets and is the strip's, and `kinds` says how.
+// The pairs that aren't in `met` or `unsure` surely aren't the strip's.
+pub data Verdicts { met: u16, kinds: [Kind; lanes], unsure: u16 }
+
+// The strip's whole x coordinates run from `first_x` to `last_x`. No piece in `b` is lower than the
+// one in the same lane of `a`.
+pub inline fn compare(a: Row, b: Row, first_x: i32, last_x: i32) -> Verdicts {
+  var gap = [F32(0); lanes], turn = [F32(0); lanes], tolerance = [F32(0); lanes]
+  for k in 0..lanes {
+    (ux, uy) = (F32(a.x1[k] -% a.x0[k]), F32(a.y1[k] -% a.y0[k]))
+    (px, py) = (F32(b.x0[k] -% a.x0[k]), F32(b.y0[k] -% a.y0[k]))
+    (qx, qy) = (F32(b.x1[k] -% a.x0[k]), F32(b.y1[k] -% a.y0[k]))
+
+    // These say which side of a's line each end of b is on.
+    b_start = cross(ux, uy, px, py)
+    b_end = cross(ux, uy, qx, qy)
+    turn[k] = b_start - b_end
+
+    // Using a's ends within the strip means that a crossing is found only by its owner.
+    a_start = cross(px, py, qx, qy)
+    a_enter = a.enter[k].mul_add(turn[k], a_start)
+    a_leave = a.leave[k].mul_add(turn[k], a_start)
+    gap[k] = greater(clearance(b_start, b_end), clearance(a_enter, a_leave))
+    tolerance[k] = a.tolerance[k] + b.tolerance[k]
+  }
+
+  near = bitmask_x16(k => {
+    (b.low[k] <= a.high[k]) & (b.x0[k] <= a.x1[k]) & (b.x1[k] >= a.x0[k]) & (gap[k] <= tolerance[k])
+  })
+
+  var met = near & bitmask_x16(k => gap[k] < -tolerance[k])
+  var unsure = near ^ met, kinds = [pairs.crossing; lanes]
+  if unsure != 0 {
+    same_start = bitmask_x16(k => (a.x0[k] == b.x0[k]) & (a.y0[k] == b.y0[k]))
+    same_end = bitmask_x16(k => (a.x1[k] == b.x1[k]) & (a.y1[k] == b.y1[k]))
+    joined = bitmask_x16(k => leads_to(a, b, k) | leads_to(b, a, k))
+    angled = bitmask_x16(k => turn[k].abs() > tolerance[k])
+    starts_here = bitmask_x16(k => a.x0[k] >= first_x)
+    ends_here = bitmask_x16(k => a.x1[k] <= last_x)
+    settled = unsure & (joined | (same_start & same_end) | ((same_start | same_end) & angled))
+    met |= settled & (joined | (same_start & starts_here) | (~same_start & ends_here))
+    unsure ^= settled
+    for k in 0..lanes { kinds[k] = kind_by_ends(a, b, k) }
+  }
+
+  Verdicts { met, kinds, unsure }
+}
+
+inline fn cross(ux: F32, uy: F32, vx: F32, vy: F32) -> F32 { ux.mul_add(vy, -(uy * vx)) }
+
+// How far both numbers are to one side of zero. It's negative if they're on opposite sides.
+inline fn clearance(a: F32, b: F32) -> F32 { greater(lesser(a, b), -greater(a, b)) }
+
+// These are one instruction each, unlike `min` and `max`, which have to look for NaNs.
+pub inline fn lesser<T: Ordered + Plain>(a: T, b: T) -> T {
+  if a < b { a } else { b }
+}
+
+pub inline fn greater<T: Ordered + Plain>(a: T, b: T) -> T {
+  if a > b { a } else { b }
+}
+
+// Whether b starts where a ends. Since both point right, that's all that they share.
+inline fn leads_to(a: Row, b: Row, k: masks.Lane16) -> Bool {
+  (a.x1[k] == b.x0[k]) & (a.y1[k] == b.y0[k])
+}
+
+inline fn kind_by_ends(a: Row, b: Row, k: masks.Lane16) -> Kind {
+  same_start = (a.x0[k] == b.x0[k]) & (a.y0[k] == b.y0[k])
+  same_end = (a.x1[k] == b.x1[k]) & (a.y1[k] == b.y1[k])
+  is_first = a.id[k] < b.id[k]
+  var kind = if same_start { pairs.left_end } else { 0 }
+  kind |= if same_end { pairs.right_end } else { 0 }
+  at_end_of_a = if is_first { pairs.right_end } else { pairs.left_end }
+  kind = if leads_to(a, b, k) { at_end_of_a } else { kind }
+  if leads_to(b, a, k) { at_end_of_a ^ pairs.both_ends } else { kind }
+}
