@@ -51,6 +51,22 @@ pub fn point_along(segment: Segment, share: Share) -> ExactPoint {
   }
 }
 
+// The point that's `(step_x, step_y) * along / denominator` past `start`. That has to be in its
+// lowest terms.
+pub inline fn point_past(
+  start: Point,
+  step_x: Int,
+  step_y: Int,
+  along: Int,
+  denominator: Int,
+) -> ExactPoint {
+  ExactPoint {
+    x: i128(start.x) * denominator + i128(step_x) * along,
+    y: i128(start.y) * denominator + i128(step_y) * along,
+    denominator,
+  }
+}
+
 fn gcd(first: i128, second: i128) -> i128 {
   require first >= 0, second >= 0
 

@@ -19,13 +19,15 @@ pub fn Segment.new(x0: i32, y0: i32, x1: i32, y1: i32) -> Segment {
   Segment { start: Point { x: x0, y: y0 }, end: Point { x: x1, y: y1 } }
 }
 
+// Whether a segment points left, or down if it's vertical.
+pub inline fn points_left(segment: Segment) -> Bool { rank(segment.end) < rank(segment.start) }
+
+// These are in the same order as the points, and can be compared without a branch.
+inline fn rank(point: Point) -> Int { Int(point.x) * (1 << 32) + (Int(point.y) + (1 << 31)) }
+
 // The same segment, pointing right, or up if it's vertical.
 pub inline fn rightward(segment: Segment) -> Segment {
-  if segment.end < segment.start {
-    Segment { start: segment.end, end: segment.start }
-  } else {
-    segment
-  }
+  if points_left(segment) { Segment { start: segment.end, end: segment.start } } else { segment }
 }
 
 // How two segments meet. A crossing is `along / whole` of the way from the first one's start to its

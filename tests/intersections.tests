@@ -25,3 +25,14 @@ test "any segments give what trying every pair does" (segments: List<Segment>) {
 test "awkward drawings give what trying every pair does" (style: Style, seed: Int) {
   expect_model_agrees(drawing(style, seed, 60))
 }
+
+test "a grid with more crossings than a batch holds has them all, in order" {
+  level = List.filled_by(190, k => Segment(-1, i32(k), 200, i32(k)))
+  upright = List.filled_by(190, k => Segment(i32(k), -1, i32(k), 200))
+  found = model.all_common_of(intersections(level + upright))
+  expect found.size == 190 * 190
+  for at, (first, second, common) in found {
+    expect (first, second) == (at / 190, 190 + at % 190)
+    expect common == :cross((at % 190, at / 190, 1))
+  }
+}
