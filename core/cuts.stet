@@ -1,107 +1,136 @@
 // Lists the points at which each segment has to be cut.
 
+import hint
 import parallel
-import ./buckets { Buckets }
-import ./exact { ExactPoint, is_nearer, rough_distance }
-import ./geometry { Point, Segment }
-import ./intersection { Intersection, Meeting }
-
-// Neighboring segments are handled together, in at most this many blocks.
-const most_blocks = 1024
+import sorted/numbers
+import ./batch { Blocks }
+import ./exact { ExactPoint, is_nearer, rough_share }
+import ./geometry { Segment }
+import ./intersection { Intersection }
+import ./mentions { Mention, Mentions, id_of, point_of }
 
 // The cut points of every segment in a drawing.
-pub type CutPoints { pub readonly segment_count: Size, block_size: Size, blocks: List<Block> }
+pub type CutPoints { pub readonly segment_count: Size, blocks: Blocks, cuts: List<BlockCuts> }
 
 // The points of the block's kth segment are `points[bounds[k]..bounds[k + 1]]`.
-data Block { points: List<ExactPoint>, bounds: List<Int> }
+data BlockCuts { points: List<ExactPoint>, bounds: List<Int> }
 
 // Returns the cut points of the segment at this place in the list, in order from its start to its
 // end. Each is there once, however many segments meet there, and the segment's own ends never are.
 pub fn CutPoints.along(self, segment: Int) -> [ExactPoint] {
   require 0 <= segment < @segment_count
 
-  block = @blocks[segment / @block_size]
-  k = segment % @block_size
+  block = @cuts[@blocks.holding(u32(segment))]
+  k = Int(@blocks.place_of(u32(segment)))
   block.points[block.bounds[k]..block.bounds[k + 1]]
 }
 
-// Says that a segment is one of the two in `found[at]`.
-data Mention { segment: u32, at: Int }
-
 pub fn find_cut_points(segments: [Segment], found: [Intersection]) -> CutPoints {
-  block_size = segments.size / most_blocks + 1
-  block_count = segments.size.ceil_div(block_size)
-  mentions = Buckets<Mention>.fill(block_count, found.size, (at, edit lists) => {
-    for segment in [found[at].first, found[at].second] {
-      if segment >= segments.size {
-        panic("an intersection names a segment that isn't in the list")
-      }
-
-      lists[segment / block_size].push(Mention { segment, at })
-    }
+  blocks = Blocks.of(segments.size)
+  all = Mentions.of(segments, found, blocks)
+  layout = Layout(blocks, found)
+  cuts = parallel.filled_by(blocks.count, k => {
+    own = segments.chunk_up_to(k, 1 << blocks.bits)
+    var keys = all.of_block(k)
+    make_keys(own, found, layout, edit keys)
+    numbers.sort_ints(edit keys)
+    settle_ties(own, found, layout, edit keys)
+    BlockCuts { points: points_of(found, layout, keys), bounds: bounds_of(own.size, layout, keys) }
   })
 
-  blocks = parallel.filled_by(block_count, k => {
-    Block.of(segments.chunk_up_to(k, block_size), k * block_size, mentions.contents(k), found)
-  })
-
-  CutPoints { segment_count: segments.size, block_size, blocks }
+  CutPoints { segment_count: segments.size, blocks, cuts }
 }
 
-fn Block.of(
-  segments: [Segment],
-  first_id: Int,
-  take mentions: List<Mention>,
-  found: [Intersection],
-) -> Block {
-  mentions.sort_by_int(mention => mention.segment)
-  var points = List<ExactPoint>(), bounds: List<Int> = [0], cuts = List<Cut>(), next = 0
-  for k, segment in segments {
-    cuts.clear()
-    while mentions.get(next) is some(mention) and mention.segment == first_id + k {
-      if mentions.get(next + 16) is some(later) { found.prefetch(later.at) }
-      add_cuts(segment, found[mention.at].meeting, edit cuts)
-      next += 1
-    }
+// A block's cuts are sorted as numbers. From the top, one has its segment's place in the block, a
+// spare bit, roughly how far along the segment it is, and its mention.
+type Key = Int
+type Bits = Int where 0 <= it < 63
+data Layout { blocks: Blocks, mention_bits: Bits, share_bits: Bits, place_shift: Bits }
 
-    cuts.sort_with((a, b) => {
-      if a.distance != b.distance {
-        a.distance < b.distance
-      } else {
-        is_nearer(segment, a.point, b.point)
+fn Layout.new(blocks: Blocks, found: [Intersection]) -> Layout {
+  mention_bits = mentions.bits_for(found)
+  share_bits = min(62 - blocks.bits - mention_bits, 40)
+  Layout { blocks, mention_bits, share_bits, place_shift: mention_bits + share_bits + 1 }
+}
+
+inline fn Layout.mention(self, key: Key) -> Mention { key & ((1 << @mention_bits) - 1) }
+
+inline fn Layout.place(self, key: Key) -> Int { key >> @place_shift }
+
+// A share can be rounded either way, so keys that are a step apart may be in the wrong order.
+inline fn Layout.is_tie(self, key: Key, next: Key) -> Bool {
+  (next >> @mention_bits) - (key >> @mention_bits) <= 1
+}
+
+// How many cuts ahead to ask for an intersection, since they're scattered through memory.
+const lookahead = 32
+
+// Turns mentions into keys.
+fn make_keys(segments: [Segment], found: [Intersection], layout: Layout, edit keys: [Key]) {
+  hint.no_inline()
+  most = (1 << layout.share_bits) - 1
+  for at in 0..keys.size {
+    if keys.get(at + lookahead) is some(later) { mentions.prefetch(found, later) }
+    mention = keys[at]
+    place = Int(layout.blocks.place_of(id_of(found, mention)))
+    share =
+      (rough_share(segments[place], point_of(found, mention)) * F64(most)).to_int_clamped(0, most)
+    keys[at] = (place << layout.place_shift) | (share << layout.mention_bits) | mention
+  }
+}
+
+// Puts cuts that are too close for their keys in their exact order, and removes repeats.
+fn settle_ties(segments: [Segment], found: [Intersection], layout: Layout, edit keys: List<Key>) {
+  hint.no_inline()
+  var kept = 0, start = 0, tied = List<Key>()
+  for end in 1..=keys.size {
+    if end < keys.size and layout.is_tie(keys[end - 1], keys[end]) { continue }
+
+    if end - start == 1 {
+      keys[kept] = keys[start]
+      kept += 1
+    } else {
+      segment = segments[layout.place(keys[start])]
+      tied.clear()
+      tied.extend(keys[start..end])
+      tied.sort_with(
+        (a, b) => is_nearer(
+          segment,
+          point_of(found, layout.mention(a)),
+          point_of(found, layout.mention(b)),
+        )
+      )
+      tied.dedup_by(key => point_of(found, layout.mention(key)))
+      for key in tied {
+        keys[kept] = key
+        kept += 1
       }
-    })
-
-    for i, cut in cuts {
-      if i == 0 or cut.point != cuts[i - 1].point { points.push(cut.point) }
     }
 
-    bounds.push(points.size)
+    start = end
   }
 
-  Block { points, bounds }
+  keys.truncate(kept)
 }
 
-// The distance is rough, but settles nearly every comparison.
-data Cut { distance: Int, point: ExactPoint }
-
-fn Cut.new(segment: Segment, point: ExactPoint) -> Cut {
-  Cut { distance: rough_distance(segment, point), point }
+fn points_of(found: [Intersection], layout: Layout, keys: [Key]) -> List<ExactPoint> {
+  hint.no_inline()
+  List.filled_by(keys.size, at => {
+    if keys.get(at + lookahead) is some(later) { mentions.prefetch(found, layout.mention(later)) }
+    point_of(found, layout.mention(keys[at]))
+  })
 }
 
-fn add_cuts(segment: Segment, meeting: Meeting, edit cuts: List<Cut>) {
-  match meeting {
-    :cross(point) => cuts.push(Cut(segment, point))
-    :touch(point) => add_unless_end(segment, point, edit cuts)
-    :overlap(stretch) => {
-      add_unless_end(segment, stretch.start, edit cuts)
-      add_unless_end(segment, stretch.end, edit cuts)
-    }
+fn bounds_of(segment_count: Size, layout: Layout, keys: [Key]) -> List<Int> {
+  hint.no_inline()
+  var bounds = List.filled(segment_count + 1, 0)
+  for at, key in keys { bounds[layout.place(key) + 1] = at + 1 }
+
+  var end = 0
+  for edit bound in bounds {
+    end = max(end, bound)
+    bound = end
   }
-}
 
-fn add_unless_end(segment: Segment, point: Point, edit cuts: List<Cut>) {
-  if point != segment.start and point != segment.end {
-    cuts.push(Cut(segment, ExactPoint.of(point)))
-  }
+  bounds
 }

@@ -89,9 +89,20 @@ inline fn distance_along(segment: Segment, point: ExactPoint) -> i128 {
   }
 }
 
-// That distance in steps of 2^-29, rounded down. A point with a smaller one comes first.
-pub fn rough_distance(segment: Segment, point: ExactPoint) -> Int {
-  Int(distance_along(segment, point) * (1 << 29) / point.denominator)
+// That distance as a share of the whole segment's, to within 2^-48.
+pub inline fn rough_share(segment: Segment, point: ExactPoint) -> F64 {
+  is_vertical = segment.start.x == segment.end.x
+  start = if is_vertical { segment.start.y } else { segment.start.x }
+  end = if is_vertical { segment.end.y } else { segment.end.x }
+  numerator = if is_vertical { point.y } else { point.x }
+  (
+    to_float(numerator - start * point.denominator)
+      / (to_float(point.denominator) * F64(Int(end) - start))
+  ).abs()
+}
+
+inline fn to_float(n: i128) -> F64 {
+  if Int.of(n) is some(narrow) { F64(narrow) } else { F64(n) }
 }
 
 // Whether `a` is nearer than `b` to the start of a segment that both are on.
