@@ -1,6 +1,8 @@
 // Sorts things into numbered buckets on several threads. Each thread sorts batches of its own, so
 // nothing is shared, and a bucket is then collected from all of the batches.
 
+import hint
+
 // Bucket k is `items[bounds[k]..bounds[k + 1]]`.
 pub type Batch<T: Plain> { items: List<T>, bounds: List<u32> }
 
@@ -8,25 +10,38 @@ pub type Batch<T: Plain> { items: List<T>, bounds: List<u32> }
 pub fn Batch.of(items: [T], buckets: [u16], bucket_count: Size) -> Batch<T> {
   require items.size == buckets.size
 
-  // A bucket's count goes two places ahead. Summing makes `bounds[k + 1]` the start of bucket k,
-  // and filling the bucket moves that to its end.
-  var bounds = List.filled(bucket_count + 2, u32(0))
-  for bucket in buckets { bounds[Int(bucket) + 2] += 1 }
+  hint.no_inline()
 
-  var total: u32 = 0
-  for edit bound in bounds {
-    total += bound
-    bound = total
+  // Neighbors are often in one bucket, and would each wait for the last one's count to be stored.
+  // So the four quarters of the batch take turns, and have their own counts.
+  quarter = items.size / 4
+  var next = List.filled(bucket_count, [u32(0); 4])
+  for at in 0..quarter {
+    for q in 0..4 { next[buckets[q * quarter + at]][q] += 1 }
+  }
+
+  for at in 4 * quarter..items.size { next[buckets[at]][3] += 1 }
+
+  var bounds = List.filled(bucket_count + 1, u32(0)), total: u32 = 0
+  for k, edit counts in next {
+    for q in 0..4 { (counts[q], total) = (total, total + counts[q]) }
+    bounds[k + 1] = total
   }
 
   var sorted = items.list()
-  for at, bucket in buckets {
-    edit next = bounds[Int(bucket) + 1]
-    sorted[next] = items[at]
-    next += 1
+  for at in 0..quarter {
+    for q in 0..4 {
+      put(items[q * quarter + at], edit next[buckets[q * quarter + at]][q], edit sorted)
+    }
   }
 
+  for at in 4 * quarter..items.size { put(items[at], edit next[buckets[at]][3], edit sorted) }
   Batch { items: sorted, bounds }
+}
+
+inline fn put<T: Plain>(item: T, edit next: u32, edit sorted: [T]) {
+  sorted[next] = item
+  next += 1
 }
 
 pub inline fn Batch.bucket(self, k: Int) -> [T] { @items[@bounds[k]..@bounds[k + 1]] }

@@ -4,128 +4,86 @@ import hint
 import parallel
 import sorted/numbers
 import ./batch { Blocks }
-import ./exact { ExactPoint, is_nearer, rough_share }
+import ./cut_keys { Key, Layout }
+import ./exact { ExactPoint, is_nearer }
 import ./geometry { Segment }
 import ./intersection { Intersection }
-import ./mentions { Mention, Mentions, id_of, point_of }
+import ./mentions { Mention, Mentions, lookahead, point_of }
 
-// The cut points of every segment in a drawing.
-pub type CutPoints { pub readonly segment_count: Size, blocks: Blocks, cuts: List<BlockCuts> }
-
-// The points of the block's kth segment are `points[bounds[k]..bounds[k + 1]]`.
-data BlockCuts { points: List<ExactPoint>, bounds: List<Int> }
+// The cut points of every segment in a drawing. Those of block b's kth segment are
+// `points[bounds[b][k]..bounds[b][k + 1]]`. A block's repeats leave a gap after it.
+pub type CutPoints {
+  pub readonly segment_count: Size,
+  blocks: Blocks,
+  points: List<ExactPoint>,
+  bounds: List<List<Int>>,
+}
 
 // Returns the cut points of the segment at this place in the list, in order from its start to its
 // end. Each is there once, however many segments meet there, and the segment's own ends never are.
 pub fn CutPoints.along(self, segment: Int) -> [ExactPoint] {
   require 0 <= segment < @segment_count
 
-  block = @cuts[@blocks.holding(u32(segment))]
+  bounds = @bounds[@blocks.holding(u32(segment))]
   k = Int(@blocks.place_of(u32(segment)))
-  block.points[block.bounds[k]..block.bounds[k + 1]]
+  @points[bounds[k]..bounds[k + 1]]
 }
 
 pub fn find_cut_points(segments: [Segment], found: [Intersection]) -> CutPoints {
   blocks = Blocks.of(segments.size)
   all = Mentions.of(segments, found, blocks)
   layout = Layout(blocks, found)
-  cuts = parallel.filled_by(blocks.count, k => {
-    own = segments.chunk_up_to(k, 1 << blocks.bits)
-    var keys = all.of_block(k)
-    make_keys(own, found, layout, edit keys)
-    numbers.sort_ints(edit keys)
-    settle_ties(own, found, layout, edit keys)
-    BlockCuts { points: points_of(found, layout, keys), bounds: bounds_of(own.size, layout, keys) }
+  starts = all.bounds(blocks)
+  var points = List.filled(starts[blocks.count], exact.blank)
+  bounds = parallel.map_parts(edit points, starts, (k, edit part) => {
+    block = Block { segments: segments.chunk_up_to(k, 1 << blocks.bits), found, layout }
+    block.write(block.sorted_keys(all.of_block(k)), starts[k], edit part)
   })
 
-  CutPoints { segment_count: segments.size, blocks, cuts }
+  CutPoints { segment_count: segments.size, blocks, points, bounds }
 }
 
-// A block's cuts are sorted as numbers. From the top, one has its segment's place in the block, a
-// spare bit, roughly how far along the segment it is, and its mention.
-type Key = Int
-type Bits = Int where 0 <= it < 63
-data Layout { blocks: Blocks, mention_bits: Bits, share_bits: Bits, place_shift: Bits }
+data Block { segments: [Segment], found: [Intersection], layout: Layout }
 
-fn Layout.new(blocks: Blocks, found: [Intersection]) -> Layout {
-  mention_bits = mentions.bits_for(found)
-  share_bits = min(62 - blocks.bits - mention_bits, 40)
-  Layout { blocks, mention_bits, share_bits, place_shift: mention_bits + share_bits + 1 }
-}
+// A block with more cuts than this, as one with long lines has, is shared among threads.
+const chunk_size = 1 << 17
 
-inline fn Layout.mention(self, key: Key) -> Mention { key & ((1 << @mention_bits) - 1) }
-
-inline fn Layout.place(self, key: Key) -> Int { key >> @place_shift }
-
-// A share can be rounded either way, so keys that are a step apart may be in the wrong order.
-inline fn Layout.is_tie(self, key: Key, next: Key) -> Bool {
-  (next >> @mention_bits) - (key >> @mention_bits) <= 1
-}
-
-// How many cuts ahead to ask for an intersection, since they're scattered through memory.
-const lookahead = 32
-
-// Turns mentions into keys.
-fn make_keys(segments: [Segment], found: [Intersection], layout: Layout, edit keys: [Key]) {
-  hint.no_inline()
-  most = (1 << layout.share_bits) - 1
-  for at in 0..keys.size {
-    if keys.get(at + lookahead) is some(later) { mentions.prefetch(found, later) }
-    mention = keys[at]
-    place = Int(layout.blocks.place_of(id_of(found, mention)))
-    share =
-      (rough_share(segments[place], point_of(found, mention)) * F64(most)).to_int_clamped(0, most)
-    keys[at] = (place << layout.place_shift) | (share << layout.mention_bits) | mention
+fn Block.sorted_keys(self, take keys: List<Mention>) -> List<Key> {
+  // The cuts come in no order, so it's worth loading the segments first unless few will be read.
+  if keys.size > @segments.size / 8 {
+    for k in 0..@segments.size by 4 { @segments.prefetch(k) }
   }
+
+  keys.parallel_chunks(
+    chunk_size,
+    (_, edit chunk) => @layout.make_keys(@segments, @found, edit chunk),
+  )
+  numbers.sort_ints(edit keys)
+  keys
 }
 
-// Puts cuts that are too close for their keys in their exact order, and removes repeats.
-fn settle_ties(segments: [Segment], found: [Intersection], layout: Layout, edit keys: List<Key>) {
-  hint.no_inline()
-  var kept = 0, start = 0, tied = List<Key>()
-  for end in 1..=keys.size {
-    if end < keys.size and layout.is_tie(keys[end - 1], keys[end]) { continue }
-
-    if end - start == 1 {
-      keys[kept] = keys[start]
-      kept += 1
+// Writes the keys' points without repeats, and returns each segment's bounds, counting from
+// `offset`.
+simd fn Block.write(self, keys: [Key], offset: Int, edit out: [ExactPoint]) -> List<Int> {
+  var bounds = List.filled(@segments.size + 1, offset), count = 0, at = 0
+  while at < keys.size {
+    if keys.get(at + lookahead) is some(later) { mentions.prefetch(@found, @layout.mention(later)) }
+    key = keys[at]
+    if at == 0 or not @layout.is_tie(keys[at - 1], key) {
+      out[count] = @point(key)
+      (count, at) = (count + 1, at + 1)
+    } else if @point(key) == out[count - 1] {
+      at += 1
     } else {
-      segment = segments[layout.place(keys[start])]
-      tied.clear()
-      tied.extend(keys[start..end])
-      tied.sort_with(
-        (a, b) => is_nearer(
-          segment,
-          point_of(found, layout.mention(a)),
-          point_of(found, layout.mention(b)),
-        )
-      )
-      tied.dedup_by(key => point_of(found, layout.mention(key)))
-      for key in tied {
-        keys[kept] = key
-        kept += 1
-      }
+      hint.cold_path()
+      (tied, written) = @write_tie(keys[at - 1..], edit out[count - 1..])
+      (count, at) = (count - 1 + written, at - 1 + tied)
     }
 
-    start = end
+    bounds[@layout.place(key) + 1] = offset + count
   }
 
-  keys.truncate(kept)
-}
-
-fn points_of(found: [Intersection], layout: Layout, keys: [Key]) -> List<ExactPoint> {
-  hint.no_inline()
-  List.filled_by(keys.size, at => {
-    if keys.get(at + lookahead) is some(later) { mentions.prefetch(found, layout.mention(later)) }
-    point_of(found, layout.mention(keys[at]))
-  })
-}
-
-fn bounds_of(segment_count: Size, layout: Layout, keys: [Key]) -> List<Int> {
-  hint.no_inline()
-  var bounds = List.filled(segment_count + 1, 0)
-  for at, key in keys { bounds[layout.place(key) + 1] = at + 1 }
-
+  // A segment with no cuts ends where the one before it does.
   var end = 0
   for edit bound in bounds {
     end = max(end, bound)
@@ -134,3 +92,20 @@ fn bounds_of(segment_count: Size, layout: Layout, keys: [Key]) -> List<Int> {
 
   bounds
 }
+
+// Writes the points of the first keys, which tie, in their exact order. Returns how many keys and
+// how many different points there were.
+fn Block.write_tie(self, keys: [Key], edit out: [ExactPoint]) -> (Int, Int) {
+  hint.no_inline()
+  var tied = 1
+  while tied < keys.size and @layout.is_tie(keys[tied - 1], keys[tied]) { tied += 1 }
+
+  segment = @segments[@layout.place(keys[0])]
+  var points = keys[..tied].map(key => @point(key))
+  points.sort_with((a, b) => is_nearer(segment, a, b))
+  points.dedup()
+  out[..points.size].copy_from(points)
+  (tied, points.size)
+}
+
+inline fn Block.point(self, key: Key) -> ExactPoint { point_of(@found, @layout.mention(key)) }

@@ -89,22 +89,6 @@ inline fn distance_along(segment: Segment, point: ExactPoint) -> i128 {
   }
 }
 
-// That distance as a share of the whole segment's, to within 2^-48.
-pub inline fn rough_share(segment: Segment, point: ExactPoint) -> F64 {
-  is_vertical = segment.start.x == segment.end.x
-  start = if is_vertical { segment.start.y } else { segment.start.x }
-  end = if is_vertical { segment.end.y } else { segment.end.x }
-  numerator = if is_vertical { point.y } else { point.x }
-  (
-    to_float(numerator - start * point.denominator)
-      / (to_float(point.denominator) * F64(Int(end) - start))
-  ).abs()
-}
-
-inline fn to_float(n: i128) -> F64 {
-  if Int.of(n) is some(narrow) { F64(narrow) } else { F64(n) }
-}
-
 // Whether `a` is nearer than `b` to the start of a segment that both are on.
 pub fn is_nearer(segment: Segment, a: ExactPoint, b: ExactPoint) -> Bool {
   a != b

@@ -18,6 +18,9 @@ const at_overlap_end = 2  // Otherwise it's at an overlap's start, or at the onl
 // How many bits it takes to mention any of these.
 pub fn bits_for(found: [Intersection]) -> Int { found.size.bit_width() + flag_bits }
 
+// How many mentions ahead to ask for an intersection, since they're scattered through memory.
+pub const lookahead = 64
+
 pub inline fn prefetch(found: [Intersection], mention: Mention) {
   found.prefetch(mention >> flag_bits)
 }
@@ -58,6 +61,7 @@ fn batch_of(segments: [Segment], found: [Intersection], blocks: Blocks) -> Batch
   mentions.reserve_exact(2 * found.size)
   buckets.reserve_exact(2 * found.size)
   for at, each in found {
+    found.prefetch(at + 64)
     if max(each.first, each.second) >= segments.size {
       panic("an intersection names a segment that isn't in the list")
     }
@@ -111,10 +115,12 @@ inline fn add_unless_end(
 }
 
 inline fn has_end(segment: Segment, point: Point) -> Bool {
-  (bits_of(point) == bits_of(segment.start)) | (bits_of(point) == bits_of(segment.end))
+  (point == segment.start) | (point == segment.end)
 }
 
-inline fn bits_of(point: Point) -> u64 { u64(u32.wrap(point.x)) | (u64(u32.wrap(point.y)) << 32) }
+pub fn Mentions.bounds(self, blocks: Blocks) -> List<Int> {
+  batch.collected_bounds(@batches, blocks.count)
+}
 
 pub fn Mentions.of_block(self, block: Int) -> List<Mention> {
   hint.no_inline()
