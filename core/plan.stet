@@ -4,93 +4,116 @@
 // A sample of the segments proposes narrow columns. Neighboring columns are then joined wherever
 // the edge between them would cut too many segments, since each one that's cut is handled twice.
 
+import hint
 import parallel
-import ./buckets { Buckets, batch_count }
-import ./geometry { Segment, rightward }
+import ./batch { Batch }
+import ./columns { Columns }
+import ./geometry { Segment }
 import ./strip { Edge, Strip, whole_plane }
 
-const samples_per_column = 16
+pub type Plan {
+  pub readonly strips: List<Strip>,
+  first_columns: List<Int>,  // Strip k is made of columns `first_columns[k]..first_columns[k + 1]`.
+  starting: List<Batch<u32>>,  // The ids of the segments that start in each column.
+  entering: List<Batch<u32>>,  // The ids of those that come into each strip from its left.
+}
 
-pub type Plan { pub readonly strips: List<Strip>, members: Buckets<u32> }
-
-// The first and last columns that a segment reaches.
-data Reach { first: u32, last: u32 }
+const least_batch_size = 1 << 15
+const most_batches = 256
 
 pub fn Plan.new(segments: [Segment], strip_size: Size) -> Plan {
   require strip_size > 0
 
-  edges = propose_edges(segments, segments.size / strip_size)
-  reaches = parallel.map(segments, segment => reach_of(rightward(segment), edges))
-  (strips, strip_of_column) = join_columns(edges, count_ends(reaches, edges.size + 1))
-  members = Buckets<u32>.fill(strips.size, segments.size, (id, edit lists) => {
-    reach = reaches[id]
-    for k in strip_of_column[reach.first]..=strip_of_column[reach.last] { lists[k].push(u32(id)) }
+  columns = Columns(segments, segments.size / strip_size)
+  batch_size = max(segments.size.ceil_div(most_batches), least_batch_size)
+  surveys = parallel.filled_by(segments.size.ceil_div(batch_size), k => {
+    Survey.of(segments.chunk_up_to(k, batch_size), k * batch_size, columns)
   })
 
-  Plan { strips, members }
+  (strips, first_columns) = join_columns(columns, surveys)
+  var strip_of_column = List<u16>()
+  for k in 0..strips.size { strip_of_column.grow_to(first_columns[k + 1], u16(k)) }
+  entering =
+    parallel.map(surveys, survey => entering_batch(survey.cut, strip_of_column, strips.size))
+  var starting = List<Batch<u32>>()
+  for survey in take surveys { starting.push(take survey.starting) }
+  Plan { strips, first_columns, starting, entering }
 }
 
-// The ids of the segments that reach into strip k.
-pub fn Plan.ids_in(self, k: Int) -> List<u32> { @members.contents(k) }
+// The ids of the segments that reach into strip k, in no particular order.
+pub fn Plan.ids_in(self, k: Int) -> List<u32> {
+  var ids = batch.collect(@entering, k)
+  for column in @first_columns[k]..@first_columns[k + 1] {
+    ids.append(batch.collect(@starting, column))
+  }
 
-// Returns rising edges, between which similar numbers of segments start.
-fn propose_edges(segments: [Segment], column_count: Size) -> List<i32> {
-  sample_size = column_count * samples_per_column
-  var starts = List.filled_by(sample_size, k => {
-    rightward(segments[Int(i128(k) * segments.size / sample_size)]).start.x
+  ids
+}
+
+// A segment that reaches from one column to a later one.
+data Reach { id: u32, first: u16, last: u16 }
+
+// Which column each of some segments starts in, and which of them an edge cuts.
+data Survey { starting: Batch<u32>, cut: List<Reach>, changes: List<i32> }
+
+simd fn Survey.of(segments: [Segment], first_id: Int, columns: Columns) -> Survey {
+  var firsts = List.filled(segments.size, u16(0))
+  var cut_places = List.filled(segments.size, u32(0)), cut_count = 0
+  for at, segment in segments {
+    first = columns.holding(min(segment.start.x, segment.end.x))
+    firsts[at] = first
+    cut_places[cut_count] = u32(at)
+    cut_count += Int(max(segment.start.x, segment.end.x) >= columns.rights[first])
+  }
+
+  var changes = List.filled(columns.rights.size, i32(0))
+  cut = cut_places[..cut_count].map(at => {
+    last = columns.holding(max(segments[at].start.x, segments[at].end.x))
+    changes[firsts[at]] += 1
+    changes[last] -= 1
+    Reach { id: u32(first_id + at), first: firsts[at], last }
   })
 
-  starts.sort()
-  var edges = List<i32>()
-  for k in 1..column_count { edges.push(starts[k * samples_per_column]) }
-  edges.dedup()
-  edges
+  ids = List.filled_by(segments.size, at => u32(first_id + at))
+  Survey { starting: Batch.of(ids, firsts, columns.rights.size), cut, changes }
 }
 
-inline fn reach_of(segment: Segment, edges: [i32]) -> Reach {
-  first = edges.partition_point(edge => edge <= segment.start.x)
-  is_cut = first < edges.size and edges[first] <= segment.end.x
-  last = if is_cut { edges.partition_point(edge => edge <= segment.end.x) } else { first }
-  Reach { first: u32(first), last: u32(last) }
-}
-
-// How many segments start in a column, and how many end in it.
-data Ends { starting: Int = 0, ending: Int = 0 }
-
-fn count_ends(reaches: [Reach], column_count: Int) -> List<Ends> {
-  parallel.fold(
-    reaches.size,
-    batch_count,
-    List.filled(column_count, Ends {}),
-    (edit columns, id) => {
-      columns[reaches[id].first].starting += 1
-      columns[reaches[id].last].ending += 1
-    },
-    (edit columns, take more) => {
-      for k, ends in more {
-        columns[k].starting += ends.starting
-        columns[k].ending += ends.ending
-      }
-    },
-  )
-}
-
-// Returns the strips, and which one each column is in. An edge is kept only if it cuts no more
+// Returns the strips, and each one's first column. An edge is kept only if it cuts no more
 // segments than start in the strip on its left, so there are at most twice as many pieces as
 // segments.
-fn join_columns(edges: [i32], columns: [Ends]) -> (List<Strip>, List<Int>) {
-  var strips = List<Strip>(), strip_of_column = List<Int>()
-  var left: Edge = whole_plane.left, started = 0, cut = 0
-  for k, column in columns {
-    strip_of_column.push(strips.size)
-    started += column.starting
-    cut += column.starting - column.ending
-    if edges.get(k) is some(edge) and started > 0 and cut <= started {
-      strips.push(Strip { left, right: edge })
-      (left, started) = (edge, 0)
+fn join_columns(columns: Columns, surveys: [Survey]) -> (List<Strip>, List<Int>) {
+  var starts = List.filled(columns.rights.size, 0), changes = List.filled(columns.rights.size, 0)
+  for survey in surveys {
+    for k, change in survey.changes {
+      starts[k] += survey.starting.bucket(k).size
+      changes[k] += change
     }
   }
 
-  strips.push(Strip { left, right: whole_plane.right })
-  (strips, strip_of_column)
+  var strips = List<Strip>(), first_columns: List<Int> = [0]
+  var left: Edge = whole_plane.left, started = 0, cut = 0
+  for k, right in columns.rights {
+    started += starts[k]
+    cut += changes[k]
+    if right == whole_plane.right or (started > 0 and cut <= started) {
+      strips.push(Strip { left, right })
+      first_columns.push(k + 1)
+      (left, started) = (right, 0)
+    }
+  }
+
+  (strips, first_columns)
+}
+
+fn entering_batch(cut: [Reach], strip_of_column: [u16], strip_count: Size) -> Batch<u32> {
+  hint.no_inline()
+  var ids = List<u32>(), strips = List<u16>()
+  for reach in cut {
+    for k in strip_of_column[reach.first] + 1..=strip_of_column[reach.last] {
+      ids.push(reach.id)
+      strips.push(u16(k))
+    }
+  }
+
+  Batch.of(ids, strips, strip_count)
 }

@@ -13,7 +13,7 @@ test "strips cover the plane, and hold the segments that reach them" (style: Sty
       min(x0, x1) < strip.right and max(x0, x1) >= strip.left
     })
 
-    expect plan.ids_in(k) == reaching
+    expect plan.ids_in(k).sorted() == reaching
     piece_count += reaching.size
   }
 

@@ -37,7 +37,7 @@ pub fn find_pairs(segments: [Segment], tuning: Tuning = Tuning {}) -> Pairs {
 
 fn gather(segments: [Segment], ids: [u32]) -> List<Piece> {
   List.filled_by(ids.size, at => {
-    if ids.get(at + 32) is some(later) { segments.prefetch(later) }
+    if ids.get(at + 64) is some(later) { segments.prefetch(later) }
     Piece { segment: rightward(segments[ids[at]]), id: ids[at] }
   })
 }
