@@ -34,13 +34,15 @@ pub inline fn tolerance_for(width: F64, height: F64) -> F32 {
   F32(if size < F64(1 << 30) { size * size * (1.0 / F64(1 << 18)) } else { F64.infinity() })
 }
 
-// `met` has a bit for each lane whose pair surely meets and is the strip's, and `kinds` says how.
-// The pairs that aren't in `met` or `unsure` surely aren't the strip's.
-pub data Verdicts { met: u16, kinds: [Kind; lanes], unsure: u16 }
+// Each of these has a bit for each lane.
+pub data Estimate {
+  near: u16,      // A pair that isn't near surely doesn't meet in the strip.
+  crossing: u16,  // If the pair is near, it surely crosses in the strip.
+  angled: u16,    // If the pair is near, it surely isn't parallel.
+}
 
-// The strip's whole x coordinates run from `first_x` to `last_x`. No piece in `b` is lower than the
-// one in the same lane of `a`.
-pub inline fn compare(a: Row, b: Row, first_x: i32, last_x: i32) -> Verdicts {
+// No piece in `b` may be lower than the one in the same lane of `a`.
+pub inline fn estimate(a: Row, b: Row) -> Estimate {
   var gap = [F32(0); lanes], turn = [F32(0); lanes], tolerance = [F32(0); lanes]
   for k in 0..lanes {
     (ux, uy) = (F32(a.x1[k] -% a.x0[k]), F32(a.y1[k] -% a.y0[k]))
@@ -64,22 +66,58 @@ pub inline fn compare(a: Row, b: Row, first_x: i32, last_x: i32) -> Verdicts {
     (b.low[k] <= a.high[k]) & (b.x0[k] <= a.x1[k]) & (b.x1[k] >= a.x0[k]) & (gap[k] <= tolerance[k])
   })
 
-  var met = near & bitmask_x16(k => gap[k] < -tolerance[k])
-  var unsure = near ^ met, kinds = [pairs.crossing; lanes]
-  if unsure != 0 {
-    same_start = bitmask_x16(k => (a.x0[k] == b.x0[k]) & (a.y0[k] == b.y0[k]))
-    same_end = bitmask_x16(k => (a.x1[k] == b.x1[k]) & (a.y1[k] == b.y1[k]))
-    joined = bitmask_x16(k => leads_to(a, b, k) | leads_to(b, a, k))
-    angled = bitmask_x16(k => turn[k].abs() > tolerance[k])
-    starts_here = bitmask_x16(k => a.x0[k] >= first_x)
-    ends_here = bitmask_x16(k => a.x1[k] <= last_x)
-    settled = unsure & (joined | (same_start & same_end) | ((same_start | same_end) & angled))
-    met |= settled & (joined | (same_start & starts_here) | (~same_start & ends_here))
-    unsure ^= settled
-    for k in 0..lanes { kinds[k] = kind_by_ends(a, b, k) }
+  Estimate {
+    near,
+    crossing: bitmask_x16(k => gap[k] < -tolerance[k]),
+    angled: bitmask_x16(k => turn[k].abs() > tolerance[k]),
+  }
+}
+
+// A pair that's in neither `met` nor `unsure` isn't the strip's.
+pub data Verdicts {
+  met: u16,              // The pair surely meets, and is the strip's.
+  at_left_end: u16 = 0,  // If so, this and the next are the bits of its `pairs.Kind`.
+  at_right_end: u16 = 0,
+  unsure: u16 = 0,
+}
+
+pub inline fn Verdicts.kinds(self) -> [Kind; lanes] {
+  var kinds = [pairs.crossing; lanes]
+  for k in 0..lanes {
+    kinds[k] |= if u32(@at_left_end) & (u32(1) << k) != 0 { pairs.left_end } else { 0 }
+    kinds[k] |= if u32(@at_right_end) & (u32(1) << k) != 0 { pairs.right_end } else { 0 }
   }
 
-  Verdicts { met, kinds, unsure }
+  kinds
+}
+
+// Settles the near pairs that cross or have an end in common. The strip's whole x coordinates run
+// from `first_x` to `last_x`.
+pub inline fn judge(a: Row, b: Row, estimated: Estimate, first_x: i32, last_x: i32) -> Verdicts {
+  (near, angled) = (estimated.near, estimated.angled)
+  crossing = near & estimated.crossing
+  if near == crossing { return Verdicts { met: crossing } }
+
+  // Since both point right, a segment that starts where another ends shares nothing else with it.
+  a_then_b = bitmask_x16(k => (a.x1[k] == b.x0[k]) & (a.y1[k] == b.y0[k]))
+  b_then_a = bitmask_x16(k => (a.x0[k] == b.x1[k]) & (a.y0[k] == b.y1[k]))
+  joined = a_then_b | b_then_a
+  first_follows = a_then_b ^ bitmask_x16(k => a.id[k] < b.id[k])
+
+  // Two that have just one end in common may overlap, unless they're at an angle.
+  same_start = ~joined & bitmask_x16(k => (a.x0[k] == b.x0[k]) & (a.y0[k] == b.y0[k]))
+  same_end = ~joined & bitmask_x16(k => (a.x1[k] == b.x1[k]) & (a.y1[k] == b.y1[k]))
+  settled = near & (joined | (same_start & same_end) | ((same_start | same_end) & angled))
+
+  starts_here = bitmask_x16(k => a.x0[k] >= first_x)
+  ends_here = bitmask_x16(k => a.x1[k] <= last_x)
+  owned = joined | (same_start & starts_here) | (~same_start & ends_here)
+  Verdicts {
+    met: crossing | (settled & owned),
+    at_left_end: same_start | (joined & first_follows),
+    at_right_end: same_end | (joined & ~first_follows),
+    unsure: near ^ crossing ^ settled,
+  }
 }
 
 inline fn cross(ux: F32, uy: F32, vx: F32, vy: F32) -> F32 { ux.mul_add(vy, -(uy * vx)) }
@@ -94,20 +132,4 @@ pub inline fn lesser<T: Ordered + Plain>(a: T, b: T) -> T {
 
 pub inline fn greater<T: Ordered + Plain>(a: T, b: T) -> T {
   if a > b { a } else { b }
-}
-
-// Whether b starts where a ends. Since both point right, that's all that they share.
-inline fn leads_to(a: Row, b: Row, k: masks.Lane16) -> Bool {
-  (a.x1[k] == b.x0[k]) & (a.y1[k] == b.y0[k])
-}
-
-inline fn kind_by_ends(a: Row, b: Row, k: masks.Lane16) -> Kind {
-  same_start = (a.x0[k] == b.x0[k]) & (a.y0[k] == b.y0[k])
-  same_end = (a.x1[k] == b.x1[k]) & (a.y1[k] == b.y1[k])
-  is_first = a.id[k] < b.id[k]
-  var kind = if same_start { pairs.left_end } else { 0 }
-  kind |= if same_end { pairs.right_end } else { 0 }
-  at_end_of_a = if is_first { pairs.right_end } else { pairs.left_end }
-  kind = if leads_to(a, b, k) { at_end_of_a } else { kind }
-  if leads_to(b, a, k) { at_end_of_a ^ pairs.both_ends } else { kind }
 }

@@ -17,7 +17,7 @@ import ./sweep { sweep }
 // These change how the work is divided, and never the answer. Tests make them tiny, so that a small
 // drawing is handled as a large one is.
 pub data Tuning {
-  strip_size: Size = 16384,  // A strip of this many pieces fits in a core's cache.
+  strip_size: Size = 12000,  // A strip of this many pieces fits in a core's cache.
   patience: Size = 32,       // A sweep may make this many comparisons for each piece.
 }
 

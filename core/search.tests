@@ -16,6 +16,12 @@ test "each pair is found once, however the plane is cut" (style: Style, seed: In
   expect_model_agrees(drawing(style, seed, 50))
 }
 
+test "each pair is found once when a sweep gives up partway" {
+  segments = drawing(each(Style.all), 1, 250)
+  found = list_intersections(segments, find_pairs(segments, Tuning { patience: 1 }))
+  expect model.all_common_of(found) == model.all_common(segments)
+}
+
 test "pairs that meet on a boundary are found once" {
   // Short strokes put a boundary at x = 10, where the others cross, touch and overlap.
   var segments = List.filled_by(21, x => Segment(i32(x), 50, i32(x), 51))
