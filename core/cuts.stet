@@ -1,7 +1,6 @@
 // Lists the points at which each segment has to be cut.
 
 import hint
-import parallel
 import sorted/numbers
 import ./batch { Blocks }
 import ./cut_keys { Key, Layout }
@@ -10,37 +9,41 @@ import ./geometry { Segment }
 import ./intersection { Intersection }
 import ./mentions { Mention, Mentions, lookahead, point_of }
 
-// The cut points of every segment in a drawing. Those of block b's kth segment are
-// `points[bounds[b][k]..bounds[b][k + 1]]`. A block's repeats leave a gap after it.
-pub type CutPoints {
-  pub readonly segment_count: Size,
-  blocks: Blocks,
-  points: List<ExactPoint>,
-  bounds: List<List<Int>>,
-}
+// The cut points of every segment in a drawing.
+pub type CutPoints { pub readonly segment_count: Size, blocks: Blocks, cuts: List<BlockCuts> }
+
+// The points of a block's kth segment are `points[bounds[k]..bounds[k + 1]]`.
+data BlockCuts { number: Int, points: List<ExactPoint> = [], bounds: List<Int> = [] }
 
 // Returns the cut points of the segment at this place in the list, in order from its start to its
 // end. Each is there once, however many segments meet there, and the segment's own ends never are.
 pub fn CutPoints.along(self, segment: Int) -> [ExactPoint] {
   require 0 <= segment < @segment_count
 
-  bounds = @bounds[@blocks.holding(u32(segment))]
+  block = @cuts[@blocks.holding(u32(segment))]
   k = Int(@blocks.place_of(u32(segment)))
-  @points[bounds[k]..bounds[k + 1]]
+  block.points[block.bounds[k]..block.bounds[k + 1]]
 }
 
 pub fn find_cut_points(segments: [Segment], found: [Intersection]) -> CutPoints {
   blocks = Blocks.of(segments.size)
   all = Mentions.of(segments, found, blocks)
   layout = Layout(blocks, found)
-  starts = all.bounds(blocks)
-  var points = List.filled(starts[blocks.count], exact.blank)
-  bounds = parallel.map_parts(edit points, starts, (k, edit part) => {
-    block = Block { segments: segments.chunk_up_to(k, 1 << blocks.bits), found, layout }
-    block.write(block.sorted_keys(all.of_block(k)), starts[k], edit part)
+  var cuts = heaviest_first(all.bounds(blocks)).map(number => BlockCuts { number })
+  cuts.threaded_each((_, edit each) => {
+    block = Block { segments: segments.chunk_up_to(each.number, 1 << blocks.bits), found, layout }
+    (each.points, each.bounds) = block.write(block.sorted_keys(all.of_block(each.number)))
   })
 
-  CutPoints { segment_count: segments.size, blocks, points, bounds }
+  cuts.sort_by(each => each.number)
+  CutPoints { segment_count: segments.size, blocks, cuts }
+}
+
+// Returns the order to work on the blocks in. A few long lines can have a large share of the cuts,
+// and if their block came last, the other threads would wait for it.
+fn heaviest_first(bounds: [Int]) -> List<Int> {
+  count = bounds.size - 1
+  List.filled_by(count, k => k).sorted_by(k => -max(bounds[k + 1] - bounds[k], bounds[count] / 100))
 }
 
 data Block { segments: [Segment], found: [Intersection], layout: Layout }
@@ -62,25 +65,25 @@ fn Block.sorted_keys(self, take keys: List<Mention>) -> List<Key> {
   keys
 }
 
-// Writes the keys' points without repeats, and returns each segment's bounds, counting from
-// `offset`.
-simd fn Block.write(self, keys: [Key], offset: Int, edit out: [ExactPoint]) -> List<Int> {
-  var bounds = List.filled(@segments.size + 1, offset), count = 0, at = 0
+// Returns the keys' points without repeats, and each segment's bounds among them.
+simd fn Block.write(self, keys: [Key]) -> (List<ExactPoint>, List<Int>) {
+  var points = List<ExactPoint>(), bounds = List.filled(@segments.size + 1, 0), at = 0
+  points.reserve_exact(keys.size)
   while at < keys.size {
     if keys.get(at + lookahead) is some(later) { mentions.prefetch(@found, @layout.mention(later)) }
     key = keys[at]
     if at == 0 or not @layout.is_tie(keys[at - 1], key) {
-      out[count] = @point(key)
-      (count, at) = (count + 1, at + 1)
-    } else if @point(key) == out[count - 1] {
+      points.push(@point(key))
+      at += 1
+    } else if @point(key) == points[points.size - 1] {
       at += 1
     } else {
       hint.cold_path()
-      (tied, written) = @write_tie(keys[at - 1..], edit out[count - 1..])
-      (count, at) = (count - 1 + written, at - 1 + tied)
+      points.pop()
+      at += @write_tie(keys[at - 1..], edit points) - 1
     }
 
-    bounds[@layout.place(key) + 1] = offset + count
+    bounds[@layout.place(key) + 1] = points.size
   }
 
   // A segment with no cuts ends where the one before it does.
@@ -90,12 +93,12 @@ simd fn Block.write(self, keys: [Key], offset: Int, edit out: [ExactPoint]) -> L
     bound = end
   }
 
-  bounds
+  if points.size < keys.size / 4 { points.shrink_to_fit() }
+  (points, bounds)
 }
 
-// Writes the points of the first keys, which tie, in their exact order. Returns how many keys and
-// how many different points there were.
-fn Block.write_tie(self, keys: [Key], edit out: [ExactPoint]) -> (Int, Int) {
+// Writes the points of the first keys, which tie, in their exact order. Returns how many keys tie.
+fn Block.write_tie(self, keys: [Key], edit out: List<ExactPoint>) -> Int {
   hint.no_inline()
   var tied = 1
   while tied < keys.size and @layout.is_tie(keys[tied - 1], keys[tied]) { tied += 1 }
@@ -104,8 +107,8 @@ fn Block.write_tie(self, keys: [Key], edit out: [ExactPoint]) -> (Int, Int) {
   var points = keys[..tied].map(key => @point(key))
   points.sort_with((a, b) => is_nearer(segment, a, b))
   points.dedup()
-  out[..points.size].copy_from(points)
-  (tied, points.size)
+  out.append(points)
+  tied
 }
 
 inline fn Block.point(self, key: Key) -> ExactPoint { point_of(@found, @layout.mention(key)) }

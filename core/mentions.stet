@@ -115,7 +115,8 @@ inline fn add_unless_end(
 }
 
 inline fn has_end(segment: Segment, point: Point) -> Bool {
-  (point == segment.start) | (point == segment.end)
+  (start, end) = (segment.start, segment.end)
+  Int((point.x ^ start.x) | (point.y ^ start.y)) * ((point.x ^ end.x) | (point.y ^ end.y)) == 0
 }
 
 pub fn Mentions.bounds(self, blocks: Blocks) -> List<Int> {

@@ -8,5 +8,8 @@ import ./strip { Strip }
 pub data Piece { segment: Segment, id: u32 }
 
 pub inline fn add_if_owned(strip: Strip, a: Piece, b: Piece, edit found: Pairs) {
-  if strip.owns(a.segment, b.segment) { found.add(a.id, b.id, pairs.other) }
+  if strip.owns(a.segment, b.segment) {
+    is_crossing = geometry.contact(a.segment, b.segment) is :cross(_)
+    found.add(a.id, b.id, if is_crossing { pairs.crossing } else { pairs.other })
+  }
 }
