@@ -46,16 +46,37 @@ inline fn put<T: Plain>(item: T, edit next: u32, edit sorted: [T]) {
 
 pub inline fn Batch.bucket(self, k: Int) -> [T] { @items[@bounds[k]..@bounds[k + 1]] }
 
-// Returns bucket k of every batch, one after another.
-pub fn collect<T: Plain>(batches: [Batch<T>], k: Int) -> List<T> {
-  var items = List<T>()
-  items.reserve_exact(batches.sum(batch => batch.bucket(k).size))
-  for at, batch in batches {
-    if batches.get(at + 4) is some(later) { later.bucket(k).prefetch(0) }
-    items.extend(batch.bucket(k))
+// Returns bucket k of every batch, one after another. `convert` is given each item's batch too.
+pub inline fn collect_as<T: Plain, U: Plain>(
+  batches: [Batch<T>],
+  k: Int,
+  convert: fn(Int, T) -> U,
+) -> List<U> {
+  // Each batch is somewhere else in memory, so everything is asked for well before it's needed.
+  for batch in batches { batch.bounds.prefetch(k + 1) }
+
+  var filled = List<(Int, [T])>(), total = 0
+  for number, batch in batches {
+    bucket = batch.bucket(k)
+    if not bucket.is_empty() { filled.push((number, bucket)) }
+    total += bucket.size
+  }
+
+  var items = List<U>()
+  items.reserve_exact(total)
+  for at, (number, bucket) in filled {
+    if filled.get(at + 8) is some((_, later)) {
+      for ahead in 0..min(later.size + 7, 128) by 8 { later.prefetch(ahead) }
+    }
+
+    for item in bucket { items.push(convert(number, item)) }
   }
 
   items
+}
+
+pub simd fn collect<T: Plain>(batches: [Batch<T>], k: Int) -> List<T> {
+  collect_as(batches, k, (_, item) => item)
 }
 
 // Returns where each bucket would start if all were collected in order, and where the last would

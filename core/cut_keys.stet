@@ -32,7 +32,7 @@ pub inline fn Layout.is_tie(self, key: Key, next: Key) -> Bool {
 }
 
 // Cuts are gathered from memory this many at a time, and then measured in vectors.
-const group_size = 128
+const group_size = 80
 
 // Each cut's coordinate and its segment's ends, along x, or along y if the segment is vertical.
 data Group {
@@ -66,7 +66,7 @@ pub fn Layout.make_keys(self, segments: [Segment], found: [Intersection], edit k
   }
 }
 
-fn Group.gather(
+simd fn Group.gather(
   edit self,
   segments: [Segment],
   found: [Intersection],

@@ -60,6 +60,11 @@ pub inline fn point_past(
   along: Int,
   denominator: Int,
 ) -> ExactPoint {
+  if denominator < 1 << 30 {
+    (x, y) = (start.x * denominator + step_x * along, start.y * denominator + step_y * along)
+    return ExactPoint { x, y, denominator }
+  }
+
   ExactPoint {
     x: i128(start.x) * denominator + i128(step_x) * along,
     y: i128(start.y) * denominator + i128(step_y) * along,

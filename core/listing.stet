@@ -7,7 +7,7 @@ import cpu/filters
 import cpu/simd512
 import ./exact
 import ./fractions as reducing { Fractions, capacity }
-import ./geometry { Segment, points_left, rightward }
+import ./geometry { Point, Segment, points_left, rightward }
 import ./intersection { Intersection, meeting }
 import ./pairs { Key, Kind, Pairs, lanes, id_of_second, kind_of, place_of_first }
 
@@ -37,11 +37,16 @@ inline fn Chunk.second(self, at: u32) -> u32 { id_of_second(@keys[at]) }
 
 // Writes an intersection for each key of the block that starts with segment `base`.
 fn describe(segments: [Segment], base: u32, keys: [Key], edit all: [Intersection]) {
-  var fractions = Fractions()
+  var fractions = Fractions(), ends = List<Point>()
   for k in 0..keys.size.ceil_div(chunk_size) {
     chunk = Chunk { segments, base, keys: keys.chunk_up_to(k, chunk_size) }
     edit out = all.chunk_up_to(k, chunk_size)
-    write_touches(chunk, select(chunk.keys, pairs.left_end, pairs.right_end), edit out)
+    touches = select(chunk.keys, pairs.left_end, pairs.right_end)
+    if ends.is_empty() and not touches.is_empty() {
+      ends = ends_of(segments[base..=base + place_of_first(keys[keys.size - 1])])
+    }
+
+    write_touches(chunk, ends, touches, edit out)
     write_copies(chunk, select(chunk.keys, pairs.both_ends, pairs.both_ends), edit out)
     for at in select(chunk.keys, pairs.other, pairs.other) { out[at] = work_out(chunk, at) }
     write_crossings(
@@ -80,20 +85,31 @@ simd fn select(keys: [Key], least: Kind, most: Kind) -> List<u32> {
   places
 }
 
-fn write_touches(chunk: Chunk, places: [u32], edit out: [Intersection]) {
+fn write_touches(chunk: Chunk, ends: [Point], places: [u32], edit out: [Intersection]) {
   require out.size == chunk.keys.size
 
   hint.no_inline()
   for at in places {
-    (first, second) = (chunk.first(at), chunk.second(at))
-    segment = chunk.segments[first]
-    is_start = points_left(segment) == (kind_of(chunk.keys[at]) == pairs.right_end)
+    key = chunk.keys[at]
+    point = ends[2 * place_of_first(key) + kind_of(key) - pairs.left_end]
     out[at] = Intersection {
-      first,
-      second,
-      meeting: :touch(if is_start { segment.start } else { segment.end }),
+      first: chunk.first(at),
+      second: chunk.second(at),
+      meeting: :touch(point),
     }
   }
+}
+
+// Returns each segment's left end and then its right.
+fn ends_of(segments: [Segment]) -> List<Point> {
+  hint.no_inline()
+  var ends = List.filled(2 * segments.size, Point { x: 0, y: 0 })
+  for k, segment in segments {
+    flip = Int(points_left(segment))
+    (ends[2 * k + flip], ends[2 * k + 1 - flip]) = (segment.start, segment.end)
+  }
+
+  ends
 }
 
 fn write_copies(chunk: Chunk, places: [u32], edit out: [Intersection]) {

@@ -61,7 +61,7 @@ fn batch_of(segments: [Segment], found: [Intersection], blocks: Blocks) -> Batch
   mentions.reserve_exact(2 * found.size)
   buckets.reserve_exact(2 * found.size)
   for at, each in found {
-    found.prefetch(at + 64)
+    found.prefetch(at + lookahead)
     if max(each.first, each.second) >= segments.size {
       panic("an intersection names a segment that isn't in the list")
     }
@@ -123,15 +123,10 @@ pub fn Mentions.bounds(self, blocks: Blocks) -> List<Int> {
   batch.collected_bounds(@batches, blocks.count)
 }
 
-pub fn Mentions.of_block(self, block: Int) -> List<Mention> {
-  hint.no_inline()
-  var all = List<Mention>()
-  all.reserve_exact(@batches.sum(batch => batch.bucket(block).size))
-  for k, batch in @batches {
-    if @batches.get(k + 4) is some(later) { later.bucket(block).prefetch(0) }
-    start = (k * batch_size) << flag_bits
-    for mention in batch.bucket(block) { all.push(start | mention) }
-  }
-
-  all
+pub simd fn Mentions.of_block(self, block: Int) -> List<Mention> {
+  batch.collect_as(
+    @batches,
+    block,
+    (number, mention) => (number * (batch_size << flag_bits)) | mention,
+  )
 }
