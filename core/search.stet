@@ -18,7 +18,7 @@ import ./sweep { sweep }
 // drawing is handled as a large one is.
 pub data Tuning {
   strip_size: Size = 12000,  // A strip of this many pieces fits in a core's cache.
-  patience: Size = 32,       // A sweep may make this many comparisons for each piece.
+  patience: Size = 16,       // A sweep may make this many comparisons for each piece.
 }
 
 // Finds each pair once.

@@ -7,6 +7,7 @@
 // intersections" (1995).
 
 import parallel
+import ./gaps
 import ./geometry { Point, Segment }
 import ./height { Height, compare, compare_line, height_at }
 import ./pairs { Pairs }
@@ -34,10 +35,11 @@ pub fn remove_stairs(strip: Strip, edit pieces: List<Piece>, edit found: Pairs) 
     }
   }
 
+  is_clear = gaps.clear_of_stairs(strip, stairs, pieces)
   var kept = 0
   for at in 0..pieces.size {
     if is_stair[at] { continue }
-    meet_stairs(strip, stairs, pieces[at], edit found)
+    if not is_clear[at] { meet_stairs(strip, stairs, pieces[at], edit found) }
     pieces[kept] = pieces[at]
     kept += 1
   }

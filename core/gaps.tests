@@ -1,0 +1,18 @@
+fn pieces_of(segments: [Segment]) -> List<Piece> {
+  segments.map(segment => Piece { segment, id: 0 })
+}
+
+test "a piece is clear only if it keeps away from the stairs within the strip" {
+  stairs = pieces_of([Segment(-5, -5, 15, 15), Segment(0, 10, 10, 20), Segment(0, 30, 10, 20)])
+  (segment, is_clear) = each(
+    (Segment(2, 3, 8, 17), true),
+    (Segment(5, -9, 5, 4), true),
+    (Segment(0, 40, 10, 21), true),
+    (Segment(5, 12, 15, 12), true),  // This crosses the first stair, but beyond the strip.
+    (Segment(2, 3, 8, 18), false),
+    (Segment(5, -9, 5, 5), false),
+    (Segment(1, 40, 2, 0), false),
+  )
+
+  expect clear_of_stairs(Strip { left: 0, right: 10 }, stairs, pieces_of([segment])) == [is_clear]
+}
