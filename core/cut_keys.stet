@@ -49,11 +49,11 @@ data Wide { high: [Int; group_size] = [0; group_size], low: [Int; group_size] = 
 const low_bits = 48
 
 inline fn Wide.put(edit self, k: Int, n: i128) {
-  (@high[k], @low[k]) = (Int.wrap(n >> low_bits), Int.wrap(n))
+  (@high[k], @low[k]) = (Int(n >> low_bits), Int(n & ((1 << low_bits) - 1)))
 }
 
 inline fn Wide.rounded(self, k: Int) -> F64 {
-  F64(@high[k]).mul_add(F64(1 << low_bits), F64(@low[k] & ((1 << low_bits) - 1)))
+  F64(@high[k]).mul_add(F64(1 << low_bits), F64(@low[k]))
 }
 
 // Turns mentions into keys. `segments` is the block that they cut.

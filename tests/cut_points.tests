@@ -1,4 +1,5 @@
 import crossings { Segment, cut_points, intersections }
+import random
 import ./drawings { Style, drawing }
 import ./model
 
@@ -55,5 +56,28 @@ test "each segment of a long list gets its own cuts" {
   expect cuts.along(0).map(model.place_of) == List.filled_by(2500, k => (i128(k), i128(0), i128(1)))
   for k in 0..2500 {
     expect cuts.along(k + 1).map(model.place_of) == [(i128(k), 0, 1)]
+  }
+}
+
+test "cuts that are a step or less apart are in order, far from the origin" (seed: Int) {
+  var rng = random.new(seed)
+  x = i32(rng.between(1 << 30, (1 << 31) - 3))
+  across = List.filled_by(12, _ => {
+    Segment(x, -i32(rng.between(1, 3)), x + 1, i32(rng.between(1, 1 << rng.between(14, 24))))
+  })
+
+  for cut in [Segment(x, 0, x + 1, 0), Segment(x + 2, 0, -x, 0)] {
+    segments = [cut] + across
+    cuts = cut_points(segments, intersections(segments))
+    expect cuts.along(0).map(model.place_of) == model.cut_places(cut, segments)
+  }
+}
+
+test "the intersections may be given in any order, and more than once" {
+  segments = drawing(each(Style.all), 1, 25)
+  found = intersections(segments)
+  cuts = cut_points(segments, found.reversed() + found)
+  for k, segment in segments {
+    expect cuts.along(k).map(model.place_of) == model.cut_places(segment, segments)
   }
 }
