@@ -1,16 +1,12 @@
 // Sorts things into numbered buckets on several threads. Each thread sorts batches of its own, so
 // nothing is shared, and a bucket is then collected from all of the batches.
 
-import hint
-
 // Bucket k is `items[bounds[k]..bounds[k + 1]]`.
 pub type Batch<T: Plain> { items: List<T>, bounds: List<u32> }
 
 // Puts each item in the bucket that's at the same place in `buckets`. They keep their order there.
 pub fn Batch.of(items: [T], buckets: [u16], bucket_count: Size) -> Batch<T> {
   require items.size == buckets.size
-
-  hint.no_inline()
 
   // Neighbors are often in one bucket, and would each wait for the last one's count to be stored.
   // So the four quarters of the batch take turns, and have their own counts.

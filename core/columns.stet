@@ -1,6 +1,5 @@
 // Narrow columns of the plane, in which similar numbers of segments start.
 
-import hint
 import ./geometry { Segment }
 import ./strip { Edge, whole_plane }
 
@@ -43,7 +42,6 @@ pub inline fn Columns.holding(self, x: i32) -> u16 {
   next = guess + u16(x >= @rights[guess])
   if x < @rights[next] { return next }
 
-  hint.cold_path()
   u16(@rights.partition_point(right => right <= x))
 }
 

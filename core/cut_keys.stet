@@ -1,6 +1,5 @@
 // Turns a block's cuts into numbers that sort them by segment, and nearly in order along each.
 
-import hint
 import cpu/simd512
 import ./batch { Blocks }
 import ./geometry { Segment }
@@ -73,7 +72,6 @@ simd fn Group.gather(
   blocks: Blocks,
   rest: [Mention],
 ) {
-  hint.no_inline()
   for k in 0..min(rest.size, group_size) {
     if rest.get(k + lookahead) is some(later) { mentions.prefetch(found, later) }
     place = blocks.place_of(id_of(found, rest[k]))

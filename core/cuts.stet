@@ -1,6 +1,5 @@
 // Lists the points at which each segment has to be cut.
 
-import hint
 import sorted/numbers
 import ./batch { Blocks }
 import ./cut_keys { Key, Layout }
@@ -78,7 +77,6 @@ simd fn Block.write(self, keys: [Key]) -> (List<ExactPoint>, List<Int>) {
     } else if @point(key) == points[points.size - 1] {
       at += 1
     } else {
-      hint.cold_path()
       points.pop()
       at += @write_tie(keys[at - 1..], edit points) - 1
     }
@@ -99,7 +97,6 @@ simd fn Block.write(self, keys: [Key]) -> (List<ExactPoint>, List<Int>) {
 
 // Writes the points of the first keys, which tie, in their exact order. Returns how many keys tie.
 fn Block.write_tie(self, keys: [Key], edit out: List<ExactPoint>) -> Int {
-  hint.no_inline()
   var tied = 1
   while tied < keys.size and @layout.is_tie(keys[tied - 1], keys[tied]) { tied += 1 }
 

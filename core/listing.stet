@@ -1,6 +1,5 @@
 // Turns the pairs that the search found into the list that callers get.
 
-import hint
 import masks
 import parallel
 import cpu/filters
@@ -88,7 +87,6 @@ simd fn select(keys: [Key], least: Kind, most: Kind) -> List<u32> {
 fn write_touches(chunk: Chunk, ends: [Point], places: [u32], edit out: [Intersection]) {
   require out.size == chunk.keys.size
 
-  hint.no_inline()
   for at in places {
     key = chunk.keys[at]
     point = ends[2 * place_of_first(key) + kind_of(key) - pairs.left_end]
@@ -102,7 +100,6 @@ fn write_touches(chunk: Chunk, ends: [Point], places: [u32], edit out: [Intersec
 
 // Returns each segment's left end and then its right.
 fn ends_of(segments: [Segment]) -> List<Point> {
-  hint.no_inline()
   var ends = List.filled(2 * segments.size, Point { x: 0, y: 0 })
   for k, segment in segments {
     flip = Int(points_left(segment))
@@ -127,7 +124,6 @@ fn write_crossings(
 ) {
   require out.size == chunk.keys.size
 
-  hint.no_inline()
   for at in places { chunk.segments.prefetch(chunk.second(at)) }
   for group in places.chunks(capacity) {
     for slot, at in group {
@@ -148,7 +144,6 @@ fn write_crossings(
 
 // This is the slow way, which suits any pair.
 fn work_out(chunk: Chunk, at: u32) -> Intersection {
-  hint.no_inline()
   (first, second) = (chunk.first(at), chunk.second(at))
   found = meeting(chunk.segments[first], chunk.segments[second])
     else panic("the search only finds pairs that meet")

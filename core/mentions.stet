@@ -1,6 +1,5 @@
 // Finds which intersections cut which segments.
 
-import hint
 import parallel
 import ./batch { Batch, Blocks }
 import ./exact { ExactPoint }
@@ -56,7 +55,6 @@ pub fn Mentions.of(segments: [Segment], found: [Intersection], blocks: Blocks) -
 fn batch_of(segments: [Segment], found: [Intersection], blocks: Blocks) -> Batch<u32> {
   require found.size <= batch_size
 
-  hint.no_inline()
   var mentions = List<u32>(), buckets = List<u16>()
   mentions.reserve_exact(2 * found.size)
   buckets.reserve_exact(2 * found.size)
@@ -102,13 +100,11 @@ inline fn add_unless_end(
   edit buckets: List<u16>,
 ) {
   if not has_end(segments[each.first], point) {
-    hint.cold_path()
     mentions.push(mention)
     buckets.push(blocks.holding(each.first))
   }
 
   if not has_end(segments[each.second], point) {
-    hint.cold_path()
     mentions.push(mention | cuts_second)
     buckets.push(blocks.holding(each.second))
   }

@@ -1,6 +1,5 @@
 // Collects the pairs of segments that meet, in any order, and gives them back sorted.
 
-import hint
 import cpu/filters { append_selected_u32 }
 import cpu/simd512
 import sorted/numbers
@@ -59,10 +58,7 @@ pub inline fn Pairs.add_lanes(
   kinds: [Kind; lanes],
   chosen: u16,
 ) {
-  if @waiting + lanes > @ids.size {
-    hint.cold_path()
-    @make_room()
-  }
+  if @waiting + lanes > @ids.size { @make_room() }
 
   _ = append_selected_u32(ids, chosen, edit @ids, @waiting)
   _ = append_selected_u32(other_ids, chosen, edit @other_ids, @waiting)

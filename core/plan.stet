@@ -4,7 +4,6 @@
 // A sample of the segments proposes narrow columns. Neighboring columns are then joined wherever
 // the edge between them would cut too many segments, since each one that's cut is handled twice.
 
-import hint
 import parallel
 import ./batch { Batch }
 import ./columns { Columns }
@@ -106,7 +105,6 @@ fn join_columns(columns: Columns, surveys: [Survey]) -> (List<Strip>, List<Int>)
 }
 
 fn entering_batch(cut: [Reach], strip_of_column: [u16], strip_count: Size) -> Batch<u32> {
-  hint.no_inline()
   var ids = List<u32>(), strips = List<u16>()
   for reach in cut {
     for k in strip_of_column[reach.first] + 1..=strip_of_column[reach.last] {

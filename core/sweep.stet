@@ -1,6 +1,5 @@
 // Sweeps a strip's pieces from bottom to top, and tests each against those that start beside it.
 
-import hint
 import masks
 import cpu/simd512
 import ./pairs { Pairs, lanes }
@@ -120,7 +119,6 @@ inline fn follow_up(
     verdicts = row.judge(a, b, note.estimate, first_x, last_x)
     found.add_lanes(a.id, b.id, verdicts.kinds(), verdicts.met)
     if verdicts.unsure != 0 {
-      hint.cold_path()
       settle(strip, sorted, note, stride, verdicts.unsure, edit found)
       waste += 2 * verdicts.unsure.count_ones()
     }
@@ -132,7 +130,6 @@ inline fn follow_up(
 
 // Tests a note's doubtful lanes exactly.
 fn settle(strip: Strip, sorted: Table, note: Note, stride: Stride, unsure: u16, edit found: Pairs) {
-  hint.no_inline()
   var left = u64(unsure)
   while left != 0 {
     k = masks.first_set_bit(left)
