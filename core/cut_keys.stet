@@ -42,17 +42,15 @@ data Group {
   denominators: Wide = Wide {},
 }
 
-// i128s in two parts each, since a vector can't hold one.
-data Wide { high: [Int; group_size] = [0; group_size], low: [Int; group_size] = [0; group_size] }
+// i128s in two halves each, since a vector can't hold one.
+data Wide { high: [Int; group_size] = [0; group_size], low: [u64; group_size] = [0; group_size] }
 
-const low_bits = 48
+inline fn Wide.put(edit self, k: Int, n: i128) { (@high[k], @low[k]) = (Int(n >> 64), u64.wrap(n)) }
 
-inline fn Wide.put(edit self, k: Int, n: i128) {
-  (@high[k], @low[k]) = (Int(n >> low_bits), Int(n & ((1 << low_bits) - 1)))
-}
-
+// Adding 32 bits at a time keeps a small negative number exact, though its low half is huge.
 inline fn Wide.rounded(self, k: Int) -> F64 {
-  F64(@high[k]).mul_add(F64(1 << low_bits), F64(@low[k]))
+  upper = F64(@high[k]).mul_add(F64(1 << 32), F64(u32(@low[k] >> 32)))
+  upper.mul_add(F64(1 << 32), F64(u32.wrap(@low[k])))
 }
 
 // Turns mentions into keys. `segments` is the block that they cut.

@@ -48,12 +48,8 @@ fn describe(segments: [Segment], base: u32, keys: [Key], edit all: [Intersection
     write_touches(chunk, ends, touches, edit out)
     write_copies(chunk, select(chunk.keys, pairs.both_ends, pairs.both_ends), edit out)
     for at in select(chunk.keys, pairs.other, pairs.other) { out[at] = work_out(chunk, at) }
-    write_crossings(
-      chunk,
-      select(chunk.keys, pairs.crossing, pairs.crossing),
-      edit fractions,
-      edit out,
-    )
+    crossings = select(chunk.keys, pairs.crossing, pairs.crossing)
+    write_crossings(chunk, crossings, edit fractions, edit out)
   }
 }
 

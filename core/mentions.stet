@@ -55,9 +55,9 @@ pub fn Mentions.of(segments: [Segment], found: [Intersection], blocks: Blocks) -
 fn batch_of(segments: [Segment], found: [Intersection], blocks: Blocks) -> Batch<u32> {
   require found.size <= batch_size
 
-  var mentions = List<u32>(), buckets = List<u16>()
-  mentions.reserve_exact(2 * found.size)
-  buckets.reserve_exact(2 * found.size)
+  var cuts = Unsorted { blocks }
+  cuts.mentions.reserve_exact(2 * found.size)
+  cuts.buckets.reserve_exact(2 * found.size)
   for at, each in found {
     found.prefetch(at + lookahead)
     if max(each.first, each.second) >= segments.size {
@@ -67,62 +67,51 @@ fn batch_of(segments: [Segment], found: [Intersection], blocks: Blocks) -> Batch
     mention = u32(at << flag_bits)
     match each.meeting {
       :cross(_) => {
-        mentions.extend([mention, mention | cuts_second])
-        buckets.extend([blocks.holding(each.first), blocks.holding(each.second)])
+        cuts.add(each.first, mention)
+        cuts.add(each.second, mention | cuts_second)
       }
-      :touch(point) =>
-        add_unless_end(segments, blocks, each, point, mention, edit mentions, edit buckets)
+      :touch(point) => cuts.add_unless_end(segments, each, point, mention)
       :overlap(stretch) => {
-        add_unless_end(segments, blocks, each, stretch.start, mention, edit mentions, edit buckets)
-        add_unless_end(
-          segments,
-          blocks,
-          each,
-          stretch.end,
-          mention | at_overlap_end,
-          edit mentions,
-          edit buckets,
-        )
+        cuts.add_unless_end(segments, each, stretch.start, mention)
+        cuts.add_unless_end(segments, each, stretch.end, mention | at_overlap_end)
       }
     }
   }
 
-  Batch.of(mentions, buckets, blocks.count)
+  Batch.of(cuts.mentions, cuts.buckets, blocks.count)
 }
 
-inline fn add_unless_end(
+// A batch's mentions, and the block of the segment that each one cuts.
+data Unsorted { blocks: Blocks, mentions: List<u32> = [], buckets: List<u16> = [] }
+
+inline fn Unsorted.add(edit self, id: u32, mention: u32) {
+  @mentions.push(mention)
+  @buckets.push(@blocks.holding(id))
+}
+
+inline fn Unsorted.add_unless_end(
+  edit self,
   segments: [Segment],
-  blocks: Blocks,
   each: Intersection,
   point: Point,
   mention: u32,
-  edit mentions: List<u32>,
-  edit buckets: List<u16>,
 ) {
-  if not has_end(segments[each.first], point) {
-    mentions.push(mention)
-    buckets.push(blocks.holding(each.first))
-  }
-
-  if not has_end(segments[each.second], point) {
-    mentions.push(mention | cuts_second)
-    buckets.push(blocks.holding(each.second))
-  }
+  if not has_end(segments[each.first], point) { @add(each.first, mention) }
+  if not has_end(segments[each.second], point) { @add(each.second, mention | cuts_second) }
 }
 
+// A factor is zero if the point is that end. Which end it is would be hard to predict.
 inline fn has_end(segment: Segment, point: Point) -> Bool {
   (start, end) = (segment.start, segment.end)
   Int((point.x ^ start.x) | (point.y ^ start.y)) * ((point.x ^ end.x) | (point.y ^ end.y)) == 0
 }
 
+// Returns how many mentions come before each block's, and then how many there are in all.
 pub fn Mentions.bounds(self, blocks: Blocks) -> List<Int> {
   batch.collected_bounds(@batches, blocks.count)
 }
 
 pub simd fn Mentions.of_block(self, block: Int) -> List<Mention> {
-  batch.collect_as(
-    @batches,
-    block,
-    (number, mention) => (number * (batch_size << flag_bits)) | mention,
-  )
+  per_batch = batch_size << flag_bits
+  batch.collect_as(@batches, block, (number, mention) => (number * per_batch) | mention)
 }

@@ -52,7 +52,8 @@ pub fn Plan.ids_in(self, k: Int) -> List<u32> {
 // A segment that reaches from one column to a later one.
 data Reach { id: u32, first: u16, last: u16 }
 
-// Which column each of some segments starts in, and which of them an edge cuts.
+// Which column each of some segments starts in, and which of them an edge cuts. `changes` says how
+// many more are cut by each column's right edge than by its left.
 data Survey { starting: Batch<u32>, cut: List<Reach>, changes: List<i32> }
 
 simd fn Survey.of(segments: [Segment], first_id: Int, columns: Columns) -> Survey {

@@ -18,7 +18,7 @@ import ./sweep { sweep }
 // drawing is handled as a large one is.
 pub data Tuning {
   strip_size: Size = 12000,  // A strip of this many pieces fits in a core's cache.
-  patience: Size = 16,       // A sweep may make this many comparisons for each piece.
+  patience: Size = 16,       // A sweep may make this many fruitless comparisons for each piece.
 }
 
 // Finds each pair once.
@@ -26,8 +26,8 @@ pub fn find_pairs(segments: [Segment], tuning: Tuning = Tuning {}) -> Pairs {
   plan = Plan(segments, tuning.strip_size)
   blocks = Blocks.of(segments.size)
   found_in_strips = parallel.filled_by(plan.strips.size, k => {
-    strip = plan.strips[k]
-    search_strip(strip, gather(segments, plan.ids_in(k)), blocks, tuning.patience).finish()
+    pieces = gather(segments, plan.ids_in(k))
+    search_strip(plan.strips[k], pieces, blocks, tuning.patience).finish()
   })
 
   var found = Pairs(blocks)
@@ -49,7 +49,7 @@ fn search_strip(strip: Strip, take pieces: List<Piece>, blocks: Blocks, patience
   if pieces.is_empty() { return found }
 
   middle = median_end(strip, pieces) else {
-    // This leaves pieces on one vertical line, whose boxes overlap only if they really meet.
+    // This leaves pieces on one vertical line, whose boxes overlap only if they meet or nearly do.
     stairs.remove_spanning(strip, edit pieces, edit found)
     sweep(strip, edit pieces, none, edit found)
     return found
