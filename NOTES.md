@@ -4,10 +4,11 @@
 - **How wide is an "integer endpoint"?** SPEC.md doesn't say. A coordinate is any `i32`, which holds the globe to about a centimeter, and lets every crossing be a fraction of `i128`s. Wider coordinates would need big integers in the results.
 - **Is a shared endpoint a touch?** It's taken to be, so each joint of a polyline is reported. The package isn't told which segments are neighbors.
 - **Is a segment's own end a cut point?** It's taken not to be, since cutting there would leave a piece of no length.
+- **May "exact arithmetic" use floats where they can't change an answer?** It's taken to. A float's sign is used only beyond a bound on its rounding, and anything closer is worked out in integers.
 
 ## Rules that must always hold
 1. Every two segments that have a point in common are reported exactly once, even when they meet on a strip's boundary, and no others are.
-2. Crossing, touching and overlapping are told apart without rounding, however near the miss and however large the coordinates.
+2. Crossing, touching and overlapping are told apart exactly, never by a result that rounding could have changed, however near the miss and however large the coordinates.
 3. A point that's reported lies exactly on both segments.
 4. The list and its order are the same at any thread count.
 5. A segment's cut points are all the places inside it where it's crossed or touched, or where an overlap begins or ends. Each is listed once, in order from its start to its end.
