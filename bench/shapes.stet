@@ -16,6 +16,9 @@ pub type Shape =
   | grid  // Every horizontal line crosses every vertical one.
   | tangle  // Long random lines, of which about a quarter of the pairs cross.
   | star  // Every line passes through one point.
+  | steep  // Parallel lines that are too long and close for floats to tell apart, in one column.
+  | shallow  // The same, turned on its side.
+  | leaning  // Such lines side by side, which lean too far for a strip to part them.
 
 pub fn draw(shape: Shape, size: Size) -> List<Segment> {
   var rng = random.new(1)
@@ -47,6 +50,9 @@ pub fn draw(shape: Shape, size: Size) -> List<Segment> {
       line(rng.below(1 << 20), rng.below(1 << 20), rng.below(1 << 20), rng.below(1 << 20))
     })
     :star => List.filled_by(size, k => line(-k, k - size, k + 1, size - k + 1))
+    :steep => List.filled_by(size, k => line(0, k, 1, k + 1_000_000_000))
+    :shallow => List.filled_by(size, k => line(k, 0, k + 1_000_000_000, 1))
+    :leaning => List.filled_by(size, k => line(k, 0, k + 100_000_000, 1_000_000_000))
   }
 }
 

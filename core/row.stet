@@ -6,6 +6,7 @@
 
 import masks { bitmask_x16 }
 import ./pairs { Kind, lanes }
+import ./strip { Strip }
 
 // A piece in each lane. Its whole segment runs right from (x0, y0) to (x1, y1).
 pub data Row {
@@ -91,9 +92,9 @@ pub inline fn Verdicts.kinds(self) -> [Kind; lanes] {
   kinds
 }
 
-// Settles the near pairs that cross or have an end in common. The strip's whole x coordinates run
-// from `first_x` to `last_x`.
-pub inline fn judge(a: Row, b: Row, estimated: Estimate, first_x: i32, last_x: i32) -> Verdicts {
+// Settles the near pairs that cross or have an end in common.
+pub inline fn judge(a: Row, b: Row, estimated: Estimate, strip: Strip) -> Verdicts {
+  (first_x, last_x) = (i32(strip.left), i32(strip.right - 1))
   (near, angled) = (estimated.near, estimated.angled)
   crossing = near & estimated.crossing
   if near == crossing { return Verdicts { met: crossing } }

@@ -17,16 +17,14 @@ pub fn sweep(strip: Strip, edit pieces: List<Piece>, patience: Size?, edit found
   head_start = sorted.size / 16 + 1  // This lets it get through a small knot.
   var notes = Notes {}, finished = 0, waste = 0
   while finished < sorted.size {
-    allowance = if patience is some(each) {
-      each * (finished + head_start) - waste
-    } else {
-      notes_size
-    }
-
+    allowance = patience.map(each => each * (finished + head_start) - waste) else Int.max_value()
     if allowance <= 0 { break }
 
-    finished = notes.compare(sorted, finished, min(allowance, notes_size))
+    compared = notes.compare(sorted, finished, allowance)
+    if notes.has_more_doubts_than(allowance / exact_cost, strip, sorted) { break }
+
     waste += notes.report(strip, sorted, edit found)
+    finished = compared
   }
 
   pieces = List.filled_by(sorted.size - finished, at => sorted.piece(finished + at))
@@ -47,47 +45,76 @@ const notes_size = 512
 // The pieces of a group go on side by side while this many of them have more to be compared with.
 const least_abreast = 9
 
-// Compares groups of sixteen pieces, from `start` on, with the later ones that they reach. It stops
-// after the group that makes enough notes, and returns where.
-simd fn Notes.compare(edit self, sorted: Table, start: Size, enough: Int) -> Size {
+// An exact test of one pair takes about as long as this many comparisons of two rows.
+const exact_cost = 2
+
+// Compares the pieces from `start` on with the later ones that they reach. It stops once it has
+// enough notes to follow up, and returns the first piece that it hasn't finished.
+simd fn Notes.compare(edit self, sorted: Table, start: Size, allowance: Int) -> Size {
   require sorted.size <= 1 << 32
 
   simd512.enable()
-  for first in start..sorted.size by lanes {
-    if @abreast.size + @single.size >= enough { return first }
 
-    // Each is compared with the piece after it, then with the one after that, and so on.
-    group = sorted.row(first, 1)
-    var next = first + 1, reaching: u64 = 0
-    while next < sorted.size {
-      others = sorted.row(next, 1)
-      reaching = masks.bitmask_x16(k => others.low[k] <= group.high[k])
-      if reaching.count_ones() < least_abreast { break }
-      @abreast.push(Note {
-        at: u32(first),
-        other: u32(next),
-        estimate: row.estimate(group, others),
-      })
-
-      next += 1
-    }
-
-    // The taller ones then finish singly, against sixteen others at a time.
-    while reaching != 0 {
-      at = first + masks.first_set_bit(reaching)
-      tall = sorted.row(at, 0)
-      var other = at + next - first
-      while sorted.reaches(at, other) {
-        estimate = row.estimate(tall, sorted.row(other, 1))
-        @single.push(Note { at: u32(at), other: u32(other), estimate })
-        other += lanes
-      }
-
-      reaching = masks.clear_first_set_bit(reaching)
+  // A sweep can't give up partway through a group. So if a group reaches far enough to waste the
+  // whole allowance, its pieces go one at a time.
+  too_far = max(allowance / (exact_cost * lanes), lanes)
+  var first = start
+  while first < sorted.size and @abreast.size + @single.size < min(allowance, notes_size) {
+    if first + too_far < sorted.size and sorted.lanes_reaching(first, first + too_far) != 0 {
+      @compare_one(sorted, first, first + 1)
+      first += 1
+    } else {
+      @compare_group(sorted, first)
+      first += lanes
     }
   }
 
-  sorted.size
+  min(first, sorted.size)
+}
+
+// Compares each of sixteen pieces with the piece after it, then with the one after that, and so on.
+inline fn Notes.compare_group(edit self, sorted: Table, first: Size) {
+  group = sorted.row(first, 1)
+  var next = first + 1, reaching: u64 = 0
+  while next < sorted.size {
+    reaching = sorted.lanes_reaching(first, next)
+    if reaching.count_ones() < least_abreast { break }
+    estimate = row.estimate(group, sorted.row(next, 1))
+    @abreast.push(Note { at: u32(first), other: u32(next), estimate })
+    next += 1
+  }
+
+  // The taller ones then finish singly.
+  while reaching != 0 {
+    at = first + masks.first_set_bit(reaching)
+    @compare_one(sorted, at, at + next - first)
+    reaching = masks.clear_first_set_bit(reaching)
+  }
+}
+
+// Compares one piece with those that it reaches from `from` on, sixteen at a time.
+inline fn Notes.compare_one(edit self, sorted: Table, at: Size, from: Size) {
+  tall = sorted.row(at, 0)
+  var other = from
+  while sorted.reaches(at, other) {
+    estimate = row.estimate(tall, sorted.row(other, 1))
+    @single.push(Note { at: u32(at), other: u32(other), estimate })
+    other += lanes
+  }
+}
+
+// One piece can leave a whole strip in doubt, and then it's quicker to give up than to finish it.
+simd fn Notes.has_more_doubts_than(self, limit: Int, strip: Strip, sorted: Table) -> Bool {
+  simd512.enable()
+  if @single.size * lanes <= limit { return false }
+
+  var doubts = 0
+  for note in @single {
+    (a, b) = (sorted.row(note.at, 0), sorted.row(note.other, 1))
+    doubts += row.judge(a, b, note.estimate, strip).unsure.count_ones()
+  }
+
+  doubts > limit
 }
 
 // Adds the noted pairs that the strip owns to `found`, and clears the notes. Returns how much of
@@ -112,15 +139,14 @@ inline fn follow_up(
     kept += Int(note.estimate.near != 0)
   }
 
-  (first_x, last_x) = (i32(strip.left), i32(strip.right - 1))
   var waste = notes.size - kept
   for note in notes[..kept] {
     (a, b) = (sorted.row(note.at, stride), sorted.row(note.other, 1))
-    verdicts = row.judge(a, b, note.estimate, first_x, last_x)
+    verdicts = row.judge(a, b, note.estimate, strip)
     found.add_lanes(a.id, b.id, verdicts.kinds(), verdicts.met)
     if verdicts.unsure != 0 {
       settle(strip, sorted, note, stride, verdicts.unsure, edit found)
-      waste += 2 * verdicts.unsure.count_ones()
+      waste += exact_cost * verdicts.unsure.count_ones()
     }
   }
 

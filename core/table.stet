@@ -1,5 +1,6 @@
 // A strip's pieces, laid out for the sweep.
 
+import masks
 import cpu/simd512
 import sorted/numbers
 import ./geometry { Segment }
@@ -136,4 +137,10 @@ inline fn load<T: Plain>(items: [T], at: Size, stride: Stride) -> [T; lanes] {
 // Whether a later piece starts no higher than piece `at` ends.
 pub inline fn Table.reaches(self, at: Size, later: Size) -> Bool {
   later < @size and @low[later] <= @high[at]
+}
+
+// Has bit k set if piece `later + k` starts no higher than piece `at + k` ends.
+pub inline fn Table.lanes_reaching(self, at: Size, later: Size) -> u16 {
+  (high, low) = (load(@high, at, 1), load(@low, later, 1))
+  masks.bitmask_x16(k => low[k] <= high[k])
 }

@@ -30,6 +30,9 @@ check roads 2000000 7329586b3cdc221a cd5d27f8dc02468d
 check hatching 1000000 20266a09f254fdca da430dd5e6b2f603
 check rings 1000000 4597eb697eba01a2 0000000000000000 "0 crossings, 1000000 touches, 0 overlaps"
 check fan 1000000 be252deeb1066de7 ba7bb2c79d7d05f0
+for shape in steep shallow leaning; do
+  check $shape 1000000 0000000000000000 0000000000000000 "0 crossings, 0 touches, 0 overlaps"
+done
 check tangle 3000 af06d4bc337195ca 71a94776cf10bd62
 check grid 2000 a00397fbd244ec25 e9867ae05b8949f9 "1000000 crossings, 0 touches, 0 overlaps"
 check star 1000 c7c6c6d27ba1666d 0ae91c125968ab05 "499500 crossings, 0 touches, 0 overlaps"
