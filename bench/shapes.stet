@@ -19,6 +19,8 @@ pub type Shape =
   | steep  // Parallel lines that are too long and close for floats to tell apart, in one column.
   | shallow  // The same, turned on its side.
   | leaning  // Such lines side by side, which lean too far for a strip to part them.
+  // Long lines that overlap or are copies, beside a row of dashes that makes many strips.
+  | bundles
 
 pub fn draw(shape: Shape, size: Size) -> List<Segment> {
   var rng = random.new(1)
@@ -53,6 +55,11 @@ pub fn draw(shape: Shape, size: Size) -> List<Segment> {
     :steep => List.filled_by(size, k => line(0, k, 1, k + 1_000_000_000))
     :shallow => List.filled_by(size, k => line(k, 0, k + 1_000_000_000, 1))
     :leaning => List.filled_by(size, k => line(k, 0, k + 100_000_000, 1_000_000_000))
+    :bundles => List.filled_by(size, k => match k / size.isqrt() {
+      0 => line(-k, 0, size + k, 0)
+      1 => line(0, 1, size, 1)
+      else => line(k, 2 + k, k + 1, 2 + k)
+    })
   }
 }
 

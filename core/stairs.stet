@@ -25,16 +25,9 @@ pub fn remove_stairs(strip: Strip, edit pieces: List<Piece>, edit found: Pairs) 
 
   stairs = spans.map(span => pieces[span.at])
   var is_stair = List.filled(pieces.size, false)
-  for i, span in spans {
-    is_stair[span.at] = true
+  for span in spans { is_stair[span.at] = true }
 
-    // Two stairs can only meet within the strip by lying along each other.
-    for j in i + 1..spans.size {
-      if compare(spans[j].left, span.left) != 0 { break }
-      add_if_owned(strip, stairs[i], stairs[j], edit found)
-    }
-  }
-
+  add_overlaps(strip, stairs, spans, edit found)
   is_clear = gaps.clear_of_stairs(strip, stairs, pieces)
   var kept = 0
   for at in 0..pieces.size {
@@ -45,6 +38,26 @@ pub fn remove_stairs(strip: Strip, edit pieces: List<Piece>, edit found: Pairs) 
   }
 
   pieces.truncate(kept)
+}
+
+// Two stairs can only meet within the strip by lying along each other, and it owns them only if one
+// starts on its left edge. Trying the others would repeat the work in every strip that they span.
+fn add_overlaps(strip: Strip, stairs: [Piece], spans: [Span], edit found: Pairs) {
+  for i, stair in stairs {
+    if stair.segment.start.x < strip.left { continue }
+
+    for j in i + 1..spans.size {
+      if compare(spans[j].left, spans[i].left) != 0 { break }
+      add_if_owned(strip, stair, stairs[j], edit found)
+    }
+
+    for j in reverse 0..i {
+      if compare(spans[j].left, spans[i].left) != 0 { break }
+      if stairs[j].segment.start.x < strip.left {
+        add_if_owned(strip, stair, stairs[j], edit found)
+      }
+    }
+  }
 }
 
 // Like `remove_stairs`, for a strip that can't be split because no segment ends between its edges.

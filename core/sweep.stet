@@ -144,6 +144,7 @@ inline fn follow_up(
     (a, b) = (sorted.row(note.at, stride), sorted.row(note.other, 1))
     verdicts = row.judge(a, b, note.estimate, strip)
     found.add_lanes(a.id, b.id, verdicts.kinds(), verdicts.met)
+    waste += Int(verdicts.met == 0)
     if verdicts.unsure != 0 {
       settle(strip, sorted, note, stride, verdicts.unsure, edit found)
       waste += exact_cost * verdicts.unsure.count_ones()

@@ -27,6 +27,10 @@ test "a sweep doesn't finish even one of the parallels that leave all the others
   expect count_finished(parallels(2000, 1, 1_000_000_000, 1)) == 0
 }
 
+test "a sweep gives up on copies whose pairs belong to another strip" {
+  expect count_finished(List.filled(2000, Segment(-1, 0, 1000, 0))) <= 32
+}
+
 test "a sweep doesn't give up on pieces that are sparse, or that really meet" {
   star = List.filled_by(300, k => Segment(0, i32(k), 1000, i32(1000 - k)))
   segments = each(parallels(2000, 9000, 20, 2), parallels(300, 1000, 1000, 0), star)
