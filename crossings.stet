@@ -17,7 +17,11 @@ pub type Intersection = intersection.Intersection
 pub type CutPoints = cuts.CutPoints
 
 // Returns how two segments meet, or none if they have no point in common.
-pub fn meeting(a: Segment, b: Segment) -> Meeting? { intersection.meeting(a, b) }
+pub fn meeting(a: Segment, b: Segment) -> Meeting? {
+  claim never panics
+
+  intersection.meeting(a, b)
+}
 
 // Returns every pair of segments that meet, once each, sorted by `first` and then by `second`.
 pub fn intersections(segments: [Segment]) -> List<Intersection> {

@@ -1,21 +1,10 @@
 // What's proved about two segments, and about which strip owns them. Arithmetic here is exact.
 
-import ./core/geometry { Point, Segment, contact }
+import ./crossings { meeting }
+import ./core/exact
+import ./core/geometry { Point, Segment, contact, rightward }
 import ./core/strip { Edge, Strip, whole_plane }
-
-// Positive if the point (x / d, y / d) is to the left of the segment's line, and zero if it's on
-// it.
-spec fn turn(s: Segment, x: Int, y: Int, d: Int) -> Int {
-  (s.end.x - s.start.x) * (y - s.start.y * d) - (s.end.y - s.start.y) * (x - s.start.x * d)
-}
-
-spec fn is_on(s: Segment, p: Point) -> Bool {
-  turn(s, p.x, p.y, 1) == 0
-    and min(s.start.x, s.end.x) <= p.x <= max(s.start.x, s.end.x)
-    and min(s.start.y, s.end.y) <= p.y <= max(s.start.y, s.end.y)
-}
-
-spec fn is_end(s: Segment, p: Point) -> Bool { p == s.start or p == s.end }
+import ./core/terms { across, is_end, is_on, passes_through, turn }
 
 // Whether b's ends are strictly on opposite sides of a's line.
 spec fn separates(a: Segment, b: Segment) -> Bool {
@@ -25,11 +14,17 @@ spec fn separates(a: Segment, b: Segment) -> Bool {
 }
 
 pub proof fn crossings_are_exact(a: Segment, b: Segment) {
-  claim (contact(a, b) is :cross(_)) == (separates(a, b) and separates(b, a))
+  claim (meeting(a, b) is some(:cross(_))) == (separates(a, b) and separates(b, a))
+}
+
+pub proof fn a_crossing_is_on_both_in_lowest_terms(a: Segment, b: Segment) {
+  claim if meeting(a, b) is some(:cross(p)) { p.is_on(a) and p.is_on(b) and p.is_reduced() }
+
+  if meeting(a, b) is some(:cross(p)) { exact.a_crossing_is_on_both(a, b, p) }
 }
 
 pub proof fn a_touch_is_an_end_on_both(a: Segment, b: Segment) {
-  claim if contact(a, b) is :touch(p) {
+  claim if meeting(a, b) is some(:touch(p)) {
     is_on(a, p) and is_on(b, p) and (is_end(a, p) or is_end(b, p))
   }
 
@@ -38,7 +33,7 @@ pub proof fn a_touch_is_an_end_on_both(a: Segment, b: Segment) {
 }
 
 pub proof fn an_overlap_is_on_both(a: Segment, b: Segment) {
-  claim if contact(a, b) is :overlap(s) {
+  claim if meeting(a, b) is some(:overlap(s)) {
     s.start != s.end
       and is_on(a, s.start)
       and is_on(b, s.start)
@@ -50,15 +45,31 @@ pub proof fn an_overlap_is_on_both(a: Segment, b: Segment) {
   ends_on_other(b, a)
 }
 
-// Segments that share a point either cross, or have an end of one on the other. So this says that
-// no contact is missed, that an overlap isn't taken for a touch, and that it's reported in full.
+// The point (x / d, y / d) may be any fraction.
+pub proof fn no_shared_point_is_missed(a: Segment, b: Segment, x: Int, y: Int, d: Int) {
+  require passes_through(a, x, y, d), passes_through(b, x, y, d)
+
+  claim meeting(a, b) is not none
+
+  if across(a.start, a.end, b) != 0 {
+    lines_meet_within(a, b, x, y, d)
+    lines_meet_within(b, a, x, y, d)
+  } else {
+    parallels_are_in_line(a, b, x, y, d)
+    parallels_are_in_line(b, a, x, y, d)
+    ends_interleave(rightward(a), rightward(b), x, y, d)
+    ends_interleave(rightward(b), rightward(a), x, y, d)
+  }
+}
+
+// So an overlap isn't taken for a touch, and it's reported in full.
 pub proof fn no_shared_end_is_missed(a: Segment, b: Segment, p: Point) {
   require is_end(a, p) or is_end(b, p), is_on(a, p), is_on(b, p)
 
-  claim match contact(a, b) {
-    :apart | :cross(_) => false
-    :touch(point) => p == point
-    :overlap(stretch) => is_end(stretch, p)
+  claim match meeting(a, b) {
+    none | some(:cross(_)) => false
+    some(:touch(point)) => p == point
+    some(:overlap(stretch)) => is_end(stretch, p)
   }
 
   if contact(a, b) is :touch(point) {
@@ -71,7 +82,7 @@ pub proof fn no_shared_end_is_missed(a: Segment, b: Segment, p: Point) {
 }
 
 pub proof fn the_plane_owns_every_pair_that_meets(a: Segment, b: Segment) {
-  claim whole_plane.owns(a, b) == (contact(a, b) is not :apart)
+  claim whole_plane.owns(a, b) == (meeting(a, b) is not none)
 }
 
 pub proof fn a_split_leaves_one_owner(
@@ -85,11 +96,6 @@ pub proof fn a_split_leaves_one_owner(
 
   claim Int(Strip { left, right }.owns(a, b))
     == Int(Strip { left, right: middle }.owns(a, b)) + Int(Strip { left: middle, right }.owns(a, b))
-}
-
-// The cross product of the step from p to q and the segment's direction.
-spec fn across(p: Point, q: Point, s: Segment) -> Int {
-  (q.x - p.x) * (s.end.y - s.start.y) - (q.y - p.y) * (s.end.x - s.start.x)
 }
 
 spec fn is_within(n: Int, limit: Int) -> Bool { 0 <= n <= limit or limit <= n <= 0 }
@@ -127,6 +133,46 @@ proof fn lines_meet_once(a: Segment, b: Segment, p: Point, q: Point) {
 
   prove (p.x - q.x) * across(a.start, a.end, b) == 0
   prove (p.y - q.y) * across(a.start, a.end, b) == 0
+}
+
+proof fn lines_meet_within(a: Segment, b: Segment, x: Int, y: Int, d: Int) {
+  require passes_through(a, x, y, d), turn(b, x, y, d) == 0, across(a.start, a.end, b) != 0
+
+  spec whole = across(a.start, a.end, b)
+  spec along = across(a.start, b.start, b)
+
+  claim is_within(along, whole)
+
+  in_proportion(x - a.start.x * d, (a.end.x - a.start.x) * d, along, whole)
+  in_proportion(y - a.start.y * d, (a.end.y - a.start.y) * d, along, whole)
+}
+
+proof fn parallels_are_in_line(a: Segment, b: Segment, x: Int, y: Int, d: Int) {
+  require passes_through(a, x, y, d), turn(b, x, y, d) == 0, across(a.start, a.end, b) == 0
+
+  claim across(a.start, b.start, b) == 0
+
+  spec gap = across(a.start, b.start, b)
+  if a.start.x != a.end.x {
+    prove (a.end.x - a.start.x) * d * gap == 0
+    prove (a.end.x - a.start.x) * d != 0
+  } else if a.start.y != a.end.y {
+    prove (a.end.y - a.start.y) * d * gap == 0
+    prove (a.end.y - a.start.y) * d != 0
+  } else {
+    prove x == a.start.x * d and y == a.start.y * d
+    prove d * gap == 0
+  }
+}
+
+proof fn ends_interleave(a: Segment, b: Segment, x: Int, y: Int, d: Int) {
+  require passes_through(a, x, y, d), passes_through(b, x, y, d)
+  require is_before(a.start, a.end), is_before(b.start, b.end)
+
+  claim is_before(a.start, b.end)
+
+  prove a.start.x * d < x or a.start.y * d <= y
+  prove x < b.end.x * d or y <= b.end.y * d
 }
 
 proof fn on_by_order(s: Segment, p: Point) {

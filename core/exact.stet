@@ -1,6 +1,8 @@
 // Points whose coordinates are fractions.
 
-import ./geometry { Point, Segment, Share, step }
+import ./divisors { are_coprime, euclid, gcd, have_no_common_factor }
+import ./geometry { Point, Segment, Share, contact, step }
+import ./terms { across, passes_through }
 
 // The point (x / denominator, y / denominator). The denominator is positive and as small as it can
 // be, so the same place always has the same three numbers, and can be compared or used as a key.
@@ -33,26 +35,70 @@ pub fn ExactPoint.to_floats(self) -> (F64, F64) {
   (F64(@x) / F64(@denominator), F64(@y) / F64(@denominator))
 }
 
+pub spec fn ExactPoint.is_on(self, segment: Segment) -> Bool {
+  passes_through(segment, @x, @y, @denominator)
+}
+
+pub spec fn ExactPoint.is_reduced(self) -> Bool {
+  @denominator > 0 and have_no_common_factor(@x, @y, @denominator)
+}
+
+// Whether this is the point that's `along / whole` of the way along a segment.
+pub spec fn ExactPoint.is_along(self, s: Segment, along: Int, whole: Int) -> Bool {
+  @denominator > 0
+    and (@x - s.start.x * @denominator) * whole == (s.end.x - s.start.x) * along * @denominator
+    and (@y - s.start.y * @denominator) * whole == (s.end.y - s.start.y) * along * @denominator
+}
+
+// Whether the segments' lines meet strictly between the ends of both, and this is where.
+pub spec fn ExactPoint.is_crossing_of(self, a: Segment, b: Segment) -> Bool {
+  whole = across(a.start, a.end, b)
+  (along_a, along_b) = (across(a.start, b.start, b), across(a.start, b.start, a))
+  min(whole, 0) < along_a < max(whole, 0)
+    and min(whole, 0) < along_b < max(whole, 0)
+    and @is_along(a, along_a, whole)
+}
+
+// A crossing's whole is a cross product with the direction, so it has any factor that x and y
+// share.
+pub spec fn is_share_of(s: Segment, share: Share) -> Bool {
+  s.start != s.end
+    and 0 < share.along < share.whole <= 1 << 65
+    and share.whole % euclid(s.end.x - s.start.x, s.end.y - s.start.y).divisor == 0
+}
+
 // The point that's a share of the way along a segment.
 pub fn point_along(segment: Segment, share: Share) -> ExactPoint {
   require 0 < share.along < share.whole
+  proved require is_share_of(segment, share)
 
-  // The whole is a cross product with the direction, so it has any factor that x and y share.
+  claim result.is_along(segment, share.along, share.whole) and result.is_reduced()
+  claim never panics
+
   direction = step(segment.start, segment.end)
   stride = direction.x.gcd(direction.y)
+  proof divisors.gcd_is_euclids(direction.x, direction.y)
+  proof divisors.quotients_are_coprime(direction.x, direction.y)
+  (step_x, step_y) = (direction.x / stride, direction.y / stride)
+
   whole = share.whole / stride
   common = gcd(share.along, whole)
-  along = share.along / common
-  denominator = whole / common
+  proof divisors.quotients_are_coprime(share.along, whole)
+  (along, denominator) = (share.along / common, whole / common)
+
+  prove share.whole == denominator * common * stride and share.along == along * common
+  prove direction.x == step_x * stride and direction.y == step_y * stride
+  proof divisors.sum_is_reduced(
+    segment.start.x, segment.start.y, step_x, step_y, along, denominator,
+  )
   ExactPoint {
-    x: segment.start.x * denominator + direction.x / stride * along,
-    y: segment.start.y * denominator + direction.y / stride * along,
+    x: segment.start.x * denominator + step_x * along,
+    y: segment.start.y * denominator + step_y * along,
     denominator,
   }
 }
 
-// The point that's `(step_x, step_y) * along / denominator` past `start`. That has to be in its
-// lowest terms.
+// The point that's `(step_x, step_y) * along / denominator` past `start`.
 pub inline fn point_past(
   start: Point,
   step_x: Int,
@@ -60,6 +106,22 @@ pub inline fn point_past(
   along: Int,
   denominator: Int,
 ) -> ExactPoint {
+  // It's no further than the plane is wide.
+  proved require denominator > 0
+  proved require -(denominator << 32) <= step_x * along <= denominator << 32
+  proved require -(denominator << 32) <= step_y * along <= denominator << 32
+
+  claim result.denominator == denominator
+  claim result.x == start.x * denominator + step_x * along
+  claim result.y == start.y * denominator + step_y * along
+  claim if are_coprime(step_x, step_y) and are_coprime(along, denominator) {
+    result.is_reduced()
+  } by {
+    divisors.sum_is_reduced(start.x, start.y, step_x, step_y, along, denominator)
+  }
+
+  claim never panics
+
   if denominator < 1 << 30 {
     (x, y) = (start.x * denominator + step_x * along, start.y * denominator + step_y * along)
     return ExactPoint { x, y, denominator }
@@ -72,16 +134,51 @@ pub inline fn point_past(
   }
 }
 
-fn gcd(first: i128, second: i128) -> i128 {
-  require first >= 0, second >= 0
+pub proof fn a_crossing_has_a_share(a: Segment, b: Segment) {
+  claim if contact(a, b) is :cross(share) { is_share_of(a, share) }
 
-  var a = first, b = second
-  while b != 0 {
-    if u64.of(a) is some(narrow_a) and u64.of(b) is some(narrow_b) { return narrow_a.gcd(narrow_b) }
-    (a, b) = (b, a % b)
+  spec (u, v) = (step(a.start, a.end), step(b.start, b.end))
+  if a.start != a.end {
+    divisors.divides_sum(euclid(u.x, u.y).divisor, u.x, v.y, u.y, -v.x)
+    divisors.divides_sum(euclid(u.x, u.y).divisor, u.x, -v.y, u.y, v.x)
   }
+}
 
-  a
+pub proof fn a_crossing_is_on_both(a: Segment, b: Segment, point: ExactPoint) {
+  require point.is_crossing_of(a, b)
+
+  claim point.is_on(a) and point.is_on(b) and contact(a, b) is :cross(_)
+
+  spec whole = across(a.start, a.end, b)
+  spec (along_a, along_b) = (across(a.start, b.start, b), across(a.start, b.start, a))
+  prove point.is_along(a, along_a, whole)
+  along_both(a, b, point)
+  along_is_on(a, along_a, whole, point)
+  along_is_on(b, along_b, whole, point)
+}
+
+// This is Cramer's rule.
+proof fn along_both(a: Segment, b: Segment, point: ExactPoint) {
+  require point.is_along(a, across(a.start, b.start, b), across(a.start, a.end, b))
+
+  claim point.is_along(b, across(a.start, b.start, a), across(a.start, a.end, b))
+}
+
+proof fn along_is_on(s: Segment, along: Int, whole: Int, point: ExactPoint) {
+  require point.is_along(s, along, whole), 0 < along < whole or whole < along < 0
+
+  claim point.is_on(s)
+
+  spec d = point.denominator
+  prove terms.turn(s, point.x, point.y, d) * whole == 0
+  part_is_within(point.x - s.start.x * d, (s.end.x - s.start.x) * d, along, whole)
+  part_is_within(point.y - s.start.y * d, (s.end.y - s.start.y) * d, along, whole)
+}
+
+proof fn part_is_within(part: Int, limit: Int, along: Int, whole: Int) {
+  require part * whole == limit * along, 0 < along < whole or whole < along < 0
+
+  claim 0 <= part <= limit or limit <= part <= 0
 }
 
 // Returns how far a point on a segment is from its start, measured along x, or along y if the

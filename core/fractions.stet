@@ -2,11 +2,12 @@
 //
 // Vectors can divide floats but not integers, so the numbers here are whole ones that are kept in
 // floats. They're small enough that every sum and product is exact. A crossing whose numbers
-// aren't is left to `exact.point_along`.
+// aren't is left to `exact.point_along`. The prover can't tell that a float is exact, so each point
+// is confirmed in integers before it's used.
 
 import cpu/simd512
 import ./exact { ExactPoint }
-import ./geometry { Point, Segment }
+import ./geometry { Segment, Step, step }
 
 pub const capacity = 256
 
@@ -31,6 +32,10 @@ pub type Fractions {
   step_y: [Int; capacity] = [0; capacity],
   along: [Int; capacity] = [0; capacity],
   denominator: [Int; capacity] = [0; capacity],
+
+  // These are the factors that were taken out of the step, and out of the fraction.
+  stride: [Int; capacity] = [0; capacity],
+  common: [Int; capacity] = [0; capacity],
 }
 
 pub fn Fractions.new() -> Fractions { Fractions {} }
@@ -54,7 +59,7 @@ pub simd fn Fractions.reduce(edit self, used: Size) {
       (F64(@ux[k]), F64(@uy[k]), F64(@vx[k]), F64(@vy[k]), F64(@wx[k]), F64(@wy[k]))
     fits = (ux * vy).abs() + (uy * vx).abs() + (wx * vy).abs() + (wy * vx).abs() < F64(1 << 52)
     wholes[k] = if fits { (ux * vy - uy * vx).abs() } else { 0.0 }
-    alongs[k] = if fits { (wx * vy - wy * vx).abs() } else { 1.0 }
+    alongs[k] = if fits { wx * vy - wy * vx } else { 1.0 }
     (strides[k], others[k]) = (ux, uy)
   }
 
@@ -68,15 +73,45 @@ pub simd fn Fractions.reduce(edit self, used: Size) {
   for k in 0..count {
     @step_x[k] = Int(F64(@ux[k]) / strides[k])
     @step_y[k] = Int(F64(@uy[k]) / strides[k])
-    @along[k] = Int(alongs[k] / commons[k])
+    @along[k] = Int(alongs[k].abs() / commons[k])
     @denominator[k] = Int(wholes[k] / commons[k])
+    (@stride[k], @common[k]) = (Int(strides[k]), Int(commons[k].copysign(alongs[k])))
   }
 }
 
-// Returns a reduced slot's point, given its first segment's start.
-pub inline fn Fractions.point(self, k: Slot, start: Point) -> ExactPoint? {
-  if @denominator[k] == 0 { return none }
-  exact.point_past(start, @step_x[k], @step_y[k], @along[k], @denominator[k])
+// Returns a reduced slot's point, if that's where these two segments cross.
+pub inline fn Fractions.point(self, k: Slot, a: Segment, b: Segment) -> ExactPoint? {
+  claim if result is some(point) { point.is_crossing_of(a, b) }
+  claim never panics
+
+  (u, v, w) = (step(a.start, a.end), step(b.start, b.end), step(a.start, b.start))
+  (whole, along_a, along_b) = (try cross(u, v), try cross(w, v), try cross(w, u))
+  (step_x, step_y, stride) = (@step_x[k], @step_y[k], @stride[k])
+  (along, denominator, common) = (@along[k], @denominator[k], @common[k])
+  length = try denominator.checked_mul(stride)
+  is_confirmed = denominator > 0
+    and 0 < along < length
+    and min(whole, 0) < along_b < max(whole, 0)
+    and step_x.checked_mul(stride) == u.x
+    and step_y.checked_mul(stride) == u.y
+    and along.checked_mul(common) == along_a
+    and length.checked_mul(common) == whole
+  if not is_confirmed { return none }
+
+  proof stays_in_the_plane(step_x, stride, along, denominator)
+  proof stays_in_the_plane(step_y, stride, along, denominator)
+  point = exact.point_past(a.start, step_x, step_y, along, denominator)
+  proof factors_cancel(step_x, stride, along, denominator, common, u.x, along_a, whole)
+  proof factors_cancel(step_y, stride, along, denominator, common, u.y, along_a, whole)
+  proof scaled_is_between(along, length, common)
+  prove point.is_along(a, along_a, whole)
+  point
+}
+
+inline fn cross(u: Step, v: Step) -> Int? {
+  claim if result is some(product) { product == u.x * v.y - u.y * v.x }
+
+  (try u.x.checked_mul(v.y)).checked_sub(try u.y.checked_mul(v.x))
 }
 
 // Sets each `a[k]` to the greatest common divisor of it and `b[k]`, by Euclid's algorithm. It moves
@@ -122,4 +157,34 @@ inline fn remainder(a: F64, b: F64) -> F64 {
 
 inline fn small_remainder(a: F32, b: F32) -> F32 {
   if b == 0.0 { a } else { (-(a / b).round_half_even()).mul_add(b, a) }
+}
+
+proof fn stays_in_the_plane(offset: Int, stride: Int, along: Int, denominator: Int) {
+  require denominator > 0, 0 < along < denominator * stride, -(1 << 32) < offset * stride < 1 << 32
+
+  claim -(denominator << 32) <= offset * along <= denominator << 32
+
+  prove -(denominator << 32) <= offset * stride * denominator <= denominator << 32
+}
+
+proof fn factors_cancel(
+  offset: Int,
+  stride: Int,
+  along: Int,
+  denominator: Int,
+  common: Int,
+  full_offset: Int,
+  full_along: Int,
+  whole: Int,
+) {
+  require full_offset == offset * stride, full_along == along * common
+  require whole == denominator * stride * common
+
+  claim offset * along * whole == full_offset * full_along * denominator
+}
+
+proof fn scaled_is_between(along: Int, length: Int, common: Int) {
+  require 0 < along < length, length * common != 0
+
+  claim min(length * common, 0) < along * common < max(length * common, 0)
 }

@@ -13,6 +13,16 @@ pub type Meeting = cross(ExactPoint) | touch(Point) | overlap(Segment)
 pub data Intersection { first: u32, second: u32, meeting: Meeting }
 
 pub fn meeting(a: Segment, b: Segment) -> Meeting? {
+  claim match geometry.contact(a, b) {
+    :apart => result is none
+    :cross(_) => result is some(:cross(point)) and point.is_crossing_of(a, b) and point.is_reduced()
+    :touch(point) => result == :touch(point)
+    :overlap(stretch) => result == :overlap(stretch)
+  }
+
+  claim never panics
+
+  proof exact.a_crossing_has_a_share(a, b)
   match geometry.contact(a, b) {
     :apart => none
     :cross(share) => :cross(exact.point_along(a, share))

@@ -129,7 +129,7 @@ fn write_crossings(
     fractions.reduce(group.size)
     for slot, at in group {
       (first, second) = (chunk.first(at), chunk.second(at))
-      if fractions.point(slot, chunk.segments[first].start) is some(point) {
+      if fractions.point(slot, chunk.segments[first], chunk.segments[second]) is some(point) {
         out[at] = Intersection { first, second, meeting: :cross(point) }
       } else {
         out[at] = work_out(chunk, at)

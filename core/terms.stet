@@ -1,0 +1,26 @@
+// The terms that claims use to say what's true of segments. None of them calls the package's code.
+
+import ./geometry { Point, Segment }
+
+// Positive if the point (x / d, y / d) is to the left of the segment's line, and zero if it's on
+// it.
+pub spec fn turn(s: Segment, x: Int, y: Int, d: Int) -> Int {
+  (s.end.x - s.start.x) * (y - s.start.y * d) - (s.end.y - s.start.y) * (x - s.start.x * d)
+}
+
+// Whether the point (x / d, y / d) is on a segment.
+pub spec fn passes_through(s: Segment, x: Int, y: Int, d: Int) -> Bool {
+  d > 0
+    and turn(s, x, y, d) == 0
+    and min(s.start.x, s.end.x) * d <= x <= max(s.start.x, s.end.x) * d
+    and min(s.start.y, s.end.y) * d <= y <= max(s.start.y, s.end.y) * d
+}
+
+pub spec fn is_on(s: Segment, p: Point) -> Bool { passes_through(s, p.x, p.y, 1) }
+
+pub spec fn is_end(s: Segment, p: Point) -> Bool { p == s.start or p == s.end }
+
+// The cross product of the step from p to q and the segment's direction.
+pub spec fn across(p: Point, q: Point, s: Segment) -> Int {
+  (q.x - p.x) * (s.end.y - s.start.y) - (q.y - p.y) * (s.end.x - s.start.x)
+}
