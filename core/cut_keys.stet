@@ -2,10 +2,10 @@
 
 import cpu/simd512
 import ./batch { Blocks }
+import ./clipping { greater, lesser }
 import ./geometry { Segment }
 import ./intersection { Intersection }
 import ./mentions { Mention, id_of, lookahead, point_of }
-import ./row { greater, lesser }
 
 // From the top, a key has its segment's place in the block, a spare bit, roughly how many steps the
 // cut is from the segment's start, and its mention. The spare bit keeps two segments from tying.

@@ -5,6 +5,7 @@
 // still in doubt is left to `geometry.contact`, so no answer depends on rounding.
 
 import masks { bitmask_x16 }
+import ./clipping { greater, lesser }
 import ./pairs { Kind, lanes }
 import ./strip { Strip }
 
@@ -20,19 +21,6 @@ pub data Row {
   low: [i32; lanes],    // Its least height in the strip, rounded down.
   high: [i32; lanes],   // Its greatest, rounded up.
   tolerance: [F32; lanes],
-}
-
-// A segment's part of the most that rounding can change an estimate by.
-//
-// Call a segment's size 1 more than the longer side of its box. If two pieces' boxes overlap, their
-// coordinates differ by at most S, the sum of their sizes. In units of S^2 / 2^24, a cross product
-// is then off by at most 7, and `a_enter` or `a_leave` below by 24. Two tolerances add up to at
-// least 32.
-pub inline fn tolerance_for(width: F64, height: F64) -> F32 {
-  size = greater(width, height) + 1.0
-
-  // Past this size a difference may not fit in an i32, so every estimate has to be doubted.
-  F32(if size < F64(1 << 30) { size * size * (1.0 / F64(1 << 18)) } else { F64.infinity() })
 }
 
 // Each of these has a bit for each lane.
@@ -125,12 +113,3 @@ inline fn cross(ux: F32, uy: F32, vx: F32, vy: F32) -> F32 { ux.mul_add(vy, -(uy
 
 // How far both numbers are to one side of zero. It's negative if they're on opposite sides.
 inline fn clearance(a: F32, b: F32) -> F32 { greater(lesser(a, b), -greater(a, b)) }
-
-// These are one instruction each, unlike `min` and `max`, which have to look for NaNs.
-pub inline fn lesser<T: Ordered + Plain>(a: T, b: T) -> T {
-  if a < b { a } else { b }
-}
-
-pub inline fn greater<T: Ordered + Plain>(a: T, b: T) -> T {
-  if a > b { a } else { b }
-}

@@ -1,6 +1,7 @@
 // Vertical strips of the plane, and which of them owns an intersection.
 
 import ./geometry { Segment, contact }
+import ./terms { points_right, run_of }
 
 // A strip's edge, which may be just past the largest coordinate.
 pub type Edge = Int where -(1 << 31) <= it <= 1 << 31
@@ -34,4 +35,16 @@ pub inline fn Strip.owns(self, a: Segment, b: Segment) -> Bool {
       share.whole * (@left - a.start.x) <= past_start < share.whole * (@right - a.start.x)
     }
   }
+}
+
+// Whether a segment points right, and has a point in this strip.
+pub spec fn Strip.has_part_of(self, s: Segment) -> Bool {
+  points_right(s) and @left < @right and s.start.x < @right and s.end.x >= @left
+}
+
+// That part is from `entry` to `exit`, in steps of the segment's run.
+pub spec fn Strip.entry(self, s: Segment) -> Int { max(@left - s.start.x, 0) }
+
+pub spec fn Strip.exit(self, s: Segment) -> Int {
+  if s.end.x > @right { @right - s.start.x } else { run_of(s) }
 }

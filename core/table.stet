@@ -3,10 +3,11 @@
 import masks
 import cpu/simd512
 import sorted/numbers
+import ./clipping { clip }
 import ./geometry { Segment }
 import ./pairs { lanes }
 import ./piece { Piece }
-import ./row { Row, greater, lesser }
+import ./row { Row }
 import ./strip { Strip }
 
 // The pieces from lowest to highest, with a list for each field of a Row, so that they load as
@@ -36,34 +37,10 @@ pub type Table {
     == high.size
     == tolerance.size
 
-data Clipped { enter: F32, leave: F32, low: i32, high: i32, tolerance: F32 }
-
-// The heights are off by less than 2^-18 before they're rounded outward. That can't separate two
-// pieces that meet, since it would take two whole numbers within 2^-18 of where they do.
-inline fn clip(x0: i32, y0: i32, x1: i32, y1: i32, left: F64, right: F64) -> Clipped {
-  (width, rise) = (F64(x1) - F64(x0), F64(y1) - F64(y0))
-  per_width = 1.0 / greater(width, 1.0)
-  enter = greater(left - F64(x0), 0.0) * per_width
-  leave = if F64(x1) > right { (right - F64(x0)) * per_width } else { 1.0 }
-  (first, last) = (enter.mul_add(rise, F64(y0)), leave.mul_add(rise, F64(y0)))
-  Clipped {
-    enter: F32(enter),
-    leave: F32(leave),
-    low: coordinate(lesser(first, last).floor()),
-    high: coordinate(greater(first, last).ceil()),
-    tolerance: row.tolerance_for(width, rise.abs()),
-  }
-}
-
-// Rounding outward may go one past the coordinates' range.
-inline fn coordinate(y: F64) -> i32 { i32(y.to_int_clamped(-(1 << 31), (1 << 31) - 1)) }
-
 simd fn order_by_low(strip: Strip, pieces: [Piece]) -> List<u64> {
   simd512.enable()
-  (left, right) = (F64(strip.left), F64(strip.right))
   var order = List.filled_by(pieces.size, at => {
-    Segment { start, end } = pieces[at].segment
-    low = clip(start.x, start.y, end.x, end.y, left, right).low
+    low = clip(pieces[at].segment, strip).low
     (u64(Int(low) + (1 << 31)) << 32) | u64(at)
   })
 
@@ -84,12 +61,11 @@ pub simd fn Table.of(strip: Strip, pieces: [Piece]) -> Table {
     (x1[at], y1[at]) = (piece.segment.end.x, piece.segment.end.y)
   }
 
-  (left, right) = (F64(strip.left), F64(strip.right))
   var enter = List.filled(size, F32(0)), leave = List.filled(size, F32(0))
   var low = List.filled(size, i32(0)), high = List.filled(size, i32(0))
   var tolerance = List.filled(size, F32(0))
   for at in 0..pieces.size {
-    clipped = clip(x0[at], y0[at], x1[at], y1[at], left, right)
+    clipped = clip(Segment(x0[at], y0[at], x1[at], y1[at]), strip)
     (enter[at], leave[at], tolerance[at]) = (clipped.enter, clipped.leave, clipped.tolerance)
     (low[at], high[at]) = (clipped.low, clipped.high)
   }

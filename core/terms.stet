@@ -24,3 +24,17 @@ pub spec fn is_end(s: Segment, p: Point) -> Bool { p == s.start or p == s.end }
 pub spec fn across(p: Point, q: Point, s: Segment) -> Int {
   (q.x - p.x) * (s.end.y - s.start.y) - (q.y - p.y) * (s.end.x - s.start.x)
 }
+
+// Whether a segment points right, or up if it's vertical.
+pub spec fn points_right(s: Segment) -> Bool {
+  s.start.x < s.end.x or (s.start.x == s.end.x and s.start.y <= s.end.y)
+}
+
+// A segment that points right is measured in steps, one for each x. A vertical one is a single
+// step.
+pub spec fn run_of(s: Segment) -> Int { max(s.end.x - s.start.x, 1) }
+
+pub spec fn rise_of(s: Segment) -> Int { s.end.y - s.start.y }
+
+// The height after n steps is this over the run.
+pub spec fn height_times_run(s: Segment, n: Int) -> Int { s.start.y * run_of(s) + n * rise_of(s) }
