@@ -4,6 +4,7 @@ part proofs/clipping
 
 import ./geometry { Segment }
 import ./proofs/heights { fine_height, is_about }
+import ./proofs/rounding { unit }
 import ./strip { Strip }
 import ./terms { rise_of, run_of }
 
@@ -14,9 +15,6 @@ pub data Clipped {
   high: i32,       // Its greatest, rounded up.
   tolerance: F32,  // Its part of the most that rounding can change an estimate by.
 }
-
-// The most that rounding to an F32 changes a number by, as a share of it.
-pub const rounding = 1.0 / 16_777_216.0
 
 pub spec fn Clipped.describes(self, s: Segment, strip: Strip) -> Bool {
   strip.has_part_of(s)
@@ -29,7 +27,7 @@ pub spec fn Clipped.describes(self, s: Segment, strip: Strip) -> Bool {
 }
 
 pub spec fn is_share(share: F32, n: Int, run: Int) -> Bool {
-  0 <= n <= run < 1 << 32 and (F64(share) - F64(n) / F64(run)).abs() <= 1.1 * rounding
+  0 <= n <= run < 1 << 32 and (F64(share) - F64(n) / F64(run)).abs() <= 1.1 * unit
 }
 
 // A height may be a quarter outside `low..=high`. Two pieces that meet still get boxes that
@@ -85,7 +83,7 @@ pub spec fn size_of(s: Segment) -> Int {
 // This is what core/proofs/row.stet shows to be enough.
 pub spec fn is_tolerance(tolerance: F32, size: Int) -> Bool {
   tolerance == F32.infinity()
-    or (0 < size < 1 << 30 and F64(size) * F64(size) * (63.9 * rounding) <= F64(tolerance) <= 1e20)
+    or (0 < size < 1 << 30 and F64(size) * F64(size) * (63.9 * unit) <= F64(tolerance) <= 1e20)
 }
 
 inline fn tolerance_for(size: F64) -> F32 {

@@ -27,7 +27,7 @@ proof fn scaled_is_close(y: i32, rise: F64, whole_rise: F64, share: F64, plain: 
   require (share - plain).abs() <= 5e-16
 
   claim (share.mul_add(rise, F64(y)) - (F64(y) + plain * whole_rise)).abs() <= 7e-6
-  claim (F64(F32(share)) - plain).abs() <= 1.1 * rounding
+  claim (F64(F32(share)) - plain).abs() <= 1.1 * unit
 }
 
 proof fn rounds_outward(first: F64, last: F64, fine_first: Int, fine_last: Int) {
