@@ -4,10 +4,14 @@
 // zero than rounding could have taken it. Shared ends are compared as integers. Any pair that's
 // still in doubt is left to `geometry.contact`, so no answer depends on rounding.
 
+part proofs/row
+
 import masks { bitmask_x16 }
-import ./clipping { greater, lesser }
+import ./clipping { Clipped, greater, lesser }
+import ./geometry { Segment, contact }
 import ./pairs { Kind, lanes }
 import ./strip { Strip }
+import ./terms { across }
 
 // A piece in each lane. Its whole segment runs right from (x0, y0) to (x1, y1).
 pub data Row {
@@ -23,6 +27,27 @@ pub data Row {
   tolerance: [F32; lanes],
 }
 
+pub inline fn Row.segment(self, k: masks.Lane16) -> Segment {
+  Segment(@x0[k], @y0[k], @x1[k], @y1[k])
+}
+
+pub inline fn Row.clipped(self, k: masks.Lane16) -> Clipped {
+  Clipped {
+    enter: @enter[k],
+    leave: @leave[k],
+    low: @low[k],
+    high: @high[k],
+    tolerance: @tolerance[k],
+  }
+}
+
+// Whether lane k has two of the strip's pieces, and b's is no lower than a's.
+pub spec fn is_pair(a: Row, b: Row, k: masks.Lane16, strip: Strip) -> Bool {
+  a.clipped(k).describes(a.segment(k), strip)
+    and b.clipped(k).describes(b.segment(k), strip)
+    and a.low[k] <= b.low[k]
+}
+
 // Each of these has a bit for each lane.
 pub data Estimate {
   near: u16,      // A pair that isn't near surely doesn't meet in the strip.
@@ -30,24 +55,50 @@ pub data Estimate {
   angled: u16,    // If the pair is near, it surely isn't parallel.
 }
 
-// No piece in `b` may be lower than the one in the same lane of `a`.
+pub spec fn Estimate.is_right(self, k: Int, a: Segment, b: Segment, strip: Strip) -> Bool {
+  are_right(has_bit(@near, k), has_bit(@crossing, k), has_bit(@angled, k), a, b, strip)
+}
+
+spec fn are_right(
+  near: Bool,
+  crossing: Bool,
+  angled: Bool,
+  a: Segment,
+  b: Segment,
+  strip: Strip,
+) -> Bool {
+  opaque
+
+  strip.has_part_of(a)
+    and strip.has_part_of(b)
+    and if not near { not strip.owns(a, b) }
+    and if near and crossing {
+      strip.owns(a, b) and contact(a, b) is :cross(_) and contact(b, a) is :cross(_)
+    }
+    and if near and angled { across(a.start, a.end, b) != 0 }
+}
+
 pub inline fn estimate(a: Row, b: Row) -> Estimate {
+  claim every strip: Strip {
+    every k in 0..lanes {
+      if is_pair(a, b, k, strip) { result.is_right(k, a.segment(k), b.segment(k), strip) }
+    }
+  }
+
+  claim every k in 0..lanes {
+    if b.tolerance[k].is_nan() { not has_bit(result.near, k) }
+  }
+
   var gap = [F32(0); lanes], turn = [F32(0); lanes], tolerance = [F32(0); lanes]
   for k in 0..lanes {
-    (ux, uy) = (F32(a.x1[k] -% a.x0[k]), F32(a.y1[k] -% a.y0[k]))
-    (px, py) = (F32(b.x0[k] -% a.x0[k]), F32(b.y0[k] -% a.y0[k]))
-    (qx, qy) = (F32(b.x1[k] -% a.x0[k]), F32(b.y1[k] -% a.y0[k]))
+    invariant every i in 0..k {
+      identical(gap[i], sides_in_lane(a, b, i).gap())
+        and identical(turn[i], sides_in_lane(a, b, i).turn)
+        and identical(tolerance[i], a.tolerance[i] + b.tolerance[i])
+    }
 
-    // These say which side of a's line each end of b is on.
-    b_start = cross(ux, uy, px, py)
-    b_end = cross(ux, uy, qx, qy)
-    turn[k] = b_start - b_end
-
-    // Using a's ends within the strip means that a crossing is found only by its owner.
-    a_start = cross(px, py, qx, qy)
-    a_enter = a.enter[k].mul_add(turn[k], a_start)
-    a_leave = a.leave[k].mul_add(turn[k], a_start)
-    gap[k] = greater(clearance(b_start, b_end), clearance(a_enter, a_leave))
+    sides = Sides.of(a.segment(k), b.segment(k), a.enter[k], a.leave[k])
+    (gap[k], turn[k]) = (sides.gap(), sides.turn)
     tolerance[k] = a.tolerance[k] + b.tolerance[k]
   }
 
@@ -55,11 +106,42 @@ pub inline fn estimate(a: Row, b: Row) -> Estimate {
     (b.low[k] <= a.high[k]) & (b.x0[k] <= a.x1[k]) & (b.x1[k] >= a.x0[k]) & (gap[k] <= tolerance[k])
   })
 
-  Estimate {
-    near,
-    crossing: bitmask_x16(k => gap[k] < -tolerance[k]),
-    angled: bitmask_x16(k => turn[k].abs() > tolerance[k]),
+  crossing = bitmask_x16(k => gap[k] < -tolerance[k])
+  angled = bitmask_x16(k => turn[k].abs() > tolerance[k])
+  estimated = Estimate { near, crossing, angled }
+  prove every strip: Strip {
+    every k in 0..lanes {
+      if is_pair(a, b, k, strip) { estimated.is_right(k, a.segment(k), b.segment(k), strip) }
+    }
+  } by {
+    lane_is_right(a, b, k, strip, estimated)
   }
+
+  estimated
+}
+
+// Estimates of which side of a's line each end of b is on, and of which side of b's line a is on
+// where it enters and leaves the strip. Using those means that only its owner finds a crossing.
+data Sides { b_start: F32, b_end: F32, a_enter: F32, a_leave: F32, turn: F32 }
+
+inline fn Sides.of(a: Segment, b: Segment, enter: F32, leave: F32) -> Sides {
+  (ux, uy) = (F32(a.end.x -% a.start.x), F32(a.end.y -% a.start.y))
+  (px, py) = (F32(b.start.x -% a.start.x), F32(b.start.y -% a.start.y))
+  (qx, qy) = (F32(b.end.x -% a.start.x), F32(b.end.y -% a.start.y))
+  (b_start, b_end, a_start) = (cross(ux, uy, px, py), cross(ux, uy, qx, qy), cross(px, py, qx, qy))
+  turn = b_start - b_end
+  Sides {
+    b_start,
+    b_end,
+    a_enter: enter.mul_add(turn, a_start),
+    a_leave: leave.mul_add(turn, a_start),
+    turn,
+  }
+}
+
+// It's positive if the pieces are apart, and negative if they cross.
+inline fn Sides.gap(self) -> F32 {
+  greater(clearance(@b_start, @b_end), clearance(@a_enter, @a_leave))
 }
 
 // A pair that's in neither `met` nor `unsure` isn't the strip's.

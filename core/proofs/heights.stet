@@ -18,6 +18,12 @@ pub spec fn fine_height(s: Segment, n: Int) -> Int {
   (lowest << 20) + (climb << 20) / run_of(s)
 }
 
+pub proof fn compares_as_exact(s: Segment, n: Int, level: Int) {
+  require 0 <= n <= run_of(s)
+
+  claim (fine_height(s, n) < level) == (height_times_run(s, n) << 20 < level * run_of(s))
+}
+
 // Whether a float is within 2^-16 of that height.
 pub spec fn is_about(y: F64, fine: Int) -> Bool {
   -(1 << 51) <= fine <= 1 << 51 and (y - F64(fine) / 1048576.0).abs() <= 1.0 / 65536.0
