@@ -80,7 +80,7 @@ pub spec fn size_of(s: Segment) -> Int {
   max(s.end.x - s.start.x, max(rise_of(s), -rise_of(s))) + 1
 }
 
-// This is what core/proofs/row.stet shows to be enough.
+// This is what core/proofs/estimate.stet shows to be enough.
 pub spec fn is_tolerance(tolerance: F32, size: Int) -> Bool {
   tolerance == F32.infinity()
     or (0 < size < 1 << 30 and F64(size) * F64(size) * (63.9 * unit) <= F64(tolerance) <= 1e20)

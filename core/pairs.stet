@@ -4,6 +4,7 @@ import cpu/filters { append_selected_u32 }
 import cpu/simd512
 import sorted/numbers
 import ./batch { Batch, Blocks }
+import ./geometry { Segment, contact }
 
 // What the search has already found out about how two segments meet. It's a number so that it can
 // be chosen in a vector's lanes. The ends are those of the pair's first segment, pointing right.
@@ -14,6 +15,17 @@ pub const left_end: Kind = 1  // They touch at this end.
 pub const right_end: Kind = 2
 pub const both_ends: Kind = left_end | right_end  // They're the same segment, which isn't a point.
 pub const other: Kind = 4
+
+pub spec fn is_kind_of(kind: Kind, first: Segment, second: Segment) -> Bool {
+  match contact(first, second) {
+    :apart => false
+    :cross(_) => kind == crossing
+    :touch(point) => (kind == left_end and point == first.start)
+      or (kind == right_end and point == first.end)
+      or kind == other
+    :overlap(stretch) => (kind == both_ends and stretch == first == second) or kind == other
+  }
+}
 
 pub const lanes = 16
 

@@ -4,12 +4,12 @@
 // zero than rounding could have taken it. Shared ends are compared as integers. Any pair that's
 // still in doubt is left to `geometry.contact`, so no answer depends on rounding.
 
-part proofs/row
+part proofs/estimate, proofs/judge
 
 import masks { bitmask_x16 }
 import ./clipping { Clipped, greater, lesser }
 import ./geometry { Segment, contact }
-import ./pairs { Kind, lanes }
+import ./pairs { Kind, is_kind_of, lanes }
 import ./strip { Strip }
 import ./terms { across }
 
@@ -152,7 +152,47 @@ pub data Verdicts {
   unsure: u16 = 0,
 }
 
+pub spec fn Verdicts.kind(self, k: Int) -> Kind {
+  if has_bit(@at_left_end, k) {
+    if has_bit(@at_right_end, k) { pairs.both_ends } else { pairs.left_end }
+  } else {
+    if has_bit(@at_right_end, k) { pairs.right_end } else { pairs.crossing }
+  }
+}
+
+// Whether lane k's verdict, unless it's unsure, is what the integer tests would have said.
+pub spec fn Verdicts.is_right(self, a: Row, b: Row, k: masks.Lane16, strip: Strip) -> Bool {
+  is_right_verdict(
+    has_bit(@met, k),
+    has_bit(@unsure, k),
+    @kind(k),
+    a.segment(k),
+    b.segment(k),
+    a.id[k] < b.id[k],
+    strip,
+  )
+}
+
+spec fn is_right_verdict(
+  met: Bool,
+  unsure: Bool,
+  kind: Kind,
+  a: Segment,
+  b: Segment,
+  a_is_first: Bool,
+  strip: Strip,
+) -> Bool {
+  opaque
+
+  met == (strip.owns(a, b) and not unsure)
+    and if met {
+      if a_is_first { is_kind_of(kind, a, b) } else { is_kind_of(kind, b, a) }
+    }
+}
+
 pub inline fn Verdicts.kinds(self) -> [Kind; lanes] {
+  claim every k in 0..lanes { result[k] == @kind(k) }
+
   var kinds = [pairs.crossing; lanes]
   for k in 0..lanes {
     kinds[k] |= if u32(@at_left_end) & (u32(1) << k) != 0 { pairs.left_end } else { 0 }
@@ -164,6 +204,22 @@ pub inline fn Verdicts.kinds(self) -> [Kind; lanes] {
 
 // Settles the near pairs that cross or have an end in common.
 pub inline fn judge(a: Row, b: Row, estimated: Estimate, strip: Strip) -> Verdicts {
+  claim every k in 0..lanes {
+    if estimated.is_right(k, a.segment(k), b.segment(k), strip) { result.is_right(a, b, k, strip) }
+  } by {
+    judge_one_is_right(
+      has_bit(estimated.near, k),
+      has_bit(estimated.crossing, k),
+      has_bit(estimated.angled, k),
+      a.segment(k),
+      b.segment(k),
+      a.id[k] < b.id[k],
+      strip,
+    )
+  }
+
+  claim (result.met | result.unsure) & ~estimated.near == 0
+
   (first_x, last_x) = (i32(strip.left), i32(strip.right - 1))
   (near, angled) = (estimated.near, estimated.angled)
   crossing = near & estimated.crossing
