@@ -19,6 +19,19 @@ pub fn Segment.new(x0: i32, y0: i32, x1: i32, y1: i32) -> Segment {
   Segment { start: Point { x: x0, y: y0 }, end: Point { x: x1, y: y1 } }
 }
 
+// A factor is zero if the point is that end. Which end it is would be hard to predict.
+pub inline fn has_end(segment: Segment, point: Point) -> Bool {
+  claim result == (point == segment.start or point == segment.end)
+
+  Int(mismatch(point, segment.start)) * mismatch(point, segment.end) == 0
+}
+
+inline fn mismatch(a: Point, b: Point) -> i32 {
+  claim (result == 0) == (a.x == b.x and a.y == b.y) by bits
+
+  (a.x ^ b.x) | (a.y ^ b.y)
+}
+
 // Whether a segment points left, or down if it's vertical.
 pub inline fn points_left(segment: Segment) -> Bool { rank(segment.end) < rank(segment.start) }
 

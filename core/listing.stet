@@ -1,4 +1,6 @@
 // Turns the pairs that the search found into the list that callers get.
+//
+// It doesn't take the search's word: each pair is checked against the caller's own segments.
 
 import masks
 import parallel
@@ -6,7 +8,7 @@ import cpu/filters
 import cpu/simd512
 import ./exact
 import ./fractions as reducing { Fractions, capacity }
-import ./geometry { Point, Segment, points_left, rightward }
+import ./geometry { Point, Segment, has_end, points_left, rightward }
 import ./intersection { Intersection, meeting }
 import ./pairs { Key, Kind, Pairs, lanes, id_of_second, kind_of, place_of_first }
 
@@ -17,7 +19,9 @@ pub fn list_intersections(segments: [Segment], found: Pairs) -> List<Intersectio
   bounds = found.bounds()
   var all = List.filled(bounds[found.blocks.count], blank)
   parallel.parts(edit all, bounds, (block, edit part) => {
-    describe(segments, u32(block << found.blocks.bits), found.sorted_keys(block), edit part)
+    keys = found.sorted_keys(block)
+    if pairs.has_repeats(keys) { panic("the search finds each pair once") }
+    describe(segments, u32(block << found.blocks.bits), keys, edit part)
   })
 
   all
@@ -83,14 +87,12 @@ simd fn select(keys: [Key], least: Kind, most: Kind) -> List<u32> {
 fn write_touches(chunk: Chunk, ends: [Point], places: [u32], edit out: [Intersection]) {
   require out.size == chunk.keys.size
 
+  for at in places { chunk.segments.prefetch(chunk.second(at)) }
   for at in places {
-    key = chunk.keys[at]
+    (key, first, second) = (chunk.keys[at], chunk.first(at), chunk.second(at))
     point = ends[2 * place_of_first(key) + kind_of(key) - pairs.left_end]
-    out[at] = Intersection {
-      first: chunk.first(at),
-      second: chunk.second(at),
-      meeting: :touch(point),
-    }
+    if not has_end(chunk.segments[second], point) { misreported() }
+    out[at] = Intersection { first, second, meeting: :touch(point) }
   }
 }
 
@@ -108,7 +110,10 @@ fn ends_of(segments: [Segment]) -> List<Point> {
 fn write_copies(chunk: Chunk, places: [u32], edit out: [Intersection]) {
   for at in places {
     (first, second) = (chunk.first(at), chunk.second(at))
-    out[at] = Intersection { first, second, meeting: :overlap(rightward(chunk.segments[first])) }
+    stretch = rightward(chunk.segments[first])
+    other = chunk.segments[second]
+    if not (has_end(other, stretch.start) and has_end(other, stretch.end)) { misreported() }
+    out[at] = Intersection { first, second, meeting: :overlap(stretch) }
   }
 }
 
@@ -141,7 +146,10 @@ fn write_crossings(
 // This is the slow way, which suits any pair.
 fn work_out(chunk: Chunk, at: u32) -> Intersection {
   (first, second) = (chunk.first(at), chunk.second(at))
-  found = meeting(chunk.segments[first], chunk.segments[second])
-    else panic("the search only finds pairs that meet")
+  found = meeting(chunk.segments[first], chunk.segments[second]) else misreported()
   Intersection { first, second, meeting: found }
+}
+
+fn misreported() -> never {
+  panic("the search only finds pairs that meet, where it says they do")
 }

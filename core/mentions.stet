@@ -3,7 +3,7 @@
 import parallel
 import ./batch { Batch, Blocks }
 import ./exact { ExactPoint }
-import ./geometry { Point, Segment }
+import ./geometry { Point, Segment, has_end }
 import ./intersection { Intersection }
 
 // Says that an intersection cuts one of its segments. It's the intersection's place in the list,
@@ -98,12 +98,6 @@ inline fn Unsorted.add_unless_end(
 ) {
   if not has_end(segments[each.first], point) { @add(each.first, mention) }
   if not has_end(segments[each.second], point) { @add(each.second, mention | cuts_second) }
-}
-
-// A factor is zero if the point is that end. Which end it is would be hard to predict.
-inline fn has_end(segment: Segment, point: Point) -> Bool {
-  (start, end) = (segment.start, segment.end)
-  Int((point.x ^ start.x) | (point.y ^ start.y)) * ((point.x ^ end.x) | (point.y ^ end.y)) == 0
 }
 
 // Returns how many mentions come before each block's, and then how many there are in all.
