@@ -139,6 +139,15 @@ pub proof fn an_owned_pair_is_near(a: Segment, b: Segment, strip: Strip) {
   boxes_overlap(a, b, strip, first_shared(a, b))
 }
 
+pub proof fn an_owned_piece_reaches_the_line(a: Segment, b: Segment, strip: Strip) {
+  require strip.has_part_of(a), points_right(b), strip.owns(a, b)
+
+  claim not have_one_sign(side_after(a, b, strip.entry(a)), side_after(a, b, strip.exit(a)))
+
+  an_owner_has_a_shared_point(a, b, strip)
+  sides_straddle(a, b, strip, first_shared(a, b))
+}
+
 proof fn sides_straddle(a: Segment, b: Segment, strip: Strip, at: Shares) {
   require strip.has_part_of(a), meet_at(a, b, at), is_in_strip(a, strip, at.of_a, at.whole)
 

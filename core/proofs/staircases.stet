@@ -1,0 +1,151 @@
+// What it means for stairs to be in order, and why one below a piece rules out all that are lower.
+
+import ../geometry { Segment }
+import ../piece { Piece }
+import ../strip { Strip }
+import ../terms { height_times_run, run_of }
+import ./heights { fine_height }
+import ./sides { side_after }
+
+pub spec fn is_no_higher(s: Segment, t: Segment, x: Int) -> Bool {
+  opaque
+
+  s.start.x < s.end.x
+    and t.start.x < t.end.x
+    and height_times_run(s, x - s.start.x) * run_of(t)
+      <= height_times_run(t, x - t.start.x) * run_of(s)
+}
+
+pub spec fn are_in_order_at(stairs: [Piece], x: Int) -> Bool {
+  every j in 0..stairs.size {
+    every i in 0..j { is_no_higher(stairs[i].segment, stairs[j].segment, x) }
+  }
+}
+
+// Whether the stairs span the strip, and are in order at both ends of a segment's part of it.
+pub spec fn are_in_order_for(stairs: [Piece], s: Segment, strip: Strip) -> Bool {
+  opaque
+
+  strip.has_part_of(s)
+    and (every stair in stairs { strip.is_spanned_by(stair.segment) })
+    and are_in_order_at(stairs, max(s.start.x, strip.left))
+    and are_in_order_at(stairs, min(s.end.x, strip.right))
+}
+
+pub spec fn is_above(s: Segment, stair: Segment, strip: Strip) -> Bool {
+  opaque
+
+  side_after(s, stair, strip.entry(s)) > 0 and side_after(s, stair, strip.exit(s)) > 0
+}
+
+pub spec fn is_below(s: Segment, stair: Segment, strip: Strip) -> Bool {
+  opaque
+
+  side_after(s, stair, strip.entry(s)) < 0 and side_after(s, stair, strip.exit(s)) < 0
+}
+
+// Whether every stair that the segment meets in the strip is in `stairs[from..to]`.
+pub spec fn meets_only(s: Segment, stairs: [Piece], from: Int, to: Int, strip: Strip) -> Bool {
+  opaque
+
+  every i in 0..stairs.size { from <= i < to or not strip.owns(s, stairs[i].segment) }
+}
+
+pub proof fn neighbors_rule_out_the_rest(
+  s: Segment,
+  stairs: [Piece],
+  from: Int,
+  to: Int,
+  strip: Strip,
+) {
+  require 0 <= from <= to <= stairs.size, are_in_order_for(stairs, s, strip)
+  require from == 0 or is_above(s, stairs[from - 1].segment, strip)
+  require to == stairs.size or is_below(s, stairs[to].segment, strip)
+
+  claim meets_only(s, stairs, from, to, strip)
+
+  prove every i in 0..from { not strip.owns(s, stairs[i].segment) } by {
+    order_carries_over(s, stairs[i].segment, stairs[from - 1].segment, strip)
+  }
+
+  prove every i in to..stairs.size { not strip.owns(s, stairs[i].segment) } by {
+    order_carries_over(s, stairs[to].segment, stairs[i].segment, strip)
+  }
+}
+
+proof fn order_carries_over(s: Segment, lower: Segment, upper: Segment, strip: Strip) {
+  require strip.has_part_of(s), lower.start.x < lower.end.x, upper.start.x < upper.end.x
+  require lower == upper or is_no_higher(lower, upper, max(s.start.x, strip.left))
+  require lower == upper or is_no_higher(lower, upper, min(s.end.x, strip.right))
+
+  claim if is_above(s, upper, strip) { not strip.owns(s, lower) }
+  claim if is_below(s, lower, strip) { not strip.owns(s, upper) }
+
+  sides_are_in_order(s, lower, upper, strip.entry(s))
+  sides_are_in_order(s, lower, upper, strip.exit(s))
+  one_side_is_apart(s, lower, strip)
+  one_side_is_apart(s, upper, strip)
+}
+
+proof fn one_side_is_apart(s: Segment, stair: Segment, strip: Strip) {
+  require strip.has_part_of(s), stair.start.x < stair.end.x
+
+  claim if is_above(s, stair, strip) or is_below(s, stair, strip) { not strip.owns(s, stair) }
+
+  if strip.owns(s, stair) { sides.an_owned_piece_reaches_the_line(s, stair, strip) }
+}
+
+// The x coordinate after n steps of a segment's run.
+pub spec fn x_after(s: Segment, n: Int) -> Int { min(s.start.x + n, s.end.x) }
+
+proof fn sides_are_in_order(s: Segment, lower: Segment, upper: Segment, n: Int) {
+  require s.start.x <= s.end.x, 0 <= n <= run_of(s)
+  require lower == upper or is_no_higher(lower, upper, x_after(s, n))
+
+  claim if side_after(s, upper, n) > 0 { side_after(s, lower, n) > 0 }
+  claim if side_after(s, lower, n) < 0 { side_after(s, upper, n) < 0 }
+
+  if lower != upper {
+    side_compares_heights(s, lower, n)
+    side_compares_heights(s, upper, n)
+    spec (height, x) = (height_times_run(s, n), x_after(s, n))
+    spec low = height_times_run(lower, x - lower.start.x)
+    spec high = height_times_run(upper, x - upper.start.x)
+    fractions_are_ordered(low, run_of(lower), high, run_of(upper), height, run_of(s))
+    fractions_are_ordered(height, run_of(s), low, run_of(lower), high, run_of(upper))
+  }
+}
+
+pub proof fn side_compares_heights(s: Segment, stair: Segment, n: Int) {
+  require s.start.x <= s.end.x, 0 <= n <= run_of(s), stair.start.x < stair.end.x
+
+  claim side_after(s, stair, n)
+    == height_times_run(s, n) * run_of(stair)
+      - height_times_run(stair, x_after(s, n) - stair.start.x) * run_of(s)
+}
+
+pub proof fn side_follows_fine_heights(s: Segment, stair: Segment, n: Int) {
+  require s.start.x <= s.end.x, 0 <= n <= run_of(s)
+  require stair.start.x < stair.end.x, stair.start.x <= x_after(s, n) <= stair.end.x
+
+  spec along_stair = x_after(s, n) - stair.start.x
+
+  claim if fine_height(s, n) > fine_height(stair, along_stair) { side_after(s, stair, n) > 0 }
+  claim if fine_height(s, n) < fine_height(stair, along_stair) { side_after(s, stair, n) < 0 }
+
+  side_compares_heights(s, stair, n)
+  spec (own, other) = (height_times_run(s, n) << 20, height_times_run(stair, along_stair) << 20)
+  fractions_are_ordered(other, run_of(stair), fine_height(s, n), 1, own, run_of(s))
+  fractions_are_ordered(own, run_of(s), fine_height(stair, along_stair), 1, other, run_of(stair))
+}
+
+// The fractions are a / p, b / q and c / r.
+pub proof fn fractions_are_ordered(a: Int, p: Int, b: Int, q: Int, c: Int, r: Int) {
+  require p > 0, q > 0, r > 0
+
+  claim if a * q <= b * p and b * r <= c * q { a * r <= c * p }
+  claim if a * q < b * p and b * r <= c * q { a * r < c * p }
+  claim if a * q <= b * p and b * r < c * q { a * r < c * p }
+
+  prove (c * p - a * r) * q == (b * p - a * q) * r + (c * q - b * r) * p
+}
