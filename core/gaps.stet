@@ -1,13 +1,19 @@
 // Finds the pieces that lie well inside the gap between two stairs, and so need no exact search.
 
+part proofs/gaps
+
 import cpu/simd
 import cpu/simd512
 import ./geometry { Point, Segment }
 import ./piece { Piece }
+import ./proofs/staircases { are_in_order_for, meets_only }
 import ./strip { Strip }
 
-// The heights here are off by less than 2^-16, so a gap this wide is real.
+// The heights here are off by less than 2^-15, so a gap this wide is real.
 const margin = 1.0 / 1024.0
+
+// This is far beyond any height.
+const far = 1e18
 
 // This many binary searches go on side by side.
 const group_size = 64
@@ -28,30 +34,35 @@ inline fn Part.of(segment: Segment, strip: Strip) -> Part {
   }
 }
 
-// Returns true for each piece that surely meets no stair. The stairs have to span the strip, and be
-// in order from bottom to top all the way across it.
+// Returns true for each piece that surely meets no stair.
 pub simd fn clear_of_stairs(strip: Strip, stairs: [Piece], pieces: [Piece]) -> List<Bool> {
+  claim result.size == pieces.size
+  claim every at, piece in pieces {
+    if result[at] { is_clear_of(stairs, piece.segment, strip) }
+  }
+
   simd.enable_gathers()
   simd512.enable()
 
-  // The stairs have a floor below them, and are padded with ceilings to a power of two.
   levels = stairs.size.bit_width()
-  var heights = List.filled((1 << levels) + 1, F64.infinity())
-  var slopes = List.filled((1 << levels) + 1, 0.0)
-  heights[0] = -F64.infinity()
-  for k, stair in stairs {
-    part = Part.of(stair.segment, strip)
-    (heights[k + 1], slopes[k + 1]) = (part.y0, part.slope)
-  }
-
+  lines = Lines.of(strip, stairs, (1 << levels) + 1)
   var is_clear = List<Bool>()
   var x0 = [0.0; group_size]
   var y0 = [0.0; group_size]
   var x1 = [0.0; group_size]
   var y1 = [0.0; group_size]
-  for group in pieces.chunks(group_size) {
+  while is_clear.size < pieces.size {
+    invariant are_clear(is_clear, strip, stairs, pieces)
+
+    done = is_clear.size
+    group = pieces[done..].first_items(group_size)
     for k, piece in group {
+      invariant every i in 0..k {
+        are_ends(x0[i], y0[i], x1[i], y1[i], group[i].segment, strip)
+      }
+
       part = Part.of(piece.segment, strip)
+      proof part_has_the_ends(piece.segment, strip)
       (x0[k], y0[k], x1[k], y1[k]) = (part.x0, part.y0, part.x1, part.y1)
     }
 
@@ -59,20 +70,58 @@ pub simd fn clear_of_stairs(strip: Strip, stairs: [Piece], pieces: [Piece]) -> L
     for level in reverse 0..levels {
       for k in 0..group.size {
         next = below[k] | (1 << level)
-        below[k] = if slopes[next].mul_add(x0[k], heights[next]) < y0[k] { next } else { below[k] }
+        below[k] = if lines.height(next, x0[k]) < y0[k] { next } else { below[k] }
       }
     }
 
     for k in 0..group.size {
-      (floor, ceiling) = (below[k], below[k] + 1)
-      is_clear.push(
-        (slopes[floor].mul_add(x0[k], heights[floor]) < y0[k] - margin)
-          & (slopes[floor].mul_add(x1[k], heights[floor]) < y1[k] - margin)
-          & (slopes[ceiling].mul_add(x0[k], heights[ceiling]) > y0[k] + margin)
-          & (slopes[ceiling].mul_add(x1[k], heights[ceiling]) > y1[k] + margin)
-      )
+      invariant is_clear.size == done + k and are_clear(is_clear, strip, stairs, pieces)
+
+      is_in_gap = lines.surround(below[k], x0[k], y0[k]) & lines.surround(below[k], x1[k], y1[k])
+      proof if is_in_gap {
+        a_gap_is_clear(strip, stairs, lines, below[k], group[k].segment, x0[k], y0[k], x1[k], y1[k])
+      }
+
+      is_clear.push(is_in_gap)
     }
   }
 
   is_clear
+}
+
+pub spec fn is_clear_of(stairs: [Piece], s: Segment, strip: Strip) -> Bool {
+  opaque
+
+  not are_in_order_for(stairs, s, strip) or meets_only(s, stairs, 0, 0, strip)
+}
+
+// The stairs' heights at the left edge, and their slopes. They have a floor below them, and are
+// padded with ceilings.
+data Lines { heights: List<F64>, slopes: List<F64> }
+
+inline fn Lines.of(strip: Strip, stairs: [Piece], size: Size) -> Lines {
+  claim result.stand_for(stairs, strip)
+
+  var heights = List.filled(size, far), slopes = List.filled(size, 0.0)
+  heights[0] = -far
+  for k, stair in stairs {
+    invariant heights.size == slopes.size == size and k < size
+    invariant every i in 1..k + 1 {
+      is_line_of(heights[i], slopes[i], stairs[i - 1].segment, strip)
+    }
+
+    invariant every i in k + 1..size { heights[i] == far and slopes[i] == 0.0 }
+
+    part = Part.of(stair.segment, strip)
+    (heights[k + 1], slopes[k + 1]) = (part.y0, part.slope)
+  }
+
+  Lines { heights, slopes }
+}
+
+inline fn Lines.height(self, line: Int, x: F64) -> F64 { @slopes[line].mul_add(x, @heights[line]) }
+
+// Whether a point is well above one line and well below the next.
+inline fn Lines.surround(self, floor: Int, x: F64, y: F64) -> Bool {
+  (@height(floor, x) < y - margin) & (@height(floor + 1, x) > y + margin)
 }

@@ -26,7 +26,7 @@ proof fn scaled_is_close(y: i32, rise: F64, whole_rise: F64, share: F64, plain: 
   require rise == whole_rise, rise.abs() <= 4.3e9, 0.0 <= share <= 1.001, 0.0 <= plain <= 1.001
   require (share - plain).abs() <= 5e-16
 
-  claim (share.mul_add(rise, F64(y)) - (F64(y) + plain * whole_rise)).abs() <= 7e-6
+  claim (share.mul_add(rise, F64(y)) - (F64(y) + plain * whole_rise)).abs() <= 2e-5
   claim (F64(F32(share)) - plain).abs() <= 1.1 * unit
 }
 
@@ -49,8 +49,8 @@ proof fn rounds_outward(first: F64, last: F64, fine_first: Int, fine_last: Int) 
 proof fn rounds_to_whole(y: F64, fine: Int) {
   require is_about(y, fine), fine <= ((1 << 31) - 1) << 20
 
-  claim -64 <= fine - (coordinate(y.floor()) << 20) <= (1 << 20) + 64
-  claim -64 <= (coordinate(y.ceil()) << 20) - fine <= (1 << 20) + 64
+  claim -128 <= fine - (coordinate(y.floor()) << 20) <= (1 << 20) + 128
+  claim -128 <= (coordinate(y.ceil()) << 20) - fine <= (1 << 20) + 128
 }
 
 proof fn tolerance_is_enough(s: Segment, width: F64, rise: F64) {

@@ -24,9 +24,9 @@ pub proof fn compares_as_exact(s: Segment, n: Int, level: Int) {
   claim (fine_height(s, n) < level) == (height_times_run(s, n) << 20 < level * run_of(s))
 }
 
-// Whether a float is within 2^-16 of that height.
+// Whether a float is within 2^-15 of that height.
 pub spec fn is_about(y: F64, fine: Int) -> Bool {
-  -(1 << 51) <= fine <= 1 << 51 and (y - F64(fine) / 1048576.0).abs() <= 1.0 / 65536.0
+  -(1 << 51) <= fine <= 1 << 51 and (y - F64(fine) / 1048576.0).abs() <= 1.0 / 32768.0
 }
 
 // This is the plainest formula for a height, which the others are compared with.
@@ -38,7 +38,7 @@ pub spec fn plain_height(y: i32, rise: Int, run: Int, n: Int) -> F64 {
 
 pub proof fn near_plain_is_about(s: Segment, n: Int, y: F64) {
   require 0 <= n <= run_of(s)
-  require (y - plain_height(s.start.y, rise_of(s), run_of(s), n)).abs() <= 7e-6
+  require (y - plain_height(s.start.y, rise_of(s), run_of(s), n)).abs() <= 2e-5
 
   claim is_about(y, fine_height(s, n))
 
@@ -49,12 +49,12 @@ pub proof fn near_plain_is_about(s: Segment, n: Int, y: F64) {
 pub proof fn order_is_close(y: F64, fine: Int, other_y: F64, other_fine: Int) {
   require is_about(y, fine), is_about(other_y, other_fine)
 
-  claim if y <= other_y { fine <= other_fine + 64 } else { y > other_y }
+  claim if y <= other_y { fine <= other_fine + 128 } else { y > other_y }
 }
 
 proof fn errors_add_up(y: F64, plain: F64, fine: Int) {
   require -(1 << 51) <= fine <= 1 << 51
-  require (plain - F64(fine) / 1048576.0).abs() <= 5e-6, (y - plain).abs() <= 7e-6
+  require (plain - F64(fine) / 1048576.0).abs() <= 5e-6, (y - plain).abs() <= 2e-5
 
   claim is_about(y, fine)
 }
