@@ -66,9 +66,10 @@ pub simd fn clear_of_stairs(strip: Strip, stairs: [Piece], pieces: [Piece]) -> L
       (x0[k], y0[k], x1[k], y1[k]) = (part.x0, part.y0, part.x1, part.y1)
     }
 
+    // The search is vectorized only if it takes a whole group. Spare lanes do no harm.
     var below = [0; group_size]
     for level in reverse 0..levels {
-      for k in 0..group.size {
+      for k in 0..group_size {
         next = below[k] | (1 << level)
         below[k] = if lines.height(next, x0[k]) < y0[k] { next } else { below[k] }
       }

@@ -110,6 +110,7 @@ simd fn Notes.has_more_doubts_than(self, limit: Int, strip: Strip, sorted: Table
 
   var doubts = 0
   for note in @single {
+    if note.estimate.near == 0 { continue }
     (a, b) = (sorted.row(note.at, 0), sorted.row(note.other, 1))
     doubts += row.judge(a, b, note.estimate, strip).unsure.count_ones()
   }
