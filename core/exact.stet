@@ -181,23 +181,85 @@ proof fn part_is_within(part: Int, limit: Int, along: Int, whole: Int) {
   claim 0 <= part <= limit or limit <= part <= 0
 }
 
-// Returns how far a point on a segment is from its start, measured along x, or along y if the
-// segment is vertical. That's this number over the point's denominator.
-inline fn distance_along(segment: Segment, point: ExactPoint) -> i128 {
-  if segment.start.x != segment.end.x {
-    (point.x - segment.start.x * point.denominator).abs()
+// How far a point on a segment is from its start, measured along x, or along y if the segment is
+// vertical. That's this number over the point's denominator.
+pub spec fn distance(s: Segment, point: ExactPoint) -> Int {
+  offset = if s.start.x != s.end.x {
+    point.x - s.start.x * point.denominator
   } else {
-    (point.y - segment.start.y * point.denominator).abs()
+    point.y - s.start.y * point.denominator
   }
+
+  max(offset, -offset)
+}
+
+// A segment's length, measured in the same way.
+pub spec fn length(s: Segment) -> Int {
+  offset = if s.start.x != s.end.x { s.end.x - s.start.x } else { s.end.y - s.start.y }
+  max(offset, -offset)
 }
 
 // Whether `a` is nearer than `b` to the start of a segment that both are on.
+pub spec fn comes_before(s: Segment, a: ExactPoint, b: ExactPoint) -> Bool {
+  opaque
+
+  distance(s, a) * b.denominator < distance(s, b) * a.denominator
+}
+
+// Whether this could be where another segment meets one that has some length.
+pub spec fn ExactPoint.could_cut(self, s: Segment) -> Bool {
+  opaque
+
+  @is_on(s) and @denominator <= 1 << 65 and s.start != s.end
+}
+
+// Returns the coordinates of a segment's start, a point and its end that a distance is measured by.
+pub inline fn on_one_axis(segment: Segment, point: ExactPoint) -> (Int, i128, Int) {
+  Segment { start, end } = segment
+  is_vertical = start.x == end.x
+  (
+    Int(if is_vertical { start.y } else { start.x }),
+    if is_vertical { point.y } else { point.x },
+    Int(if is_vertical { end.y } else { end.x }),
+  )
+}
+
+// Returns what share of the way along a segment a point on it is.
+pub inline fn share_along(segment: Segment, point: ExactPoint) -> Share {
+  claim if point.could_cut(segment) {
+    point.denominator > 0
+      and result.along == distance(segment, point)
+      and result.whole == length(segment) * point.denominator
+      and 0 <= result.along <= result.whole
+      and 0 < result.whole < 1 << 97
+  }
+
+  (from, at, to) = on_one_axis(segment, point)
+
+  // The claim shows that these never wrap, and guards on them would be slow.
+  offset = at -% i128(from) *% point.denominator
+  proof if point.could_cut(segment) {
+    prove 0 < point.denominator <= 1 << 65
+      and min(from, to) * point.denominator <= at <= max(from, to) * point.denominator
+    prove -(1 << 96) <= from * point.denominator <= 1 << 96
+      and -(1 << 96) <= to * point.denominator <= 1 << 96
+    prove offset == at - from * point.denominator
+  }
+
+  Share {
+    along: if offset < 0 { 0 -% offset } else { offset },
+    whole: i128((to - from).abs()) *% point.denominator,
+  }
+}
+
 pub fn is_nearer(segment: Segment, a: ExactPoint, b: ExactPoint) -> Bool {
+  claim if a.could_cut(segment) and b.could_cut(segment) { result == comes_before(segment, a, b) }
+
   a != b
     and is_less(
-      distance_along(segment, a),
+      share_along(segment, a).along,
       a.denominator,
-      distance_along(segment, b),
+      share_along(segment, b).along,
       b.denominator,
     )
 }

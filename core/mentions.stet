@@ -15,7 +15,17 @@ const cuts_second = 1     // Otherwise it cuts the first.
 const at_overlap_end = 2  // Otherwise it's at an overlap's start, or at the only point.
 
 // How many bits it takes to mention any of these.
-pub fn bits_for(found: [Intersection]) -> Int { found.size.bit_width() + flag_bits }
+pub fn bits_for(found: [Intersection]) -> Int {
+  claim every mention: Mention {
+    if is_mention(found, mention) { mention < 1 << result }
+  }
+
+  found.size.bit_width() + flag_bits
+}
+
+pub spec fn is_mention(found: [Intersection], mention: Int) -> Bool {
+  mention >= 0 and mention >> flag_bits < found.size
+}
 
 // How many mentions ahead to ask for an intersection, since they're scattered through memory.
 pub const lookahead = 64
