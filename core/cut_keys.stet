@@ -42,7 +42,13 @@ pub inline fn Layout.mention(self, key: Key) -> Mention { key & ((1 << @mention_
 pub inline fn Layout.place(self, key: Key) -> Int { key >> @place_shift }
 
 // Whether two sorted keys are too close to say which cut comes first.
+pub spec fn Layout.ties(self, key: Key, next: Key) -> Bool {
+  next >> @mention_bits <= (key >> @mention_bits) + 1
+}
+
 pub inline fn Layout.is_tie(self, key: Key, next: Key) -> Bool {
+  claim result == @ties(key, next)
+
   (next >> @mention_bits) - (key >> @mention_bits) <= 1
 }
 

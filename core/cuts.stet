@@ -1,9 +1,11 @@
 // Lists the points at which each segment has to be cut.
 
+part proofs/cuts
+
 import sorted/numbers
 import ./batch { Blocks }
-import ./cut_keys { Key, Layout }
-import ./exact { ExactPoint, is_nearer }
+import ./cut_keys { Cut, Key, Layout }
+import ./exact { ExactPoint, comes_before, is_nearer }
 import ./geometry { Segment }
 import ./intersection { Intersection }
 import ./mentions { Mention, Mentions, lookahead, point_of }
@@ -51,61 +53,199 @@ data Block { segments: [Segment], found: [Intersection], layout: Layout }
 const chunk_size = 1 << 17
 
 fn Block.sorted_keys(self, take keys: List<Mention>) -> List<Key> {
+  claim if every mention in old keys { @layout.cut_of(@segments, @found, mention) is not none } {
+    @are_ready(result)
+      and (every mention in old keys {
+        any key in result { @is_key_for(key, mention) }
+      })
+      and every key in result {
+        any mention in old keys { @is_key_for(key, mention) }
+      }
+  }
+
   // The cuts come in no order, so it's worth loading the segments first unless few will be read.
   if keys.size > @segments.size / 8 {
     for k in 0..@segments.size by 4 { @segments.prefetch(k) }
   }
 
-  keys.parallel_chunks(
-    chunk_size,
-    (_, edit chunk) => @layout.make_keys(@segments, @found, edit chunk),
-  )
+  keys.parallel_chunks(chunk_size, (start, edit chunk) => {
+    invariant every at in 0..min(start, keys.size) {
+      @layout.is_made_from(@segments, @found, keys[at], (old keys)[at])
+    }
+
+    invariant every at in start..keys.size { keys[at] == (old keys)[at] }
+
+    @layout.make_keys(@segments, @found, edit chunk)
+  })
+
+  prove every at in 0..keys.size {
+    if @layout.cut_of(@segments, @found, (old keys)[at]) is not none {
+      @is_key(keys[at]) and @is_key_for(keys[at], (old keys)[at])
+    }
+  }
+
   numbers.sort_ints(edit keys)
   keys
 }
 
+// Whether the keys are sorted, and each is as `make_keys` makes one for a point on its segment.
+spec fn Block.are_ready(self, keys: [Key]) -> Bool {
+  opaque
+
+  (every key in keys { @is_key(key) }) and every j in 0..keys.size {
+    every i in 0..j { keys[i] <= keys[j] }
+  }
+}
+
+// Whether `points[from..to]` are all the points that the keys have for one segment, in order.
+spec fn Block.lists(
+  self,
+  keys: [Key],
+  place: Int,
+  points: [ExactPoint],
+  from: Int,
+  to: Int,
+) -> Bool {
+  0 <= place < @segments.size
+    and 0 <= from <= to <= points.size
+    and (every key in keys {
+      if @cut(key).place == place {
+        any i in from..to { points[i] == @cut(key).point }
+      }
+    })
+    and (every i in from..to { @has_cut(keys, keys.size, place, points[i]) })
+    and every i in from + 1..to { may_follow(@segments[place], points[i - 1], points[i]) }
+}
+
+spec fn may_follow(segment: Segment, point: ExactPoint, next: ExactPoint) -> Bool {
+  point != next and not comes_before(segment, next, point)
+}
+
 // Returns the keys' points without repeats, and each segment's bounds among them.
 simd fn Block.write(self, keys: [Key]) -> (List<ExactPoint>, List<Int>) {
-  var points = List<ExactPoint>(), bounds = List.filled(@segments.size + 1, 0), at = 0
+  claim result.1.size == @segments.size + 1
+  claim if @are_ready(keys) {
+    every k in 0..@segments.size { @lists(keys, k, result.0, result.1[k], result.1[k + 1]) }
+  }
+
+  var points = List<ExactPoint>(), bounds = List.filled(@segments.size + 1, 0), at: Size = 0
+  spec var places: List<Int> = []
   points.reserve_exact(keys.size)
   while at < keys.size {
-    if keys.get(at + lookahead) is some(later) { mentions.prefetch(@found, @layout.mention(later)) }
-    key = keys[at]
-    if at == 0 or not @layout.is_tie(keys[at - 1], key) {
-      points.push(@point(key))
-      at += 1
-    } else if @point(key) == points[points.size - 1] {
-      at += 1
-    } else {
-      points.pop()
-      at += @write_tie(keys[at - 1..], edit points) - 1
+    invariant at <= keys.size and bounds.size == @segments.size + 1
+    invariant if @are_ready(keys) {
+      @has_written(keys, at, points, places) and are_ends(bounds, places)
     }
 
-    bounds[@layout.place(key) + 1] = points.size
+    spec (earlier, earlier_bounds) = (points, bounds)
+    end = @write_tie(keys, at, edit points)
+    place = @layout.place(keys[at])
+    bounds[place + 1] = points.size
+    spec more = places + range_list(earlier.size, points.size).map(_ => place)
+    proof if @are_ready(keys) {
+      a_tie_is_written(self, keys, at, end, earlier, places, points, more)
+      an_end_is_noted(earlier_bounds, places, place, bounds, more)
+    }
+
+    spec places = more
+    at = end
   }
 
-  // A segment with no cuts ends where the one before it does.
-  var end = 0
-  for edit bound in bounds {
-    end = max(end, bound)
-    bound = end
-  }
-
+  spec ends = bounds
+  fill_gaps(edit bounds)
+  proof if @are_ready(keys) { all_are_listed(self, keys, points, places, ends, bounds) }
   if points.size < keys.size / 4 { points.shrink_to_fit() }
   (points, bounds)
 }
 
-// Writes the points of the first keys, which tie, in their exact order. Returns how many keys tie.
-fn Block.write_tie(self, keys: [Key], edit out: List<ExactPoint>) -> Int {
-  var tied = 1
-  while tied < keys.size and @layout.is_tie(keys[tied - 1], keys[tied]) { tied += 1 }
+// A segment with no cuts ends where the one before it does.
+inline fn fill_gaps(edit bounds: [Int]) {
+  claim are_filled(bounds, old bounds, bounds.size)
 
-  segment = @segments[@layout.place(keys[0])]
-  var points = keys[..tied].map(key => @point(key))
-  points.sort_with((a, b) => is_nearer(segment, a, b))
-  points.dedup()
-  out.append(points)
-  tied
+  var end = 0
+  for k in 0..bounds.size {
+    invariant are_filled(bounds, old bounds, k) and end == if k == 0 { 0 } else { bounds[k - 1] }
+    invariant every i in k..bounds.size { bounds[i] == (old bounds)[i] }
+
+    end = max(end, bounds[k])
+    bounds[k] = end
+  }
 }
 
-inline fn Block.point(self, key: Key) -> ExactPoint { point_of(@found, @layout.mention(key)) }
+// Writes the point of the key at `start`, and those of the keys that tie with it, in their exact
+// order. Returns where they end. They're nearly always one point.
+inline fn Block.write_tie(self, keys: [Key], start: Size, edit out: List<ExactPoint>) -> Size {
+  claim @is_whole_tie(keys, start, result) and start < result <= keys.size
+  claim out.size >= old out.size and every i in 0..old out.size { out[i] == (old out)[i] }
+  claim if @are_ready(keys) { @lists_tie(keys, start, result, out[old out.size..]) }
+
+  point = @point(keys[start])
+  var end = start + 1, is_one_point = true
+  loop {
+    invariant start < end <= keys.size and @are_tied(keys, start, end)
+    invariant if is_one_point {
+      every j in start..end { @cut(keys[j]).point == point }
+    }
+
+    if keys.get(end + lookahead) is some(later) {
+      mentions.prefetch(@found, @layout.mention(later))
+    }
+
+    if end == keys.size or not @layout.is_tie(keys[end - 1], keys[end]) { break }
+    if @point(keys[end]) != point { is_one_point = false }
+    end += 1
+  }
+
+  if is_one_point {
+    out.push(point)
+    prove out[old out.size..] == [point]
+  } else {
+    points = @sorted_exactly(keys, start, end)
+    out.extend(points)
+    prove out[old out.size..] == points
+  }
+
+  end
+}
+
+fn Block.sorted_exactly(self, keys: [Key], start: Size, end: Size) -> List<ExactPoint> {
+  claim if @are_ready(keys) and @are_tied(keys, start, end) { @lists_tie(keys, start, end, result) }
+
+  segment = @segments[@layout.place(keys[start])]
+  points = List.filled_by(end - start, k => @point(keys[start + k]))
+  prove every j in start..end { points[j - start] == @cut(keys[j]).point }
+  proof if @are_ready(keys) and @are_tied(keys, start, end) {
+    tied_keys_share_a_segment(self, keys, start, end)
+    prove every point in points { point.could_cut(segment) }
+  }
+
+  in_order_along(segment, points)
+}
+
+fn in_order_along(segment: Segment, take points: List<ExactPoint>) -> List<ExactPoint> {
+  claim every point in result { (old points).has(point) }
+  claim every point in old points { result.has(point) }
+  claim if every point in old points { point.could_cut(segment) } {
+    every i in 1..result.size { may_follow(segment, result[i - 1], result[i]) }
+  }
+
+  proof if every point in points { point.could_cut(segment) } {
+    nearer_is_an_order(segment, points)
+  }
+
+  points.sort_with((a, b) => is_nearer(segment, a, b))
+  proof if every point in old points { point.could_cut(segment) } {
+    prove every point in points { point.could_cut(segment) }
+    prove points.sorted((a, b) => is_nearer(segment, a, b))
+    dedup_keeps_order(segment, points)
+  }
+
+  points.dedup()
+  points
+}
+
+inline fn Block.point(self, key: Key) -> ExactPoint {
+  claim result == @cut(key).point
+
+  point_of(@found, @layout.mention(key))
+}

@@ -270,14 +270,20 @@ fn is_less(a: i128, b: i128, c: i128, d: i128) -> Bool {
   require a >= 0, b > 0, c >= 0, d > 0
 
   claim result == (a * d < c * b)
-  decreases b + d
+  claim never panics
+  claim terminates
 
-  proof compare_by_parts(a, b, c, d)
-  if a / b != c / d { return a / b < c / d }
-  if c % d == 0 { return false }
+  var p = a, q = b, r = c, s = d
+  loop {
+    invariant p >= 0 and q > 0 and r >= 0 and s > 0 and (p * s < r * q) == (a * d < c * b)
+    decreases q + s
 
-  // allow(deep-input): These are the steps of Euclid's algorithm, so there are fewer than 100.
-  a % b == 0 or is_less(d, c % d, b, a % b)
+    proof compare_by_parts(p, q, r, s)
+    if p / q != r / s { return p / q < r / s }
+    if r % s == 0 { return false }
+    if p % q == 0 { return true }
+    (p, q, r, s) = (s, r % s, q, p % q)
+  }
 }
 
 proof fn compare_by_parts(a: Int, b: Int, c: Int, d: Int) {

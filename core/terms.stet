@@ -38,3 +38,14 @@ pub spec fn rise_of(s: Segment) -> Int { s.end.y - s.start.y }
 
 // The height after n steps is this over the run.
 pub spec fn height_times_run(s: Segment, n: Int) -> Int { s.start.y * run_of(s) + n * rise_of(s) }
+
+// The fractions are a / p, b / q and c / r.
+pub proof fn fractions_are_ordered(a: Int, p: Int, b: Int, q: Int, c: Int, r: Int) {
+  require p > 0, q > 0, r > 0
+
+  claim if a * q <= b * p and b * r <= c * q { a * r <= c * p }
+  claim if a * q < b * p and b * r <= c * q { a * r < c * p }
+  claim if a * q <= b * p and b * r < c * q { a * r < c * p }
+
+  prove (c * p - a * r) * q == (b * p - a * q) * r + (c * q - b * r) * p
+}

@@ -195,7 +195,7 @@ pub proof fn a_tie_is_on_one_segment(
   next_cut: Cut,
 ) {
   require layout.is_key_of(segments, key, cut), layout.is_key_of(segments, next, next_cut)
-  require key <= next, layout.is_tie(key, next)
+  require key <= next, layout.ties(key, next)
 
   claim cut.place == next_cut.place
 }
@@ -212,13 +212,13 @@ pub proof fn keys_that_dont_tie_are_in_order(
   later_cut: Cut,
 ) {
   require layout.is_key_of(segments, key, cut), layout.is_key_of(segments, later, later_cut)
-  require key <= before <= after <= later, not layout.is_tie(before, after)
+  require key <= before <= after <= later, not layout.ties(before, after)
 
   claim cut.place < later_cut.place
     or (cut.place == later_cut.place
       and comes_before(segments[cut.place], cut.point, later_cut.point))
 
-  prove not layout.is_tie(key, later) and cut.place <= later_cut.place
+  prove not layout.ties(key, later) and cut.place <= later_cut.place
 
   if cut.place == later_cut.place {
     steps_keep_order(

@@ -3,7 +3,7 @@
 import ../geometry { Segment }
 import ../piece { Piece }
 import ../strip { Strip }
-import ../terms { height_times_run, run_of }
+import ../terms { fractions_are_ordered, height_times_run, run_of }
 import ./heights { fine_height }
 import ./sides { side_after }
 
@@ -137,15 +137,4 @@ pub proof fn side_follows_fine_heights(s: Segment, stair: Segment, n: Int) {
   spec (own, other) = (height_times_run(s, n) << 20, height_times_run(stair, along_stair) << 20)
   fractions_are_ordered(other, run_of(stair), fine_height(s, n), 1, own, run_of(s))
   fractions_are_ordered(own, run_of(s), fine_height(stair, along_stair), 1, other, run_of(stair))
-}
-
-// The fractions are a / p, b / q and c / r.
-pub proof fn fractions_are_ordered(a: Int, p: Int, b: Int, q: Int, c: Int, r: Int) {
-  require p > 0, q > 0, r > 0
-
-  claim if a * q <= b * p and b * r <= c * q { a * r <= c * p }
-  claim if a * q < b * p and b * r <= c * q { a * r < c * p }
-  claim if a * q <= b * p and b * r < c * q { a * r < c * p }
-
-  prove (c * p - a * r) * q == (b * p - a * q) * r + (c * q - b * r) * p
 }
