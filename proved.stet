@@ -3,7 +3,8 @@
 import ./crossings { meeting }
 import ./core/exact
 import ./core/geometry { Point, Segment, contact, rightward }
-import ./core/strip { Edge, Strip, whole_plane }
+import ./core/plan { Plan }
+import ./core/strip { Edge, Strip, tile, whole_plane }
 import ./core/terms { across, is_end, is_on, passes_through, turn }
 
 // Whether b's ends are strictly on opposite sides of a's line.
@@ -19,6 +20,9 @@ pub proof fn crossings_are_exact(a: Segment, b: Segment) {
 
 pub proof fn a_crossing_is_on_both_in_lowest_terms(a: Segment, b: Segment) {
   claim if meeting(a, b) is some(:cross(p)) { p.is_on(a) and p.is_on(b) and p.is_reduced() }
+
+  // So the claims about cut points apply to it.
+  claim if meeting(a, b) is some(:cross(p)) { p.could_cut(a) and p.could_cut(b) }
 
   if meeting(a, b) is some(:cross(p)) { exact.a_crossing_is_on_both(a, b, p) }
 }
@@ -96,6 +100,29 @@ pub proof fn a_split_leaves_one_owner(
 
   claim Int(Strip { left, right }.owns(a, b))
     == Int(Strip { left, right: middle }.owns(a, b)) + Int(Strip { left: middle, right }.owns(a, b))
+}
+
+pub proof fn one_strip_of_a_plan_owns_each_pair(plan: Plan, a: Segment, b: Segment) {
+  claim plan.strips.count(strip => strip.owns(a, b)) == Int(meeting(a, b) is not none)
+
+  the_plane_owns_every_pair_that_meets(a, b)
+  owners_add_up(plan.strips, plan.strips.size, a, b)
+}
+
+proof fn owners_add_up(strips: [Strip], count: Int, a: Segment, b: Segment) {
+  require tile(strips, whole_plane.left, whole_plane.right), 0 < count <= strips.size
+
+  spec last = strips[count - 1]
+
+  claim strips[..count].count(strip => strip.owns(a, b))
+    == Int(Strip { left: whole_plane.left, right: last.right }.owns(a, b))
+
+  decreases count
+
+  if count > 1 {
+    owners_add_up(strips, count - 1, a, b)
+    a_split_leaves_one_owner(whole_plane.left, last.left, last.right, a, b)
+  }
 }
 
 spec fn is_within(n: Int, limit: Int) -> Bool { 0 <= n <= limit or limit <= n <= 0 }

@@ -17,6 +17,10 @@ pub type Columns {
   cell_bits: Int where 0 <= it <= 32,
   guesses: List<u16>,
 } where guesses.size > 0
+  claim @rights.last() == whole_plane.right and every right in @rights { right > whole_plane.left }
+  claim every j in 0..@rights.size {
+    every i in 0..j { @rights[i] < @rights[j] }
+  }
 
 // Makes about as many columns as are wanted, and at least one.
 pub fn Columns.new(segments: [Segment], wanted: Size) -> Columns {
@@ -45,8 +49,12 @@ pub inline fn Columns.holding(self, x: i32) -> u16 {
   u16(@rights.partition_point(right => right <= x))
 }
 
-// Returns rising edges.
 fn propose_edges(segments: [Segment], column_count: Size) -> List<i32> {
+  claim every edge in result { edge > whole_plane.left }
+  claim every j in 0..result.size {
+    every i in 0..j { result[i] < result[j] }
+  }
+
   sample_size = column_count * samples_per_column
   var starts = List.filled_by(sample_size, k => {
     segment = segments[k * segments.size / sample_size]
@@ -62,9 +70,9 @@ fn propose_edges(segments: [Segment], column_count: Size) -> List<i32> {
 
     // Pairs that meet on an edge are slow to settle, so it steps aside from an x that many share.
     is_shared = starts[first + 1] == start
-    edges.push(if is_shared { i32(start - (Int(start) - before) / 2) } else { start })
+    edge = if is_shared { i32(start - (Int(start) - before) / 2) } else { start }
+    if edge > (edges.last() else i32.min_value()) { edges.push(edge) }
   }
 
-  edges.dedup()
   edges
 }

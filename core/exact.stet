@@ -73,6 +73,7 @@ pub fn point_along(segment: Segment, share: Share) -> ExactPoint {
   proved require is_share_of(segment, share)
 
   claim result.is_along(segment, share.along, share.whole) and result.is_reduced()
+  claim result.denominator <= share.whole
   claim never panics
 
   direction = step(segment.start, segment.end)

@@ -15,7 +15,10 @@ pub data Intersection { first: u32, second: u32, meeting: Meeting }
 pub fn meeting(a: Segment, b: Segment) -> Meeting? {
   claim match geometry.contact(a, b) {
     :apart => result is none
-    :cross(_) => result is some(:cross(point)) and point.is_crossing_of(a, b) and point.is_reduced()
+    :cross(_) => result is some(:cross(point))
+      and point.is_crossing_of(a, b)
+      and point.is_reduced()
+      and point.denominator <= 1 << 65
     :touch(point) => result == :touch(point)
     :overlap(stretch) => result == :overlap(stretch)
   }

@@ -5,6 +5,7 @@ import ./batch { Batch, Blocks }
 import ./exact { ExactPoint }
 import ./geometry { Point, Segment, has_end }
 import ./intersection { Intersection }
+import ./terms { is_end }
 
 // Says that an intersection cuts one of its segments. It's the intersection's place in the list,
 // followed by two flags.
@@ -63,12 +64,38 @@ pub fn Mentions.of(segments: [Segment], found: [Intersection], blocks: Blocks) -
 }
 
 fn batch_of(segments: [Segment], found: [Intersection], blocks: Blocks) -> Batch<u32> {
+  cuts = Unsorted.of(segments, found, blocks)
+  Batch.of(cuts.mentions, cuts.buckets, blocks.count)
+}
+
+// Whether a mention is of a crossing, or else of a touch or an overlap's end that isn't an end of
+// the segment.
+spec fn is_cut(segments: [Segment], found: [Intersection], mention: Int) -> Bool {
+  each = found.get(mention / 4) else return false
+  segment = segments.get(if mention % 2 == 0 { each.first } else { each.second }) else return false
+  match each.meeting {
+    :cross(_) => mention % 4 < 2
+    :touch(point) => mention % 4 < 2 and not is_end(segment, point)
+    :overlap(stretch) =>
+      not is_end(segment, if mention % 4 < 2 { stretch.start } else { stretch.end })
+  }
+}
+
+fn Unsorted.of(segments: [Segment], found: [Intersection], blocks: Blocks) -> Unsorted {
   require found.size <= batch_size
+
+  claim every mention: u32 {
+    result.mentions.has(mention) == is_cut(segments, found, mention)
+  }
 
   var cuts = Unsorted { blocks }
   cuts.mentions.reserve_exact(2 * found.size)
   cuts.buckets.reserve_exact(2 * found.size)
   for at, each in found {
+    invariant every other: u32 {
+      cuts.mentions.has(other) == (other < 4 * at and is_cut(segments, found, other))
+    }
+
     found.prefetch(at + lookahead)
     if max(each.first, each.second) >= segments.size {
       panic("an intersection names a segment that isn't in the list")
@@ -88,7 +115,7 @@ fn batch_of(segments: [Segment], found: [Intersection], blocks: Blocks) -> Batch
     }
   }
 
-  Batch.of(cuts.mentions, cuts.buckets, blocks.count)
+  cuts
 }
 
 // A batch's mentions, and the block of the segment that each one cuts.

@@ -8,7 +8,7 @@ import parallel
 import ./batch { Batch }
 import ./columns { Columns }
 import ./geometry { Segment }
-import ./strip { Edge, Strip, whole_plane }
+import ./strip { Edge, Strip, tile, whole_plane }
 
 pub type Plan {
   pub readonly strips: List<Strip>,
@@ -16,6 +16,7 @@ pub type Plan {
   starting: List<Batch<u32>>,  // The ids of the segments that start in each column.
   entering: List<Batch<u32>>,  // The ids of those that come into each strip from its left.
 }
+  claim tile(@strips, whole_plane.left, whole_plane.right)
 
 const least_batch_size = 1 << 15
 const most_batches = 256
@@ -82,6 +83,8 @@ simd fn Survey.of(segments: [Segment], first_id: Int, columns: Columns) -> Surve
 // segments than start in the strip on its left, so there are at most twice as many pieces as
 // segments.
 fn join_columns(columns: Columns, surveys: [Survey]) -> (List<Strip>, List<Int>) {
+  claim tile(result.0, whole_plane.left, whole_plane.right)
+
   var starts = List.filled(columns.rights.size, 0), changes = List.filled(columns.rights.size, 0)
   for survey in surveys {
     for k, change in survey.changes {
@@ -93,6 +96,13 @@ fn join_columns(columns: Columns, surveys: [Survey]) -> (List<Strip>, List<Int>)
   var strips = List<Strip>(), first_columns: List<Int> = [0]
   var left: Edge = whole_plane.left, started = 0, cut = 0
   for k, right in columns.rights {
+    invariant tile(strips, whole_plane.left, left)
+    invariant if k < columns.rights.size {
+      left < columns.rights[k]
+    } else {
+      left == whole_plane.right
+    }
+
     started += starts[k]
     cut += changes[k]
     if right == whole_plane.right or (started > 0 and cut <= started) {

@@ -48,3 +48,12 @@ pub spec fn Strip.entry(self, s: Segment) -> Int { max(@left - s.start.x, 0) }
 pub spec fn Strip.exit(self, s: Segment) -> Int {
   if s.end.x > @right { @right - s.start.x } else { run_of(s) }
 }
+
+// Whether these strips lie side by side from `left` to `right`, with no gap, overlap or empty
+// strip.
+pub spec fn tile(strips: [Strip], left: Int, right: Int) -> Bool {
+  (if strips.is_empty() { left } else { strips[strips.size - 1].right }) == right
+    and every k, strip in strips {
+      strip.left < strip.right and strip.left == if k == 0 { left } else { strips[k - 1].right }
+    }
+}
