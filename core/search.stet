@@ -8,7 +8,7 @@ import parallel
 import ./batch { Blocks }
 import ./geometry { Segment, rightward }
 import ./pairs { Pairs }
-import ./piece { Piece }
+import ./piece { Piece, are_in }
 import ./plan { Plan }
 import ./stairs
 import ./strip { Strip }
@@ -26,7 +26,7 @@ pub fn find_pairs(segments: [Segment], tuning: Tuning = Tuning {}) -> Pairs {
   plan = Plan(segments, tuning.strip_size)
   blocks = Blocks.of(segments.size)
   found_in_strips = parallel.filled_by(plan.strips.size, k => {
-    pieces = gather(segments, plan.ids_in(k))
+    pieces = gather(segments, plan.ids_in(k), plan.strips[k])
     search_strip(plan.strips[k], pieces, blocks, tuning.patience).finish()
   })
 
@@ -35,15 +35,26 @@ pub fn find_pairs(segments: [Segment], tuning: Tuning = Tuning {}) -> Pairs {
   found
 }
 
-fn gather(segments: [Segment], ids: [u32]) -> List<Piece> {
+fn gather(segments: [Segment], ids: [u32], strip: Strip) -> List<Piece> {
+  require strip.left < strip.right
+
+  claim are_in(strip, result)
+
   List.filled_by(ids.size, at => {
     if ids.get(at + 64) is some(later) { segments.prefetch(later) }
-    Piece { segment: rightward(segments[ids[at]]), id: ids[at] }
+    segment = rightward(segments[ids[at]])
+    if not strip.is_reached_by(segment) {
+      panic("a plan gives a strip only segments that reach it")
+    }
+
+    Piece { segment, id: ids[at] }
   })
 }
 
 // Returns the pairs among these pieces that the strip owns.
 fn search_strip(strip: Strip, take pieces: List<Piece>, blocks: Blocks, patience: Size) -> Pairs {
+  proved require are_in(strip, pieces)
+
   var found = Pairs(blocks)
   sweep(strip, edit pieces, patience, edit found)
   if pieces.is_empty() { return found }
@@ -73,6 +84,8 @@ fn clip(pieces: [Piece], strip: Strip) -> List<Piece> {
 // median of every eighth end, so neither half keeps more than about 15 in 16 of them, and the
 // recursion is shallow for any drawing.
 fn median_end(strip: Strip, pieces: [Piece]) -> i32? {
+  claim if result is some(x) { strip.left < x < strip.right }
+
   var sample = List<i32>(), count = 0
   for piece in pieces {
     for x in [piece.segment.start.x, piece.segment.end.x] {

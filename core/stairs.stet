@@ -11,7 +11,7 @@ import ./gaps
 import ./geometry { Point, Segment }
 import ./height { Height, compare, compare_line, height_at }
 import ./pairs { Pairs }
-import ./piece { Piece, add_if_owned }
+import ./piece { Piece, add_if_owned, are_in }
 import ./strip { Strip }
 
 // A spanning piece, by its place in the strip's list, and its heights at the strip's edges.
@@ -20,6 +20,10 @@ data Span { at: u32, left: Height, right: Height }
 // Removes as many spanning pieces as don't cross each other, and adds the pairs that they're in to
 // `found`. The other pieces keep their order.
 pub fn remove_stairs(strip: Strip, edit pieces: List<Piece>, edit found: Pairs) {
+  proved require are_in(strip, pieces)
+
+  claim are_in(strip, pieces)
+
   spans = longest_staircase(sorted_spans(strip, pieces))
   if spans.is_empty() { return }
 
@@ -64,6 +68,10 @@ fn add_overlaps(strip: Strip, stairs: [Piece], spans: [Span], edit found: Pairs)
 // It removes every spanning piece, and leaves those that have nothing to the right of the left
 // edge.
 pub fn remove_spanning(strip: Strip, edit pieces: List<Piece>, edit found: Pairs) {
+  proved require are_in(strip, pieces)
+
+  claim are_in(strip, pieces)
+
   var spans = sorted_spans(strip, pieces)
 
   // The other pieces lie on the left edge, and there even spans that cross are in order.

@@ -3,7 +3,7 @@
 import masks
 import cpu/simd512
 import ./pairs { Pairs, lanes }
-import ./piece { Piece, add_if_owned }
+import ./piece { Piece, add_if_owned, are_in }
 import ./row { Estimate }
 import ./strip { Strip }
 import ./table { Stride, Table }
@@ -13,6 +13,10 @@ import ./table { Stride, Table }
 // It stops early if the strip proves crowded, which is when it has made many more than `patience`
 // fruitless comparisons for each piece. No pair of the pieces that are left has been dealt with.
 pub fn sweep(strip: Strip, edit pieces: List<Piece>, patience: Size?, edit found: Pairs) {
+  proved require are_in(strip, pieces)
+
+  claim are_in(strip, pieces)
+
   sorted = Table.of(strip, pieces)
   head_start = sorted.size / 16 + 1  // This lets it get through a small knot.
   var notes = Notes {}, finished = 0, waste = 0
