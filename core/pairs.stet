@@ -62,11 +62,24 @@ pub type Pairs {
   ids: List<u32> = [],
   other_ids: List<u32> = [],
   kinds: List<Kind> = [],
+  added: ProofOnly<List<(u32, u32)>> = proof_only([]),
+}
+
+// Whether a pair has been added. That it then comes back from `sorted_keys` is only tested.
+pub spec fn Pairs.has(self, id: u32, other_id: u32) -> Bool {
+  @added.has((id, other_id)) or @added.has((other_id, id))
+}
+
+pub spec fn Pairs.has_all(self, others: Pairs) -> Bool {
+  every pair in others.added { @added.has(pair) }
 }
 
 pub fn Pairs.new(blocks: Blocks) -> Pairs { Pairs { blocks } }
 
 pub fn Pairs.add(edit self, id: u32, other_id: u32, kind: Kind) {
+  claim @has(id, other_id) and @has_all(old self)
+
+  @added = proof_only(@added + [(id, other_id)])
   if @waiting == @ids.size { @make_room() }
   (@ids[@waiting], @other_ids[@waiting], @kinds[@waiting]) = (id, other_id, kind)
   @waiting += 1
@@ -80,6 +93,15 @@ pub inline fn Pairs.add_lanes(
   kinds: [Kind; lanes],
   chosen: u16,
 ) {
+  claim every k in 0..lanes {
+    if has_bit(chosen, k) { @has(ids[k], other_ids[k]) }
+  }
+
+  claim @has_all(old self)
+
+  @added = proof_only(
+    @added + range_list(0, lanes).filter(k => has_bit(chosen, k)).map(k => (ids[k], other_ids[k]))
+  )
   if @waiting + lanes > @ids.size { @make_room() }
 
   _ = append_selected_u32(ids, chosen, edit @ids, @waiting)
@@ -88,6 +110,9 @@ pub inline fn Pairs.add_lanes(
 }
 
 pub fn Pairs.add_all(edit self, take more: Pairs) {
+  claim @has_all(old more) and @has_all(old self)
+
+  @added = proof_only(@added + more.added)
   for at in 0..more.waiting { @add(more.ids[at], more.other_ids[at], more.kinds[at]) }
   @batches.append(take more.batches)
 }
@@ -121,8 +146,10 @@ simd fn batch_of(blocks: Blocks, ids: [u32], other_ids: [u32], kinds: [Kind]) ->
 
 // Makes the pairs ready to be read.
 pub fn Pairs.finish(take self) -> Pairs {
+  claim result.has_all(old self)
+
   if @waiting > 0 { @sort_waiting() }
-  Pairs { blocks: @blocks, batches: take @batches }
+  Pairs { blocks: @blocks, batches: take @batches, added: @added }
 }
 
 // Returns where each block's pairs start in the whole sorted list, and where the last one's end.

@@ -1,10 +1,12 @@
 // Sweeps a strip's pieces from bottom to top, and tests each against those that start beside it.
 
+part proofs/sweep
+
 import masks
 import cpu/simd512
 import ./pairs { Pairs, lanes }
-import ./piece { Piece, add_if_owned, are_in }
-import ./row { Estimate }
+import ./piece { Piece, add_if_owned, are_in, is_dealt_with, leaves_only }
+import ./row { Estimate, Row }
 import ./strip { Strip }
 import ./table { Stride, Table }
 
@@ -15,27 +17,50 @@ import ./table { Stride, Table }
 pub fn sweep(strip: Strip, edit pieces: List<Piece>, patience: Size?, edit found: Pairs) {
   proved require are_in(strip, pieces)
 
-  claim are_in(strip, pieces)
+  claim are_in(strip, pieces) and found.has_all(old found)
+  claim leaves_only(strip, old pieces, pieces, found)
+  claim if patience is none { pieces.is_empty() }
 
   sorted = Table.of(strip, pieces)
   head_start = sorted.size / 16 + 1  // This lets it get through a small knot.
-  var notes = Notes {}, finished = 0, waste = 0
+  var notes = Notes {}, finished: Size = 0, waste = 0
   while finished < sorted.size {
+    invariant finished <= sorted.size and are_finished(sorted, finished, found)
+    invariant found.has_all(old found)
+
     allowance = patience.map(each => each * (finished + head_start) - waste) else Int.max_value()
     if allowance <= 0 { break }
 
     compared = notes.compare(sorted, finished, allowance)
-    if notes.has_more_doubts_than(allowance / exact_cost, strip, sorted) { break }
+    if notes.has_more_doubts_than(allowance / exact_cost, sorted) { break }
 
-    waste += notes.report(strip, sorted, edit found)
+    spec (noted, earlier) = (notes, found)
+    waste += notes.report(sorted, edit found)
+    proof more_are_finished(sorted, finished, compared, noted, earlier, found)
     finished = compared
   }
 
   pieces = List.filled_by(sorted.size - finished, at => sorted.piece(finished + at))
+  prove every at in finished..sorted.size { pieces[at - finished] == sorted.piece(at) }
+  proof only_the_rest_are_left(sorted, finished, old pieces, pieces, found)
 }
 
 // The outcome of comparing `sorted.row(at, stride)` with `sorted.row(other, 1)`.
 data Note { at: u32, other: u32, estimate: Estimate }
+
+inline fn Note.of(sorted: Table, loaded: Row, at: Size, stride: Stride, other: Size) -> Note {
+  proved require sorted.is_sound() and is_row(sorted, loaded, at, stride)
+
+  claim result.at == at and result.other == other and result.is_right(sorted, stride)
+
+  others = sorted.row(other, 1)
+  note = Note { at: u32(at), other: u32(other), estimate: row.estimate(loaded, others) }
+  prove every k in 0..lanes { note.is_right_in(k, sorted, stride) } by {
+    table.lanes_are_a_pair(sorted, loaded, others, k, at + k * stride, other + k)
+  }
+
+  note
+}
 
 // Comparisons are only noted at first, and followed up a few hundred at a time. An estimate takes
 // long to arrive, and the processor overlaps several only if nothing is waiting on them.
@@ -56,6 +81,9 @@ const exact_cost = 2
 // enough notes to follow up, and returns the first piece that it hasn't finished.
 simd fn Notes.compare(edit self, sorted: Table, start: Size, allowance: Int) -> Size {
   require sorted.size <= 1 << 32
+  proved require sorted.is_sound()
+
+  claim result <= sorted.size and every i in start..result { @cover(sorted, i, i + 1, sorted.size) }
 
   simd512.enable()
 
@@ -64,6 +92,8 @@ simd fn Notes.compare(edit self, sorted: Table, start: Size, allowance: Int) -> 
   too_far = max(allowance / (exact_cost * lanes), lanes)
   var first = start
   while first < sorted.size and @abreast.size + @single.size < min(allowance, notes_size) {
+    invariant every i in start..first { @cover(sorted, i, i + 1, sorted.size) }
+
     if first + too_far < sorted.size and sorted.lanes_reaching(first, first + too_far) != 0 {
       @compare_one(sorted, first, first + 1)
       first += 1
@@ -78,18 +108,37 @@ simd fn Notes.compare(edit self, sorted: Table, start: Size, allowance: Int) -> 
 
 // Compares each of sixteen pieces with the piece after it, then with the one after that, and so on.
 inline fn Notes.compare_group(edit self, sorted: Table, first: Size) {
+  proved require sorted.is_sound()
+
+  claim @include(old self)
+    and every i in first..first + lanes { @cover(sorted, i, i + 1, sorted.size) }
+
   group = sorted.row(first, 1)
   var next = first + 1, reaching: u64 = 0
   while next < sorted.size {
+    invariant @include(old self) and next > first
+    invariant every i in first..first + lanes { @cover(sorted, i, i + 1, i + next - first) }
+
     reaching = sorted.lanes_reaching(first, next)
     if reaching.count_ones() < least_abreast { break }
-    estimate = row.estimate(group, sorted.row(next, 1))
-    @abreast.push(Note { at: u32(first), other: u32(next), estimate })
+    @abreast.push(Note.of(sorted, group, first, 1, next))
     next += 1
+  }
+
+  prove every i in first..first + lanes {
+    has_bit(reaching, i - first) or @cover(sorted, i, i + 1, sorted.size)
+  } by {
+    table.overlaps_come_first(sorted, i, i + next - first)
   }
 
   // The taller ones then finish singly.
   while reaching != 0 {
+    invariant @include(old self)
+    invariant every i in first..first + lanes { @cover(sorted, i, i + 1, i + next - first) }
+    invariant every i in first..first + lanes {
+      has_bit(reaching, i - first) or @cover(sorted, i, i + 1, sorted.size)
+    }
+
     at = first + masks.first_set_bit(reaching)
     @compare_one(sorted, at, at + next - first)
     reaching = masks.clear_first_set_bit(reaching)
@@ -98,17 +147,24 @@ inline fn Notes.compare_group(edit self, sorted: Table, first: Size) {
 
 // Compares one piece with those that it reaches from `from` on, sixteen at a time.
 inline fn Notes.compare_one(edit self, sorted: Table, at: Size, from: Size) {
+  proved require sorted.is_sound() and at < from
+
+  claim @include(old self) and @cover(sorted, at, from, sorted.size)
+
   tall = sorted.row(at, 0)
   var other = from
   while sorted.reaches(at, other) {
-    estimate = row.estimate(tall, sorted.row(other, 1))
-    @single.push(Note { at: u32(at), other: u32(other), estimate })
+    invariant @include(old self) and other >= from and @cover(sorted, at, from, other)
+
+    @single.push(Note.of(sorted, tall, at, 0, other))
     other += lanes
   }
+
+  proof table.overlaps_come_first(sorted, at, other)
 }
 
 // One piece can leave a whole strip in doubt, and then it's quicker to give up than to finish it.
-simd fn Notes.has_more_doubts_than(self, limit: Int, strip: Strip, sorted: Table) -> Bool {
+simd fn Notes.has_more_doubts_than(self, limit: Int, sorted: Table) -> Bool {
   simd512.enable()
   if @single.size * lanes <= limit { return false }
 
@@ -116,7 +172,7 @@ simd fn Notes.has_more_doubts_than(self, limit: Int, strip: Strip, sorted: Table
   for note in @single {
     if note.estimate.near == 0 { continue }
     (a, b) = (sorted.row(note.at, 0), sorted.row(note.other, 1))
-    doubts += row.judge(a, b, note.estimate, strip).unsure.count_ones()
+    doubts += row.judge(a, b, note.estimate, sorted.strip).unsure.count_ones()
   }
 
   doubts > limit
@@ -124,53 +180,97 @@ simd fn Notes.has_more_doubts_than(self, limit: Int, strip: Strip, sorted: Table
 
 // Adds the noted pairs that the strip owns to `found`, and clears the notes. Returns how much of
 // the work was fruitless, in comparisons.
-simd fn Notes.report(edit self, strip: Strip, sorted: Table, edit found: Pairs) -> Int {
+simd fn Notes.report(edit self, sorted: Table, edit found: Pairs) -> Int {
+  claim are_followed_up(sorted, old @abreast, 1, found)
+    and are_followed_up(sorted, old @single, 0, found)
+  claim found.has_all(old found)
+
   simd512.enable()
-  waste = follow_up(strip, sorted, edit @abreast, 1, edit found)
-  waste + follow_up(strip, sorted, edit @single, 0, edit found)
+  waste = follow_up(sorted, edit @abreast, 1, edit found)
+  waste + follow_up(sorted, edit @single, 0, edit found)
 }
 
 inline fn follow_up(
-  strip: Strip,
   sorted: Table,
   edit notes: List<Note>,
   stride: Stride,
   edit found: Pairs,
 ) -> Int {
-  var kept = 0
-  for at in 0..notes.size {
-    note = notes[at]
-    notes[kept] = note
-    kept += Int(note.estimate.near != 0)
+  claim are_followed_up(sorted, old notes, stride, found) and found.has_all(old found)
+
+  var waste = notes.size
+  keep_near(edit notes)
+  waste -= notes.size
+  for at, note in notes {
+    invariant found.has_all(old found)
+      and every i in 0..at { notes[i].is_followed_up(sorted, stride, found) }
+
+    waste += note.follow_up(sorted, stride, edit found)
   }
 
-  var waste = notes.size - kept
-  for note in notes[..kept] {
-    (a, b) = (sorted.row(note.at, stride), sorted.row(note.other, 1))
-    verdicts = row.judge(a, b, note.estimate, strip)
-    found.add_lanes(a.id, b.id, verdicts.kinds(), verdicts.met)
-    waste += Int(verdicts.met == 0)
-    if verdicts.unsure != 0 {
-      settle(strip, sorted, note, stride, verdicts.unsure, edit found)
-      waste += exact_cost * verdicts.unsure.count_ones()
-    }
+  prove every note in old notes { note.is_followed_up(sorted, stride, found) } by {
+    if note.estimate.near == 0 { a_far_note_has_no_pairs(note, sorted, stride, found) }
   }
 
   notes.clear()
   waste
 }
 
-// Tests a note's doubtful lanes exactly.
-fn settle(strip: Strip, sorted: Table, note: Note, stride: Stride, unsure: u16, edit found: Pairs) {
+// This is `retain` without a branch.
+inline fn keep_near(edit notes: List<Note>) {
+  claim every note in old notes { note.estimate.near == 0 or notes.has(note) }
+
+  var kept = 0
+  for at in 0..notes.size {
+    invariant 0 <= kept <= at and every i in at..notes.size { notes[i] == (old notes)[i] }
+    invariant every i in 0..at {
+      (old notes)[i].estimate.near == 0 or any j in 0..kept { notes[j] == (old notes)[i] }
+    }
+
+    note = notes[at]
+    notes[kept] = note
+    kept += Int(note.estimate.near != 0)
+  }
+
+  notes.truncate(kept)
+}
+
+// Returns how much of the work was fruitless.
+inline fn Note.follow_up(self, sorted: Table, stride: Stride, edit found: Pairs) -> Int {
+  claim @is_followed_up(sorted, stride, found) and found.has_all(old found)
+
+  (a, b) = (sorted.row(@at, stride), sorted.row(@other, 1))
+  verdicts = row.judge(a, b, @estimate, sorted.strip)
+  found.add_lanes(a.id, b.id, verdicts.kinds(), verdicts.met)
+  prove every k in 0..lanes {
+    if @is_right_in(k, sorted, stride) and not has_bit(verdicts.unsure, k) {
+      @is_dealt_with_in(k, sorted, stride, found)
+    }
+  }
+
+  if verdicts.unsure == 0 { return Int(verdicts.met == 0) }
+
+  @settle(sorted, stride, verdicts.unsure, edit found)
+  Int(verdicts.met == 0) + exact_cost * verdicts.unsure.count_ones()
+}
+
+// Tests the doubtful lanes exactly.
+fn Note.settle(self, sorted: Table, stride: Stride, unsure: u16, edit found: Pairs) {
+  claim every k in 0..lanes {
+    if has_bit(unsure, k) { @is_dealt_with_in(k, sorted, stride, found) }
+  }
+
+  claim found.has_all(old found)
+
   var left = u64(unsure)
   while left != 0 {
+    invariant found.has_all(old found)
+    invariant every i in 0..lanes {
+      if has_bit(unsure, i) and not has_bit(left, i) { @is_dealt_with_in(i, sorted, stride, found) }
+    }
+
     k = masks.first_set_bit(left)
-    add_if_owned(
-      strip,
-      sorted.piece(note.at + k * stride),
-      sorted.piece(note.other + k),
-      edit found,
-    )
+    add_if_owned(sorted.strip, sorted.piece(@at + k * stride), sorted.piece(@other + k), edit found)
     left = masks.clear_first_set_bit(left)
   }
 }
