@@ -148,6 +148,42 @@ pub proof fn an_owned_piece_reaches_the_line(a: Segment, b: Segment, strip: Stri
   sides_straddle(a, b, strip, first_shared(a, b))
 }
 
+pub proof fn an_owned_span_reaches_the_line(a: Segment, b: Segment, strip: Strip) {
+  require strip.left < strip.right, strip.is_spanned_by(a), points_right(b), strip.owns(a, b)
+
+  spec (entry, exit) = (strip.left - a.start.x, strip.right - a.start.x)
+  spec (first, last) = (side_after(a, b, entry), side_after(a, b, exit))
+
+  claim first >= 0 or last > 0
+  claim if first == 0 and last == 0 { max(a.start.x, b.start.x) >= strip.left }
+
+  an_owner_has_a_shared_point(a, b, strip)
+  spec (at, along, whole) =
+    (first_shared(a, b), across(a.start, b.start, b), across(a.start, a.end, b))
+  prove along * at.whole == at.of_a * whole
+  a_root_is_before_the_end(along, whole, entry, exit, run_of(a), at)
+}
+
+proof fn a_root_is_before_the_end(
+  along: Int,
+  whole: Int,
+  entry: Int,
+  exit: Int,
+  run: Int,
+  at: Shares,
+) {
+  require at.whole > 0, along * at.whole == at.of_a * whole
+  require entry * at.whole <= at.of_a * run < exit * at.whole
+
+  spec (first, last) = (along * run - entry * whole, along * run - exit * whole)
+
+  claim first >= 0 or last > 0
+  claim if first == 0 and last == 0 { whole == 0 }
+
+  prove first * at.whole == whole * (at.of_a * run - entry * at.whole)
+  prove last * at.whole == whole * (at.of_a * run - exit * at.whole)
+}
+
 proof fn sides_straddle(a: Segment, b: Segment, strip: Strip, at: Shares) {
   require strip.has_part_of(a), meet_at(a, b, at), is_in_strip(a, strip, at.of_a, at.whole)
 

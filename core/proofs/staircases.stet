@@ -1,6 +1,7 @@
 // What it means for stairs to be in order, and why one below a piece rules out all that are lower.
 
 import ../geometry { Segment }
+import ../height { level_at, levels_keep_order }
 import ../piece { Piece }
 import ../strip { Strip }
 import ../terms { fractions_are_ordered, height_times_run, run_of }
@@ -108,11 +109,11 @@ proof fn sides_are_in_order(s: Segment, lower: Segment, upper: Segment, n: Int) 
   if lower != upper {
     side_compares_heights(s, lower, n)
     side_compares_heights(s, upper, n)
-    spec (height, x) = (height_times_run(s, n), x_after(s, n))
+    spec (own, x) = (height_times_run(s, n), x_after(s, n))
     spec low = height_times_run(lower, x - lower.start.x)
     spec high = height_times_run(upper, x - upper.start.x)
-    fractions_are_ordered(low, run_of(lower), high, run_of(upper), height, run_of(s))
-    fractions_are_ordered(height, run_of(s), low, run_of(lower), high, run_of(upper))
+    fractions_are_ordered(low, run_of(lower), high, run_of(upper), own, run_of(s))
+    fractions_are_ordered(own, run_of(s), low, run_of(lower), high, run_of(upper))
   }
 }
 
@@ -137,4 +138,55 @@ pub proof fn side_follows_fine_heights(s: Segment, stair: Segment, n: Int) {
   spec (own, other) = (height_times_run(s, n) << 20, height_times_run(stair, along_stair) << 20)
   fractions_are_ordered(other, run_of(stair), fine_height(s, n), 1, own, run_of(s))
   fractions_are_ordered(own, run_of(s), fine_height(stair, along_stair), 1, other, run_of(stair))
+}
+
+pub proof fn levels_say_which_is_higher(s: Segment, t: Segment, x: Int) {
+  require s.start.x < s.end.x, t.start.x < t.end.x
+
+  claim is_no_higher(s, t, x) == (level_at(s, x) <= level_at(t, x))
+
+  levels_keep_order(
+    height_times_run(t, x - t.start.x),
+    run_of(t),
+    height_times_run(s, x - s.start.x),
+    run_of(s),
+  )
+}
+
+pub proof fn order_holds_between(s: Segment, t: Segment, left: Int, x: Int, right: Int) {
+  require is_no_higher(s, t, left), is_no_higher(s, t, right), left <= x <= right
+
+  claim is_no_higher(s, t, x)
+
+  spec slope = terms.rise_of(t) * run_of(s) - terms.rise_of(s) * run_of(t)
+  prove slope * (x - left) >= 0 or slope * (right - x) <= 0
+}
+
+// A strip doesn't own two that span it if one starts lower and ends no higher, or if they already
+// lay along each other before it.
+pub proof fn spans_that_arent_owned(s: Segment, t: Segment, strip: Strip) {
+  require strip.left < strip.right, strip.is_spanned_by(s), strip.is_spanned_by(t)
+
+  spec at_left = level_at(s, strip.left) - level_at(t, strip.left)
+  spec at_right = level_at(s, strip.right) - level_at(t, strip.right)
+
+  claim if at_left < 0 and at_right <= 0 { not strip.owns(s, t) }
+  claim if at_left == 0 and at_right == 0 and max(s.start.x, t.start.x) < strip.left {
+    not strip.owns(s, t)
+  }
+
+  side_follows_levels(s, t, strip.left)
+  side_follows_levels(s, t, strip.right)
+  if strip.owns(s, t) { sides.an_owned_span_reaches_the_line(s, t, strip) }
+}
+
+proof fn side_follows_levels(s: Segment, t: Segment, x: Int) {
+  require s.start.x < s.end.x, t.start.x < t.end.x, s.start.x <= x <= s.end.x
+
+  claim (side_after(s, t, x - s.start.x) < 0) == (level_at(s, x) < level_at(t, x))
+  claim (side_after(s, t, x - s.start.x) > 0) == (level_at(s, x) > level_at(t, x))
+
+  side_compares_heights(s, t, x - s.start.x)
+  levels_say_which_is_higher(s, t, x)
+  levels_say_which_is_higher(t, s, x)
 }
