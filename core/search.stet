@@ -80,14 +80,25 @@ fn clip(pieces: [Piece], strip: Strip) -> List<Piece> {
   pieces.filter(piece => strip.is_reached_by(piece.segment))
 }
 
+spec fn ends_inside(strip: Strip, s: Segment) -> Bool {
+  strip.left < s.start.x < strip.right or strip.left < s.end.x < strip.right
+}
+
 // Returns where to split a strip, or none if no segment ends strictly between its edges. It's the
 // median of every eighth end, so neither half keeps more than about 15 in 16 of them, and the
 // recursion is shallow for any drawing.
 fn median_end(strip: Strip, pieces: [Piece]) -> i32? {
   claim if result is some(x) { strip.left < x < strip.right }
+  claim if result is none {
+    every piece in pieces { not ends_inside(strip, piece.segment) }
+  }
 
   var sample = List<i32>(), count = 0
-  for piece in pieces {
+  for at, piece in pieces {
+    invariant if sample.is_empty() {
+      count == 0 and every i in 0..at { not ends_inside(strip, pieces[i].segment) }
+    }
+
     for x in [piece.segment.start.x, piece.segment.end.x] {
       if strip.left < x < strip.right {
         if count % 8 == 0 { sample.push(x) }

@@ -6,12 +6,15 @@
 // an intersection. The idea is from Balaban, "An optimal algorithm for finding segments
 // intersections" (1995).
 
+part proofs/stairs
+
 import parallel
 import ./gaps
 import ./geometry { Point, Segment }
-import ./height { Height, compare, compare_line, height_at }
+import ./height { Height, compare, compare_line, height_at, level_at }
 import ./pairs { Pairs }
-import ./piece { Piece, add_if_owned, are_in }
+import ./piece { Piece, add_if_owned, are_in, is_dealt_with, leaves_only }
+import ./proofs/staircases { are_in_order_for, meets_only }
 import ./strip { Strip }
 
 // A spanning piece, by its place in the strip's list, and its heights at the strip's edges.
@@ -22,46 +25,85 @@ data Span { at: u32, left: Height, right: Height }
 pub fn remove_stairs(strip: Strip, edit pieces: List<Piece>, edit found: Pairs) {
   proved require are_in(strip, pieces)
 
-  claim are_in(strip, pieces)
+  claim are_in(strip, pieces) and found.has_all(old found)
+  claim leaves_only(strip, old pieces, pieces, found)
 
   spans = longest_staircase(sorted_spans(strip, pieces))
   if spans.is_empty() { return }
 
   stairs = spans.map(span => pieces[span.at])
-  var is_stair = List.filled(pieces.size, false)
-  for span in spans { is_stair[span.at] = true }
-
+  prove are_spans_of(spans, stairs, strip)
+  proof a_staircase_is_in_order(strip, stairs, spans, pieces)
   add_overlaps(strip, stairs, spans, edit found)
+
+  var is_stair = List.filled(pieces.size, false)
+  for k, span in spans {
+    invariant is_stair.size == pieces.size and every at in 0..pieces.size {
+      if is_stair[at] { stairs.has(pieces[at]) }
+    }
+
+    prove stairs[k] == pieces[span.at]
+    is_stair[span.at] = true
+  }
+
+  spec earlier = found
   is_clear = gaps.clear_of_stairs(strip, stairs, pieces)
   var kept = 0
   for at in 0..pieces.size {
+    invariant pieces.size == old pieces.size and are_in(strip, pieces) and found.has_all(earlier)
+    invariant 0 <= kept <= at and every i in at..pieces.size { pieces[i] == (old pieces)[i] }
+    invariant every i in 0..at {
+      is_stair[i] or any j in 0..kept { pieces[j] == (old pieces)[i] }
+    }
+
+    invariant every i in 0..at {
+      is_stair[i] or has_met(strip, (old pieces)[i], stairs, found)
+    }
+
     if is_stair[at] { continue }
     if not is_clear[at] { meet_stairs(strip, stairs, pieces[at], edit found) }
+    prove has_met(strip, pieces[at], stairs, found)
     pieces[kept] = pieces[at]
     kept += 1
   }
 
   pieces.truncate(kept)
+  proof only_others_are_left(strip, old pieces, stairs, pieces, found)
 }
 
 // Two stairs can only meet within the strip by lying along each other, and it owns them only if one
 // starts on its left edge. Trying the others would repeat the work in every strip that they span.
 fn add_overlaps(strip: Strip, stairs: [Piece], spans: [Span], edit found: Pairs) {
+  proved require are_spans_of(spans, stairs, strip) and is_staircase(spans)
+
+  claim found.has_all(old found) and every stair in stairs { has_met(strip, stair, stairs, found) }
+
   for i, stair in stairs {
+    invariant found.has_all(old found) and have_met_their_level(strip, stairs, spans, i, found)
+
     if stair.segment.start.x < strip.left { continue }
 
-    for j in i + 1..spans.size {
-      if compare(spans[j].left, spans[i].left) != 0 { break }
-      add_if_owned(strip, stair, stairs[j], edit found)
+    var from = i, to = i + 1
+    while from > 0 and compare(spans[from - 1].left, spans[i].left) == 0 { from -= 1 }
+    while to < spans.size and compare(spans[to].left, spans[i].left) == 0 { to += 1 }
+    prove every j, span in spans {
+      if span.left.level() == spans[i].left.level() { from <= j < to }
     }
 
-    for j in reverse 0..i {
-      if compare(spans[j].left, spans[i].left) != 0 { break }
-      if stairs[j].segment.start.x < strip.left {
-        add_if_owned(strip, stair, stairs[j], edit found)
+    for j in from..to {
+      invariant found.has_all(old found) and have_met_their_level(strip, stairs, spans, i, found)
+      invariant every k in from..j {
+        if spans[k].left.level() == spans[i].left.level() {
+          is_dealt_with(strip, stair, stairs[k], found)
+        }
       }
+
+      is_done = j <= i and stairs[j].segment.start.x >= strip.left
+      if not is_done { add_if_owned(strip, stair, stairs[j], edit found) }
     }
   }
+
+  proof other_stairs_arent_owned(strip, stairs, spans, found)
 }
 
 // Like `remove_stairs`, for a strip that can't be split because no segment ends between its edges.
@@ -69,40 +111,92 @@ fn add_overlaps(strip: Strip, stairs: [Piece], spans: [Span], edit found: Pairs)
 // edge.
 pub fn remove_spanning(strip: Strip, edit pieces: List<Piece>, edit found: Pairs) {
   proved require are_in(strip, pieces)
+  proved require every piece in pieces {
+    strip.is_spanned_by(piece.segment) or piece.segment.end.x == strip.left
+  }
 
-  claim are_in(strip, pieces)
+  claim are_in(strip, pieces) and found.has_all(old found)
+  claim leaves_only(strip, old pieces, pieces, found)
 
-  var spans = sorted_spans(strip, pieces)
+  spans = sorted_spans(strip, pieces)
 
   // The other pieces lie on the left edge, and there even spans that cross are in order.
   stairs = spans.map(span => pieces[span.at])
-  for piece in pieces {
+  prove are_spans_of(spans, stairs, strip)
+  proof sorted_spans_are_in_order(strip, stairs, spans)
+  for at, piece in pieces {
+    invariant found.has_all(old found)
+    invariant every i in 0..at {
+      strip.is_spanned_by(pieces[i].segment) or has_met(strip, pieces[i], stairs, found)
+    }
+
     if not strip.is_spanned_by(piece.segment) { meet_stairs(strip, stairs, piece, edit found) }
   }
 
-  // As an insertion sort puts them in order at the right edge, each passes just those that it
-  // meets.
-  for i in 1..spans.size {
-    span = spans[i]
-    var at = i
-    while at > 0 and compare(spans[at - 1].right, span.right) >= 0 {
-      add_if_owned(strip, pieces[span.at], pieces[spans[at - 1].at], edit found)
-      spans[at] = spans[at - 1]
-      at -= 1
-    }
-
-    spans[at] = span
+  add_spanning_pairs(strip, stairs, spans, edit found)
+  prove every piece in pieces {
+    if strip.is_spanned_by(piece.segment) { stairs.has(piece) }
   }
 
   pieces.retain(piece => not strip.is_spanned_by(piece.segment))
+  proof only_others_are_left(strip, old pieces, stairs, pieces, found)
+}
+
+// As an insertion sort puts the spans in order at the right edge, each passes just those that it
+// meets.
+fn add_spanning_pairs(strip: Strip, pieces: [Piece], spans: [Span], edit found: Pairs) {
+  proved require are_spans_of(spans, pieces, strip) and are_sorted(spans)
+
+  claim found.has_all(old found) and every piece in pieces { has_met(strip, piece, pieces, found) }
+
+  var order = List<u32>()
+  for i, span in spans {
+    invariant found.has_all(old found) and is_order_at_right(order, spans, i)
+    invariant have_met_those_passed(strip, pieces, spans, i, found)
+
+    spec earlier = found
+    var at = order.size
+    while at > 0 and compare(spans[order[at - 1]].right, span.right) >= 0 {
+      invariant 0 <= at <= order.size and found.has_all(earlier)
+      invariant every k in at..order.size {
+        spans[order[k]].right.level() >= span.right.level()
+          and is_dealt_with(strip, pieces[i], pieces[order[k]], found)
+      }
+
+      add_if_owned(strip, pieces[i], pieces[order[at - 1]], edit found)
+      at -= 1
+    }
+
+    prove every k in 0..at { spans[order[k]].right.level() < span.right.level() }
+    prove have_met_those_passed(strip, pieces, spans, i + 1, found)
+    order.insert(at, u32(i))
+  }
+
+  proof other_spans_arent_owned(strip, pieces, spans, found)
 }
 
 // Returns the spanning pieces from bottom to top at the left edge. Those that are level there go
 // from top to bottom at the right edge, so two meet exactly when the first isn't lower on the
 // right.
 fn sorted_spans(strip: Strip, pieces: [Piece]) -> List<Span> {
+  proved require are_in(strip, pieces)
+
+  claim are_sorted(result) and every span in result { span.is_among(pieces, strip) }
+  claim every at, piece in pieces {
+    if strip.is_spanned_by(piece.segment) {
+      any span in result { span.at == at }
+    }
+  }
+
   var spans = List<Span>()
   for at, piece in pieces {
+    invariant every span in spans { span.is_among(pieces, strip) }
+    invariant every i in 0..at {
+      if strip.is_spanned_by(pieces[i].segment) {
+        any span in spans { span.at == i }
+      }
+    }
+
     if strip.is_spanned_by(piece.segment) {
       spans.push(Span {
         at: u32(at),
@@ -112,19 +206,32 @@ fn sorted_spans(strip: Strip, pieces: [Piece]) -> List<Span> {
     }
   }
 
-  parallel.sort_with(edit spans, (a, b) => {
-    order = compare(a.left, b.left)
-    if order != 0 { order < 0 } else { compare(a.right, b.right) > 0 }
-  })
-
+  prove is_strict_weak_order(spans, (a, b) => goes_before(a, b))
+  parallel.sort_with(edit spans, (a, b) => goes_before(a, b))
+  prove every span in spans { span.is_among(pieces, strip) }
   spans
+}
+
+inline fn goes_before(a: Span, b: Span) -> Bool {
+  claim if a.is_proper() and b.is_proper() { result == not is_in_order(b, a) }
+
+  order = compare(a.left, b.left)
+  if order != 0 { order < 0 } else { compare(a.right, b.right) > 0 }
 }
 
 // Returns the longest subsequence in which the heights at the right edge never fall.
 fn longest_staircase(spans: [Span]) -> List<Span> {
+  proved require are_sorted(spans) and every span in spans { span.is_proper() }
+
+  claim is_staircase(result) and every span in result { spans.has(span) }
+
   // `tops[k]` is the lowest last step of any staircase of k + 1 steps so far.
   var tops = List<u32>(), step_below = List<u32?>()
   for i, span in spans {
+    invariant step_below.size == i
+      and are_steps_below(step_below, spans)
+      and every top in tops { top < i }
+
     is_highest = tops.last() is some(top) and compare(spans[top].right, span.right) <= 0
     k = if is_highest {
       tops.size
@@ -138,6 +245,15 @@ fn longest_staircase(spans: [Span]) -> List<Span> {
 
   var staircase = List<Span>(), next: u32? = tops.last()
   while next is some(i) {
+    invariant every span in staircase { spans.has(span) }
+    invariant if next is some(j) {
+      j < spans.size and every span in staircase { is_step_up(spans[j], span) }
+    }
+
+    invariant every k in 0..staircase.size {
+      every j in 0..k { is_step_up(staircase[k], staircase[j]) }
+    }
+
     staircase.push(spans[i])
     next = step_below[i]
   }
@@ -146,11 +262,30 @@ fn longest_staircase(spans: [Span]) -> List<Span> {
   staircase
 }
 
-// Adds the pairs of this piece and a stair. The stairs have to be in order from bottom to top at
-// both of the piece's ends. It meets those that aren't below both ends, or above both.
+// Adds the pairs of this piece and a stair.
 fn meet_stairs(strip: Strip, stairs: [Piece], piece: Piece, edit found: Pairs) {
-  (x0, y0) = end_within(strip, piece.segment, piece.segment.start)
-  (x1, y1) = end_within(strip, piece.segment, piece.segment.end)
+  proved require are_in_order_for(stairs, piece.segment, strip)
+
+  claim has_met(strip, piece, stairs, found) and found.has_all(old found)
+
+  (from, to) = stairs_met(strip, stairs, piece.segment)
+  for at in from..to {
+    invariant found.has_all(old found)
+      and every i in from..at { is_dealt_with(strip, piece, stairs[i], found) }
+
+    add_if_owned(strip, piece, stairs[at], edit found)
+  }
+}
+
+// Returns the range of the stairs that aren't below both of a piece's ends, or above both.
+inline fn stairs_met(strip: Strip, stairs: [Piece], segment: Segment) -> (Int, Int) {
+  proved require are_in_order_for(stairs, segment, strip)
+
+  claim 0 <= result.0 <= result.1 <= stairs.size
+    and meets_only(segment, stairs, result.0, result.1, strip)
+
+  (x0, y0) = end_within(strip, segment, segment.start)
+  (x1, y1) = end_within(strip, segment, segment.end)
 
   // The search is cheaper from a whole point, and most pieces have one at an end.
   below = if y0.part == 0 {
@@ -161,15 +296,29 @@ fn meet_stairs(strip: Strip, stairs: [Piece], piece: Piece, edit found: Pairs) {
     count_below(stairs, x0, y0)
   }
 
-  for stair in reverse stairs[..below] {
-    if compare_line(stair.segment, x0, y0) < 0 and compare_line(stair.segment, x1, y1) < 0 { break }
-    add_if_owned(strip, piece, stair, edit found)
+  var from = below, to = below
+  while from > 0 {
+    stair = stairs[from - 1].segment
+    if compare_line(stair, x0, y0) < 0 and compare_line(stair, x1, y1) < 0 { break }
+    from -= 1
   }
 
-  for stair in stairs[below..] {
-    if compare_line(stair.segment, x0, y0) > 0 and compare_line(stair.segment, x1, y1) > 0 { break }
-    add_if_owned(strip, piece, stair, edit found)
+  while to < stairs.size {
+    stair = stairs[to].segment
+    if compare_line(stair, x0, y0) > 0 and compare_line(stair, x1, y1) > 0 { break }
+    to += 1
   }
+
+  proof if from > 0 {
+    ends_give_sides(strip, segment, stairs[from - 1].segment, x0, y0, x1, y1)
+  }
+
+  proof if to < stairs.size {
+    ends_give_sides(strip, segment, stairs[to].segment, x0, y0, x1, y1)
+  }
+
+  proof staircases.neighbors_rule_out_the_rest(segment, stairs, from, to, strip)
+  (from, to)
 }
 
 inline fn count_below(stairs: [Piece], x: i32, y: Height) -> Int {
@@ -178,6 +327,11 @@ inline fn count_below(stairs: [Piece], x: i32, y: Height) -> Int {
 
 // Returns an end of a segment, or if that's outside the strip, where the segment leaves the strip.
 inline fn end_within(strip: Strip, segment: Segment, end: Point) -> (i32, Height) {
+  proved require strip.has_part_of(segment)
+
+  claim if end == segment.start { is_after(result.0, result.1, segment, strip.entry(segment)) }
+  claim if end == segment.end { is_after(result.0, result.1, segment, strip.exit(segment)) }
+
   x = i32(Int(end.x).clamp(strip.left, strip.right))
   (x, if x == end.x { Height.of(end.y) } else { height_at(segment, x) })
 }
