@@ -109,7 +109,17 @@ pub inline fn Pairs.add_lanes(
   @waiting = append_selected_u32(kinds, chosen, edit @kinds, @waiting)
 }
 
-pub fn Pairs.add_all(edit self, take more: Pairs) {
+pub fn Pairs.add_all(edit self, take others: List<Pairs>) {
+  claim @has_all(old self) and every more in old others { @has_all(more) }
+
+  for at, more in take others {
+    invariant @has_all(old self) and every i in 0..at { @has_all((old others)[i]) }
+
+    @absorb(more)
+  }
+}
+
+fn Pairs.absorb(edit self, take more: Pairs) {
   claim @has_all(old more) and @has_all(old self)
 
   @added = proof_only(@added + more.added)

@@ -4,11 +4,13 @@
 // that span it without crossing are dealt with as stairs, and the rest are shared between its two
 // halves, where their boxes are smaller.
 
+part proofs/search
+
 import parallel
 import ./batch { Blocks }
 import ./geometry { Segment, rightward }
 import ./pairs { Pairs }
-import ./piece { Piece, are_in }
+import ./piece { Piece, are_in, is_dealt_with, leaves_only }
 import ./plan { Plan }
 import ./stairs
 import ./strip { Strip }
@@ -31,7 +33,7 @@ pub fn find_pairs(segments: [Segment], tuning: Tuning = Tuning {}) -> Pairs {
   })
 
   var found = Pairs(blocks)
-  for more in take found_in_strips { found.add_all(more) }
+  found.add_all(found_in_strips)
   found
 }
 
@@ -55,14 +57,20 @@ fn gather(segments: [Segment], ids: [u32], strip: Strip) -> List<Piece> {
 fn search_strip(strip: Strip, take pieces: List<Piece>, blocks: Blocks, patience: Size) -> Pairs {
   proved require are_in(strip, pieces)
 
+  claim leaves_only(strip, old pieces, [], result)
+
   var found = Pairs(blocks)
   sweep(strip, edit pieces, patience, edit found)
   if pieces.is_empty() { return found }
 
+  spec (unswept, swept) = (pieces, found)
   middle = median_end(strip, pieces) else {
     // This leaves pieces on one vertical line, whose boxes overlap only if they meet or nearly do.
     stairs.remove_spanning(strip, edit pieces, edit found)
+    spec (rest, so_far) = (pieces, found)
     sweep(strip, edit pieces, none, edit found)
+    proof stages_add_up(strip, unswept, rest, [], so_far, found)
+    proof stages_add_up(strip, old pieces, unswept, [], swept, found)
     return found
   }
 
@@ -72,7 +80,11 @@ fn search_strip(strip: Strip, take pieces: List<Piece>, blocks: Blocks, patience
   // allow(may-not-terminate): Each half is narrower, and `median_end` keeps the recursion shallow.
   found_in_halves =
     parallel.map(halves, half => search_strip(half, clip(pieces, half), blocks, patience))
-  for more in take found_in_halves { found.add_all(more) }
+  spec (so_far, in_halves) = (found, found_in_halves)
+  found.add_all(found_in_halves)
+  proof halves_add_up(strip, middle, pieces, in_halves[0], in_halves[1], found)
+  proof stages_add_up(strip, unswept, pieces, [], so_far, found)
+  proof stages_add_up(strip, old pieces, unswept, [], swept, found)
   found
 }
 

@@ -85,11 +85,11 @@ spec fn first_shared(a: Segment, b: Segment) -> Shares {
 }
 
 proof fn an_owner_has_a_shared_point(a: Segment, b: Segment, strip: Strip) {
-  require points_right(a), points_right(b), strip.owns(a, b)
+  require points_right(a), points_right(b), contact(a, b) is not :apart
 
   spec at = first_shared(a, b)
 
-  claim meet_at(a, b, at) and is_in_strip(a, strip, at.of_a, at.whole)
+  claim meet_at(a, b, at) and is_in_strip(a, strip, at.of_a, at.whole) == strip.owns(a, b)
 
   contact_is_first_shared(a, b)
   match contact(a, b) {
@@ -120,9 +120,32 @@ proof fn contact_is_first_shared(a: Segment, b: Segment) {
 }
 
 proof fn scaling_keeps_order(left: Int, x: Int, right: Int, factor: Int) {
-  require left <= x < right, factor > 0
+  require factor > 0
 
-  claim left * factor <= x * factor < right * factor
+  claim (left * factor <= x * factor < right * factor) == (left <= x < right)
+}
+
+pub proof fn either_order_has_one_owner(a: Segment, b: Segment, strip: Strip) {
+  require points_right(a), points_right(b), strip.owns(a, b)
+
+  claim strip.owns(b, a) and strip.is_reached_by(a) and strip.is_reached_by(b)
+
+  spec (at, swapped) = (first_shared(a, b), first_shared(b, a))
+  prove contact(b, a) is not :apart
+  prove swapped == Shares { of_a: at.of_b, of_b: at.of_a, whole: at.whole }
+  an_owner_has_a_shared_point(a, b, strip)
+  prove is_in_strip(b, strip, at.of_b, at.whole)
+  an_owner_has_a_shared_point(b, a, strip)
+  a_point_in_a_strip_reaches_it(a, strip, at.of_a, at.whole)
+  a_point_in_a_strip_reaches_it(b, strip, at.of_b, at.whole)
+}
+
+proof fn a_point_in_a_strip_reaches_it(s: Segment, strip: Strip, along: Int, whole: Int) {
+  require points_right(s), whole > 0, 0 <= along <= whole, is_in_strip(s, strip, along, whole)
+
+  claim strip.is_reached_by(s)
+
+  prove 0 <= (s.end.x - s.start.x) * along <= (s.end.x - s.start.x) * whole
 }
 
 pub proof fn an_owned_pair_is_near(a: Segment, b: Segment, strip: Strip) {
