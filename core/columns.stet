@@ -21,6 +21,17 @@ pub type Columns {
   claim every j in 0..@rights.size {
     every i in 0..j { @rights[i] < @rights[j] }
   }
+  claim every cell, guess in @guesses {
+    is_no_later(@rights, guess, cell, @origin + (cell << @cell_bits))
+  }
+
+spec fn is_no_later(rights: [Edge], guess: Int, cell: Int, x: Int) -> Bool {
+  guess == 0 or (cell > 0 and 0 < guess <= rights.size and rights[guess - 1] <= x)
+}
+
+pub spec fn Columns.is_in(self, column: Int, x: Int) -> Bool {
+  0 <= column < @rights.size and x < @rights[column] and (column == 0 or @rights[column - 1] <= x)
+}
 
 // Makes about as many columns as are wanted, and at least one.
 pub fn Columns.new(segments: [Segment], wanted: Size) -> Columns {
@@ -32,16 +43,21 @@ pub fn Columns.new(segments: [Segment], wanted: Size) -> Columns {
   origin = (edges.first() else 0) - 1
   width = Int(edges.last() else 0) - origin
   cell_bits = (width / (rights.size * cells_per_column)).bit_width()
-  var column: u16 = 0
-  guesses = List.filled_by((width >> cell_bits) + 2, cell => {
+  var guesses = List.filled((width >> cell_bits) + 2, u16(0)), column: u16 = 0
+  for cell in 1..guesses.size {
+    invariant is_no_later(rights, column, cell, origin + (cell << cell_bits))
+    invariant every k, guess in guesses { is_no_later(rights, guess, k, origin + (k << cell_bits)) }
+
     while rights[column] <= min(origin + (cell << cell_bits), i32.max_value()) { column += 1 }
-    column
-  })
+    guesses[cell] = column
+  }
 
   Columns { rights, origin, cell_bits, guesses }
 }
 
 pub inline fn Columns.holding(self, x: i32) -> u16 {
+  claim @is_in(result, x)
+
   guess = @guesses[((Int(x) - @origin) >> @cell_bits).clamp(0, @guesses.size - 1)]
   next = guess + u16(x >= @rights[guess])
   if x < @rights[next] { return next }
