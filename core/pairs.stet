@@ -62,24 +62,51 @@ pub type Pairs {
   ids: List<u32> = [],
   other_ids: List<u32> = [],
   kinds: List<Kind> = [],
-  added: ProofOnly<List<(u32, u32)>> = proof_only([]),
 }
 
-// Whether a pair has been added. That it then comes back from `sorted_keys` is only tested.
 pub spec fn Pairs.has(self, id: u32, other_id: u32) -> Bool {
-  @added.has((id, other_id)) or @added.has((other_id, id))
+  @stores(min(id, other_id), max(id, other_id))
+}
+
+pub spec fn Pairs.stores(self, first: u32, second: u32) -> Bool {
+  opaque
+
+  (any at in 0..@waiting { @is_waiting(at, first, second) })
+    or any each in @batches { is_in_batch(each, @blocks, first, second) }
+}
+
+spec fn Pairs.is_waiting(self, at: Int, first: u32, second: u32) -> Bool {
+  0 <= at < min(min(@ids.size, @other_ids.size), @kinds.size)
+    and min(@ids[at], @other_ids[at]) == first
+    and max(@ids[at], @other_ids[at]) == second
+    and @kinds[at] <= other
+}
+
+spec fn is_in_batch(keys: Batch<Key>, blocks: Blocks, first: u32, second: u32) -> Bool {
+  any key: Key {
+    keys.holds(first >> blocks.bits, key) and is_key_of(key, blocks, first, second)
+  }
+}
+
+pub spec fn is_key_of(key: Key, blocks: Blocks, first: u32, second: u32) -> Bool {
+  opaque
+
+  place_of_first(key) == blocks.place_of(first) and id_of_second(key) == second
 }
 
 pub spec fn Pairs.has_all(self, others: Pairs) -> Bool {
-  every pair in others.added { @added.has(pair) }
+  every first: u32 {
+    every second: u32 {
+      if others.stores(first, second) { @stores(first, second) }
+    }
+  }
 }
 
 pub fn Pairs.new(blocks: Blocks) -> Pairs { Pairs { blocks } }
 
 pub fn Pairs.add(edit self, id: u32, other_id: u32, kind: Kind) {
-  claim @has(id, other_id) and @has_all(old self)
+  claim @has_all(old self) and if kind <= other { @has(id, other_id) }
 
-  @added = proof_only(@added + [(id, other_id)])
   if @waiting == @ids.size { @make_room() }
   (@ids[@waiting], @other_ids[@waiting], @kinds[@waiting]) = (id, other_id, kind)
   @waiting += 1
@@ -93,15 +120,14 @@ pub inline fn Pairs.add_lanes(
   kinds: [Kind; lanes],
   chosen: u16,
 ) {
+  proved require every kind in kinds { kind <= other }
+
   claim every k in 0..lanes {
     if has_bit(chosen, k) { @has(ids[k], other_ids[k]) }
   }
 
   claim @has_all(old self)
 
-  @added = proof_only(
-    @added + range_list(0, lanes).filter(k => has_bit(chosen, k)).map(k => (ids[k], other_ids[k]))
-  )
   if @waiting + lanes > @ids.size { @make_room() }
 
   _ = append_selected_u32(ids, chosen, edit @ids, @waiting)
@@ -120,14 +146,25 @@ pub fn Pairs.add_all(edit self, take others: List<Pairs>) {
 }
 
 fn Pairs.absorb(edit self, take more: Pairs) {
+  require more.blocks == @blocks
+
   claim @has_all(old more) and @has_all(old self)
 
-  @added = proof_only(@added + more.added)
-  for at in 0..more.waiting { @add(more.ids[at], more.other_ids[at], more.kinds[at]) }
+  for at in 0..more.waiting {
+    invariant @has_all(old self)
+    invariant every i in 0..at {
+      if more.kinds[i] <= other { @has(more.ids[i], more.other_ids[i]) }
+    }
+
+    @add(more.ids[at], more.other_ids[at], more.kinds[at])
+  }
+
   @batches.append(take more.batches)
 }
 
 fn Pairs.make_room(edit self) {
+  claim @has_all(old self)
+
   if @ids.size >= batch_size { return @sort_waiting() }
 
   size = max(@ids.size * 8, 64)
@@ -137,6 +174,8 @@ fn Pairs.make_room(edit self) {
 }
 
 fn Pairs.sort_waiting(edit self) {
+  claim @has_all(old self) and @waiting == 0
+
   @batches.push(batch_of(@blocks, @ids[..@waiting], @other_ids[..@waiting], @kinds[..@waiting]))
   @waiting = 0
 }
@@ -144,14 +183,27 @@ fn Pairs.sort_waiting(edit self) {
 simd fn batch_of(blocks: Blocks, ids: [u32], other_ids: [u32], kinds: [Kind]) -> Batch<Key> {
   require ids.size == other_ids.size == kinds.size
 
+  claim every at, kind in kinds {
+    if kind <= other {
+      is_in_batch(result, blocks, min(ids[at], other_ids[at]), max(ids[at], other_ids[at]))
+    }
+  }
+
   simd512.enable()
   buckets = List.filled_by(ids.size, at => blocks.holding(min(ids[at], other_ids[at])))
   keys = List.filled_by(ids.size, at => {
-    (first, second) = (min(ids[at], other_ids[at]), max(ids[at], other_ids[at]))
-    (((u64(blocks.place_of(first)) << 32) | second) << kind_bits) | kinds[at]
+    key_of(blocks, min(ids[at], other_ids[at]), max(ids[at], other_ids[at]), kinds[at])
   })
 
   Batch.of(keys, buckets, blocks.count)
+}
+
+inline fn key_of(blocks: Blocks, first: u32, second: u32, kind: Kind) -> Key {
+  claim if kind <= other {
+    is_key_of(result, blocks, first, second) and kind_of(result) == kind
+  }
+
+  (((u64(blocks.place_of(first)) << 32) | second) << kind_bits) | kind
 }
 
 // Makes the pairs ready to be read.
@@ -159,7 +211,7 @@ pub fn Pairs.finish(take self) -> Pairs {
   claim result.has_all(old self)
 
   if @waiting > 0 { @sort_waiting() }
-  Pairs { blocks: @blocks, batches: take @batches, added: @added }
+  Pairs { blocks: @blocks, batches: take @batches }
 }
 
 // Returns where each block's pairs start in the whole sorted list, and where the last one's end.
@@ -172,6 +224,14 @@ pub fn Pairs.bounds(self) -> List<Int> {
 // Returns the pairs whose first segment is in this block, in order.
 pub fn Pairs.sorted_keys(self, block: Int) -> List<Key> {
   require @waiting == 0
+
+  claim every first: u32 {
+    every second: u32 {
+      if @stores(first, second) and first >> @blocks.bits == block {
+        any key in result { is_key_of(key, @blocks, first, second) }
+      }
+    }
+  }
 
   var keys = batch.collect(@batches, block)
   numbers.sort_u64s(edit keys)

@@ -8,12 +8,12 @@ part proofs/search
 
 import parallel
 import ./batch { Blocks }
-import ./geometry { Segment, rightward }
+import ./geometry { Segment, contact, rightward }
 import ./pairs { Pairs }
 import ./piece { Piece, are_in, is_dealt_with, leaves_only }
 import ./plan { Plan }
 import ./stairs
-import ./strip { Strip }
+import ./strip { Strip, whole_plane }
 import ./sweep { sweep }
 
 // These change how the work is divided, and never the answer. Tests make them tiny, so that a small
@@ -25,22 +25,65 @@ pub data Tuning {
 
 // Finds each pair once.
 pub fn find_pairs(segments: [Segment], tuning: Tuning = Tuning {}) -> Pairs {
+  claim every j in 0..segments.size {
+    every i in 0..j { is_found(segments, i, j, result) }
+  }
+
   plan = Plan(segments, tuning.strip_size)
   blocks = Blocks.of(segments.size)
-  found_in_strips = parallel.filled_by(plan.strips.size, k => {
-    pieces = gather(segments, plan.ids_in(k), plan.strips[k])
-    search_strip(plan.strips[k], pieces, blocks, tuning.patience).finish()
-  })
+  found_in_strips = parallel.filled_by(
+    plan.strips.size,
+    k => search_planned(segments, plan, k, blocks, tuning.patience),
+  )
 
   var found = Pairs(blocks)
+  spec in_strips = found_in_strips
   found.add_all(found_in_strips)
+  prove every k, strip in plan.strips {
+    has_pairs_of(strip, segments, in_strips[k]) and found.has_all(in_strips[k])
+  }
+
+  prove every j in 0..segments.size {
+    every i in 0..j { is_found(segments, i, j, found) }
+  } by {
+    a_pair_has_an_owner(plan, segments[i], segments[j])
+  }
+
   found
+}
+
+pub spec fn is_found(segments: [Segment], i: Int, j: Int, found: Pairs) -> Bool {
+  0 <= i < j < min(segments.size, 1 << 32)
+    and (contact(segments[i], segments[j]) is :apart or found.stores(u32(i), u32(j)))
+}
+
+// Returns the pairs that a plan's kth strip owns. Without `inline`, Stet refuses its caller's
+// proof.
+inline fn search_planned(
+  segments: [Segment],
+  plan: Plan,
+  k: Size,
+  blocks: Blocks,
+  patience: Size,
+) -> Pairs {
+  require k < plan.strips.size
+
+  spec is_planned = every id, segment in segments { plan.shares_out(segment, id) }
+
+  claim if is_planned { has_pairs_of(plan.strips[k], segments, result) }
+
+  strip = plan.strips[k]
+  pieces = gather(segments, plan.ids_in(k), strip)
+  spec gathered = pieces
+  found = search_strip(strip, pieces, blocks, patience)
+  proof if is_planned { its_pieces_have_its_pairs(strip, segments, gathered, found) }
+  found.finish()
 }
 
 fn gather(segments: [Segment], ids: [u32], strip: Strip) -> List<Piece> {
   require strip.left < strip.right
 
-  claim are_in(strip, result)
+  claim are_in(strip, result) and every id in ids { has_piece(result, segments, id) }
 
   List.filled_by(ids.size, at => {
     if ids.get(at + 64) is some(later) { segments.prefetch(later) }

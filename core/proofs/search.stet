@@ -58,3 +58,78 @@ proof fn a_half_finds_its_pair(half: Strip, pieces: [Piece], a: Piece, b: Piece,
     prove is_dealt_with(half, a, b, found)
   }
 }
+
+spec fn has_piece(pieces: [Piece], segments: [Segment], id: u32) -> Bool {
+  id < segments.size and pieces.has(Piece { segment: rightward(segments[id]), id })
+}
+
+spec fn owns_either_way(strip: Strip, a: Segment, b: Segment) -> Bool {
+  opaque
+
+  strip.owns(rightward(a), rightward(b))
+}
+
+spec fn has_pairs_of(strip: Strip, segments: [Segment], found: Pairs) -> Bool {
+  every i: u32 {
+    every j: u32 {
+      if i < j < segments.size and owns_either_way(strip, segments[i], segments[j]) {
+        found.stores(i, j)
+      }
+    }
+  }
+}
+
+proof fn its_pieces_have_its_pairs(
+  strip: Strip,
+  segments: [Segment],
+  pieces: [Piece],
+  found: Pairs,
+) {
+  require leaves_only(strip, pieces, [], found)
+  require every id: u32 {
+    if id < segments.size and strip.is_reached_by(rightward(segments[id])) {
+      has_piece(pieces, segments, id)
+    }
+  }
+
+  claim has_pairs_of(strip, segments, found)
+
+  prove every i: u32 {
+    every j: u32 {
+      if i < j < segments.size and owns_either_way(strip, segments[i], segments[j]) {
+        found.stores(i, j)
+      }
+    }
+  } by {
+    spec (a, b) = (rightward(segments[i]), rightward(segments[j]))
+    sides.either_order_has_one_owner(a, b, strip)
+    prove is_dealt_with(strip, Piece { segment: a, id: i }, Piece { segment: b, id: j }, found)
+  }
+}
+
+proof fn a_pair_has_an_owner(plan: Plan, a: Segment, b: Segment) {
+  claim contact(a, b) is :apart or any strip in plan.strips { owns_either_way(strip, a, b) }
+
+  if contact(a, b) is not :apart {
+    direction_doesnt_part_them(a, b)
+    prove every k in 0..plan.strips.size {
+      owns_either_way(Strip { ..whole_plane, left: plan.strips[k].right }, a, b)
+        or any earlier in 0..k + 1 { owns_either_way(plan.strips[earlier], a, b) }
+    }
+  }
+}
+
+proof fn direction_doesnt_part_them(a: Segment, b: Segment) {
+  require contact(a, b) is not :apart
+
+  claim owns_either_way(whole_plane, a, b)
+
+  prove contact(rightward(a), b) is not :apart
+  prove contact(rightward(a), rightward(b)) is not :apart
+
+  the_plane_owns_them(rightward(a), rightward(b))
+}
+
+proof fn the_plane_owns_them(a: Segment, b: Segment) {
+  claim whole_plane.owns(a, b) == (contact(a, b) is not :apart)
+}
