@@ -27,6 +27,16 @@ pub fn meeting(a: Segment, b: Segment) -> Meeting? {
 pub fn intersections(segments: [Segment]) -> List<Intersection> {
   require segments.size <= 1 << 32  // A segment's place has to fit in a u32.
 
+  claim every j in 0..segments.size {
+    every i in 0..j {
+      if meeting(segments[i], segments[j]) is not none { listing.is_listed(result, i, j) }
+    }
+  }
+
+  // These two rest on checks that are made as the list is written, and that panic if they fail.
+  claim every each in result { each.is_true_of(segments) }
+  claim intersection.are_sorted(result)
+
   listing.list_intersections(segments, search.find_pairs(segments))
 }
 

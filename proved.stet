@@ -1,6 +1,6 @@
 // What's proved about two segments, and about which strip owns them. Arithmetic here is exact.
 
-import ./crossings { meeting }
+import ./crossings { Intersection, meeting }
 import ./core/exact
 import ./core/geometry { Point, Segment, contact, rightward }
 import ./core/plan { Plan }
@@ -83,6 +83,22 @@ pub proof fn no_shared_end_is_missed(a: Segment, b: Segment, p: Point) {
 
   ends_on_other(a, b)
   ends_on_other(b, a)
+}
+
+// This says what it means for an entry in the list to be true of its segments.
+pub proof fn what_is_listed_is_on_both(each: Intersection, segments: [Segment]) {
+  require each.first < each.second < segments.size, each.is_true_of(segments)
+
+  spec (a, b) = (segments[each.first], segments[each.second])
+
+  claim match each.meeting {
+    :cross(p) => p.is_on(a) and p.is_on(b) and meeting(a, b) is some(:cross(_))
+    :touch(p) => is_on(a, p) and is_on(b, p) and (is_end(a, p) or is_end(b, p))
+    :overlap(_) => meeting(a, b) == each.meeting
+  }
+
+  if each.meeting is :cross(p) { exact.a_crossing_is_on_both(a, b, p) }
+  a_touch_is_an_end_on_both(a, b)
 }
 
 pub proof fn the_plane_owns_every_pair_that_meets(a: Segment, b: Segment) {

@@ -41,15 +41,8 @@ pub inline fn id_of_second(key: Key) -> u32 { u32.wrap(key >> kind_bits) }
 
 pub inline fn kind_of(key: Key) -> Kind { u32(key & ((1 << kind_bits) - 1)) }
 
-// Whether any of these sorted keys is for the same two segments as the one before it.
-pub simd fn has_repeats(keys: [Key]) -> Bool {
-  var repeats = 0
-  for at in 1..keys.size {
-    repeats |= Int(keys[at] >> kind_bits == keys[at - 1] >> kind_bits)
-  }
-
-  repeats != 0
-}
+// The key without its kind.
+pub inline fn pair_of(key: Key) -> Int { Int(key >> kind_bits) }
 
 // This many pairs are gathered before they're sorted into blocks, while they're still in the cache.
 const batch_size = 1 << 15

@@ -24,7 +24,7 @@ pub data Tuning {
 }
 
 // Finds each pair once.
-pub fn find_pairs(segments: [Segment], tuning: Tuning = Tuning {}) -> Pairs {
+pub inline fn find_pairs(segments: [Segment], tuning: Tuning = Tuning {}) -> Pairs {
   claim every j in 0..segments.size {
     every i in 0..j { is_found(segments, i, j, result) }
   }
