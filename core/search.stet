@@ -23,7 +23,8 @@ pub data Tuning {
   patience: Size = 16,       // A sweep may make this many fruitless comparisons for each piece.
 }
 
-// Finds each pair once.
+// Finds each pair once. This and `search_planned` are inline because Stet otherwise reports a gap
+// of its own when a caller's proof uses their claims.
 pub inline fn find_pairs(segments: [Segment], tuning: Tuning = Tuning {}) -> Pairs {
   claim every j in 0..segments.size {
     every i in 0..j { is_found(segments, i, j, result) }
@@ -57,8 +58,7 @@ pub spec fn is_found(segments: [Segment], i: Int, j: Int, found: Pairs) -> Bool 
     and (contact(segments[i], segments[j]) is :apart or found.stores(u32(i), u32(j)))
 }
 
-// Returns the pairs that a plan's kth strip owns. Without `inline`, Stet refuses its caller's
-// proof.
+// Returns the pairs that a plan's kth strip owns.
 inline fn search_planned(
   segments: [Segment],
   plan: Plan,

@@ -13,6 +13,7 @@ pub type Style =
   | extremes     // Coordinates are at or near the ends of their range.
   | full_range
   | near_misses  // Long segments meet or miss by a hair, which floats can't see.
+  | in_line      // Long segments lie along a few close parallels, where floats are furthest out.
 
 pub fn drawing(style: Style, seed: Int, size: Size) -> List<Segment> {
   var rng = random.new(seed)
@@ -47,6 +48,12 @@ fn stroke(style: Style, scale: Int, edit rng: Rng) -> (Int, Int, Int, Int) {
     :near_misses => {
       (start, end) = (near_lattice(scale, edit rng), near_lattice(scale, edit rng))
       (start.0, start.1, end.0, end.1)
+    }
+    :in_line => {
+      (run, rise, lift) = (13 + scale % 5, 11 + scale % 7, rng.below(2) - (1 << 31))
+      count = if scale % 2 == 0 { 1 << 22 } else { 250_000_000 }
+      (from, to) = (rng.below(count), rng.below(count))
+      (from * run - (1 << 31), from * rise + lift, to * run - (1 << 31), to * rise + lift)
     }
   }
 }
