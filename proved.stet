@@ -121,7 +121,6 @@ pub proof fn a_split_leaves_one_owner(
 pub proof fn one_strip_of_a_plan_owns_each_pair(plan: Plan, a: Segment, b: Segment) {
   claim plan.strips.count(strip => strip.owns(a, b)) == Int(meeting(a, b) is not none)
 
-  the_plane_owns_every_pair_that_meets(a, b)
   owners_add_up(plan.strips, plan.strips.size, a, b)
 }
 
@@ -198,13 +197,10 @@ proof fn parallels_are_in_line(a: Segment, b: Segment, x: Int, y: Int, d: Int) {
   spec gap = across(a.start, b.start, b)
   if a.start.x != a.end.x {
     prove (a.end.x - a.start.x) * d * gap == 0
-    prove (a.end.x - a.start.x) * d != 0
   } else if a.start.y != a.end.y {
     prove (a.end.y - a.start.y) * d * gap == 0
-    prove (a.end.y - a.start.y) * d != 0
   } else {
     prove x == a.start.x * d and y == a.start.y * d
-    prove d * gap == 0
   }
 }
 
@@ -236,7 +232,7 @@ proof fn on_by_share(s: Segment, p: Point, other: Segment) {
     prove (p.x - s.start.x) * whole == (s.end.x - s.start.x) * along
     prove (p.y - s.start.y) * whole == (s.end.y - s.start.y) * along
     if whole != 0 {
-      in_proportion(p.x - s.start.x, s.end.x - s.start.x, along, whole)
+      in_proportion(p.x - s.start.x, s.end.x - s.start.x, along, whole)  // It's usually x.
 
       // If the segment is vertical, it's y that decides.
       in_proportion(p.y - s.start.y, s.end.y - s.start.y, along, whole)

@@ -59,8 +59,6 @@ inline fn count_quarters(buckets: [u16], bucket_count: Size) -> List<[u32; 4]> {
   quarter = buckets.size / 4
   var counts = List.filled(bucket_count, [u32(0); 4])
   for at in 0..quarter {
-    invariant are_counted(buckets, counts, at, 0)
-
     for q in 0..4 {
       invariant are_counted(buckets, counts, at, q)
 
@@ -91,8 +89,6 @@ inline fn add_up(_buckets: [u16], edit counts: [[u32; 4]]) -> List<u32> {
   for k in 0..counts.size {
     invariant total == slot(_buckets, k, 0)
       and every i in 0..k + 1 { bounds[i] == slot(_buckets, i, 0) }
-    invariant every i in 0..k { are_slots(_buckets, i, counts[i], 0, 0) }
-    invariant every i in k..counts.size { are_counts(_buckets, i, counts[i]) }
 
     proof a_bucket_ends_at_the_next(_buckets, k)
     edit each = counts[k]

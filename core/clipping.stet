@@ -49,8 +49,6 @@ pub inline fn clip(segment: Segment, strip: Strip) -> Clipped {
   (first, last) = (enter.mul_add(rise, y0), leave.mul_add(rise, y0))
   proof if strip.has_part_of(segment) {
     prove greater(width, 1.0) == F64(run_of(segment))
-    prove greater(left - x0, 0.0) == F64(strip.entry(segment))
-    prove right - x0 == F64(strip.right - segment.start.x)
     height_is_close(segment, strip.entry(segment), enter, rise)
     height_is_close(segment, strip.exit(segment), leave, rise)
     rounds_outward(

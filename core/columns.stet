@@ -45,7 +45,6 @@ pub fn Columns.new(segments: [Segment], wanted: Size) -> Columns {
   cell_bits = (width / (rights.size * cells_per_column)).bit_width()
   var guesses = List.filled((width >> cell_bits) + 2, u16(0)), column: u16 = 0
   for cell in 1..guesses.size {
-    invariant is_no_later(rights, column, cell, origin + (cell << cell_bits))
     invariant every k, guess in guesses { is_no_later(rights, guess, k, origin + (k << cell_bits)) }
 
     while rights[column] <= min(origin + (cell << cell_bits), i32.max_value()) { column += 1 }

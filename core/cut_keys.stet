@@ -117,7 +117,6 @@ pub fn Layout.make_keys(self, segments: [Segment], found: [Intersection], edit k
   var group = Group {}, start: Size = 0
   for mention in keys.first_items(lookahead) { mentions.prefetch(found, mention) }
   while start < keys.size {
-    invariant start <= keys.size
     invariant every at in 0..start { @is_made_from(segments, found, keys[at], (old keys)[at]) }
     invariant every at in start..keys.size { keys[at] == (old keys)[at] }
 
@@ -154,10 +153,6 @@ simd fn Layout.gather(
   }
 
   for k in 0..min(rest.size, group_size) {
-    invariant every i in 0..k {
-      @is_gathered(segments, found, rest[i], group.places[i], group.alongs[i], group.wholes[i])
-    }
-
     if rest.get(k + lookahead) is some(later) { mentions.prefetch(found, later) }
     place = @blocks.place_of(id_of(found, rest[k]))
     (along, whole) = narrow_share(segments[place], point_of(found, rest[k]))
@@ -177,8 +172,6 @@ inline fn narrow_share(segment: Segment, point: ExactPoint) -> (Int, Int) {
     proof if point.could_cut(segment) {
       prove 0 < denominator == point.denominator
         and min(from, to) * denominator <= at <= max(from, to) * denominator
-      prove -(1 << 61) < from * denominator < 1 << 61 and -(1 << 61) < to * denominator < 1 << 61
-      prove offset == at - from * denominator
     }
 
     return (max(offset, 0 -% offset), (to - from).abs() *% denominator)
@@ -198,11 +191,6 @@ simd fn Layout.measure(self, group: Group, edit keys: [Key]) {
 
   simd512.enable()
   for k in 0..keys.size {
-    invariant every i in k..keys.size { keys[i] == (old keys)[i] }
-    invariant every i in 0..k {
-      @is_measured(keys[i], group.places[i], group.alongs[i], group.wholes[i], (old keys)[i])
-    }
-
     keys[k] = @key(group.places[k], group.alongs[k], group.wholes[k], keys[k])
   }
 }
@@ -213,10 +201,7 @@ inline fn Layout.key(self, place: u32, along: Int, whole: Int, mention: Mention)
 
   steps = steps_along(along, whole, @most_steps())
   proof if @can_measure(place, along, whole, mention) {
-    steps_are_close(along, whole, @most_steps())
     fields_read_back(self, place, steps, mention)
-    prove Int(place) <<% @place_shift == Int(place) << @place_shift
-    prove Int(steps) <<% @mention_bits == Int(steps) << @mention_bits
   }
 
   (Int(place) <<% @place_shift) +% (Int(steps) <<% @mention_bits) +% mention

@@ -132,7 +132,6 @@ simd fn Block.write(self, keys: [Key]) -> (List<ExactPoint>, List<Int>) {
   spec var places: List<Int> = []
   points.reserve_exact(keys.size)
   while at < keys.size {
-    invariant at <= keys.size and bounds.size == @segments.size + 1
     invariant if @are_ready(keys) {
       @has_written(keys, at, points, places) and are_ends(bounds, places)
     }
@@ -144,7 +143,6 @@ simd fn Block.write(self, keys: [Key]) -> (List<ExactPoint>, List<Int>) {
     spec more = places + range_list(earlier.size, points.size).map(_ => place)
     proof if @are_ready(keys) {
       a_tie_is_written(self, keys, at, end, earlier, places, points, more)
-      an_end_is_noted(earlier_bounds, places, place, bounds, more)
     }
 
     spec places = more
@@ -164,9 +162,6 @@ inline fn fill_gaps(edit bounds: [Int]) {
 
   var end = 0
   for k in 0..bounds.size {
-    invariant are_filled(bounds, old bounds, k) and end == if k == 0 { 0 } else { bounds[k - 1] }
-    invariant every i in k..bounds.size { bounds[i] == (old bounds)[i] }
-
     end = max(end, bounds[k])
     bounds[k] = end
   }
@@ -182,7 +177,6 @@ inline fn Block.write_tie(self, keys: [Key], start: Size, edit out: List<ExactPo
   point = @point(keys[start])
   var end = start + 1, is_one_point = true
   loop {
-    invariant start < end <= keys.size and @are_tied(keys, start, end)
     invariant if is_one_point {
       every j in start..end { @cut(keys[j]).point == point }
     }
@@ -198,11 +192,9 @@ inline fn Block.write_tie(self, keys: [Key], start: Size, edit out: List<ExactPo
 
   if is_one_point {
     out.push(point)
-    prove out[old out.size..] == [point]
   } else {
     points = @sorted_exactly(keys, start, end)
     out.extend(points)
-    prove out[old out.size..] == points
   }
 
   end
@@ -213,10 +205,8 @@ fn Block.sorted_exactly(self, keys: [Key], start: Size, end: Size) -> List<Exact
 
   segment = @segments[@layout.place(keys[start])]
   points = List.filled_by(end - start, k => @point(keys[start + k]))
-  prove every j in start..end { points[j - start] == @cut(keys[j]).point }
   proof if @are_ready(keys) and @are_tied(keys, start, end) {
     tied_keys_share_a_segment(self, keys, start, end)
-    prove every point in points { point.could_cut(segment) }
   }
 
   in_order_along(segment, points)

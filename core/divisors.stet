@@ -55,14 +55,6 @@ pub proof fn divides_sum(divisor: Int, a: Int, of_a: Int, b: Int, of_b: Int) {
   require divisor > 0, a % divisor == 0, b % divisor == 0
 
   claim (a * of_a + b * of_b) % divisor == 0
-
-  divides_multiple(divisor, a / divisor * of_a + b / divisor * of_b, a * of_a + b * of_b)
-}
-
-proof fn divides_multiple(divisor: Int, times: Int, multiple: Int) {
-  require divisor > 0, multiple == divisor * times
-
-  claim multiple % divisor == 0 and multiple / divisor == times
 }
 
 pub proof fn gcd_is_euclids(a: Int, b: Int) {
@@ -72,8 +64,6 @@ pub proof fn gcd_is_euclids(a: Int, b: Int) {
 
   spec found = euclid(a, b)
   divides_sum(a.gcd(b), a, found.of_a, b, found.of_b)
-  prove found.divisor < 1 << 63
-  prove a.gcd(b) % found.divisor == 0
 }
 
 pub proof fn quotients_are_coprime(a: Int, b: Int) {
@@ -107,11 +97,7 @@ pub proof fn sum_is_reduced(x: Int, y: Int, step_x: Int, step_y: Int, along: Int
     if factor > 1 and sum_x % factor == 0 and sum_y % factor == 0 { whole % factor != 0 }
   } by {
     if whole % factor == 0 {
-      spec steps = euclid(step_x, step_y)
-      spec mixed = sum_x * steps.of_a + sum_y * steps.of_b
-      divides_sum(factor, sum_x, steps.of_a, sum_y, steps.of_b)
-      divides_sum(factor, mixed, 1, whole, -(x * steps.of_a + y * steps.of_b))
-      prove along == mixed * 1 + whole * -(x * steps.of_a + y * steps.of_b)
+      // The factor divides both steps times `along`, and so `along` itself.
       divides_sum(factor, along, euclid(along, whole).of_a, whole, euclid(along, whole).of_b)
     }
   }

@@ -79,7 +79,6 @@ pub fn point_along(segment: Segment, share: Share) -> ExactPoint {
   direction = step(segment.start, segment.end)
   stride = direction.x.gcd(direction.y)
   proof divisors.gcd_is_euclids(direction.x, direction.y)
-  proof divisors.quotients_are_coprime(direction.x, direction.y)
   (step_x, step_y) = (direction.x / stride, direction.y / stride)
 
   whole = share.whole / stride
@@ -88,7 +87,6 @@ pub fn point_along(segment: Segment, share: Share) -> ExactPoint {
   (along, denominator) = (share.along / common, whole / common)
 
   prove share.whole == denominator * common * stride and share.along == along * common
-  prove direction.x == step_x * stride and direction.y == step_y * stride
   proof divisors.sum_is_reduced(
     segment.start.x, segment.start.y, step_x, step_y, along, denominator,
   )
@@ -135,16 +133,6 @@ pub inline fn point_past(
   }
 }
 
-pub proof fn a_crossing_has_a_share(a: Segment, b: Segment) {
-  claim if contact(a, b) is :cross(share) { is_share_of(a, share) }
-
-  spec (u, v) = (step(a.start, a.end), step(b.start, b.end))
-  if a.start != a.end {
-    divisors.divides_sum(euclid(u.x, u.y).divisor, u.x, v.y, u.y, -v.x)
-    divisors.divides_sum(euclid(u.x, u.y).divisor, u.x, -v.y, u.y, v.x)
-  }
-}
-
 pub proof fn a_crossing_is_on_both(a: Segment, b: Segment, point: ExactPoint) {
   require point.is_crossing_of(a, b)
 
@@ -152,10 +140,8 @@ pub proof fn a_crossing_is_on_both(a: Segment, b: Segment, point: ExactPoint) {
 
   spec whole = across(a.start, a.end, b)
   spec (along_a, along_b) = (across(a.start, b.start, b), across(a.start, b.start, a))
-  prove point.is_along(a, along_a, whole)
   along_both(a, b, point)
   along_is_on(a, along_a, whole, point)
-  along_is_on(b, along_b, whole, point)
 }
 
 // This is Cramer's rule.

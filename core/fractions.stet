@@ -101,8 +101,6 @@ pub inline fn Fractions.point(self, k: Slot, a: Segment, b: Segment) -> ExactPoi
   proof stays_in_the_plane(step_x, stride, along, denominator)
   proof stays_in_the_plane(step_y, stride, along, denominator)
   point = exact.point_past(a.start, step_x, step_y, along, denominator)
-  proof factors_cancel(step_x, stride, along, denominator, common, u.x, along_a, whole)
-  proof factors_cancel(step_y, stride, along, denominator, common, u.y, along_a, whole)
   proof scaled_is_between(along, length, common)
   prove point.is_along(a, along_a, whole)
   point
@@ -163,24 +161,6 @@ proof fn stays_in_the_plane(offset: Int, stride: Int, along: Int, denominator: I
   require denominator > 0, 0 < along < denominator * stride, -(1 << 32) < offset * stride < 1 << 32
 
   claim -(denominator << 32) <= offset * along <= denominator << 32
-
-  prove -(denominator << 32) <= offset * stride * denominator <= denominator << 32
-}
-
-proof fn factors_cancel(
-  offset: Int,
-  stride: Int,
-  along: Int,
-  denominator: Int,
-  common: Int,
-  full_offset: Int,
-  full_along: Int,
-  whole: Int,
-) {
-  require full_offset == offset * stride, full_along == along * common
-  require whole == denominator * stride * common
-
-  claim offset * along * whole == full_offset * full_along * denominator
 }
 
 proof fn scaled_is_between(along: Int, length: Int, common: Int) {

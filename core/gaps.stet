@@ -52,8 +52,6 @@ pub simd fn clear_of_stairs(strip: Strip, stairs: [Piece], pieces: [Piece]) -> L
   var x1 = [0.0; group_size]
   var y1 = [0.0; group_size]
   while is_clear.size < pieces.size {
-    invariant are_clear(is_clear, strip, stairs, pieces)
-
     done = is_clear.size
     group = pieces[done..].first_items(group_size)
     for k, piece in group {
@@ -106,13 +104,6 @@ inline fn Lines.of(strip: Strip, stairs: [Piece], size: Size) -> Lines {
   var heights = List.filled(size, far), slopes = List.filled(size, 0.0)
   heights[0] = -far
   for k, stair in stairs {
-    invariant heights.size == slopes.size == size and k < size
-    invariant every i in 1..k + 1 {
-      is_line_of(heights[i], slopes[i], stairs[i - 1].segment, strip)
-    }
-
-    invariant every i in k + 1..size { heights[i] == far and slopes[i] == 0.0 }
-
     part = Part.of(stair.segment, strip)
     (heights[k + 1], slopes[k + 1]) = (part.y0, part.slope)
   }

@@ -60,8 +60,6 @@ pub inline fn compare(a: Height, b: Height) -> Int {
   } by {
     levels_keep_order(a.times_run(), a.run, b.times_run(), b.run)
     levels_keep_order(b.times_run(), b.run, a.times_run(), a.run)
-    wholes_decide(a, b)
-    wholes_decide(b, a)
   }
 
   if a.whole != b.whole { return Int(a.whole) - b.whole }
@@ -90,16 +88,5 @@ pub proof fn levels_keep_order(a: Int, p: Int, b: Int, q: Int) {
 
   spec (m, n) = (level(a, p), level(b, q))
   prove m * p <= a << 64 and a << 64 < (m + 1) * p and n * q <= b << 64 and b << 64 < (n + 1) * q
-  prove m * p * q <= (a * q) << 64 and (a * q) << 64 < (m + 1) * p * q
-  prove n * p * q <= (b * p) << 64 and (b * p) << 64 < (n + 1) * p * q
-  prove 0 < p * q < 1 << 64
   prove if m < n { (m + 1) * p * q <= n * p * q } else { n * p * q <= m * p * q }
-}
-
-proof fn wholes_decide(a: Height, b: Height) {
-  require a.part < a.run, b.part < b.run
-
-  claim if a.whole < b.whole { a.times_run() * b.run < b.times_run() * a.run }
-
-  terms.fractions_are_ordered(a.times_run(), a.run, b.whole, 1, b.times_run(), b.run)
 }

@@ -51,7 +51,6 @@ pub fn meeting(a: Segment, b: Segment) -> Meeting? {
 
   claim never panics
 
-  proof exact.a_crossing_has_a_share(a, b)
   match geometry.contact(a, b) {
     :apart => none
     :cross(share) => :cross(exact.point_along(a, share))

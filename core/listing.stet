@@ -65,20 +65,13 @@ simd fn are_distinct_pairs(keys: [Key], base: u32, block_size: Int) -> Bool {
   claim if result { are_keys_in_order(keys, base, block_size, keys.size) }
 
   var faults = 0
-  for at, key in keys {
-    invariant faults >= 0
-      and if faults == 0 {
-        every i in 0..at { is_of_block(keys[i], base, block_size) }
-      }
-
+  for key in keys {
     faults += Int(
       (place_of_first(key) >= block_size) | (base + place_of_first(key) >= id_of_second(key))
     )
   }
 
   for at in 1..keys.size {
-    invariant faults >= 0 and if faults == 0 { are_keys_in_order(keys, base, block_size, at) }
-
     faults += Int(pairs.pair_of(keys[at]) <= pairs.pair_of(keys[at - 1]))
   }
 
@@ -104,9 +97,6 @@ fn describe(segments: [Segment], base: u32, keys: [Key], edit all: [Intersection
 
   var fractions = Fractions(), ends = List<Point>(), start: Size = 0
   while start < keys.size {
-    invariant start <= keys.size and are_ends(ends, segments, base)
-    invariant every at in 0..start { describes(all[at], segments, base, keys[at]) }
-
     end = min(start + chunk_size, keys.size)
     chunk = Chunk { segments, base, keys: keys[start..end] }
     edit out = all[start..end]
@@ -120,7 +110,6 @@ fn describe(segments: [Segment], base: u32, keys: [Key], edit all: [Intersection
     write_others(chunk, select(chunk.keys, pairs.other, u32.max_value()), edit out)
     crossings = select(chunk.keys, pairs.crossing, pairs.crossing)
     write_crossings(chunk, crossings, edit fractions, edit out)
-    prove every at in 0..end - start { chunk.is_written(out, at) }
     start = end
   }
 }
@@ -148,8 +137,6 @@ simd fn select(keys: [Key], least: Kind, most: Kind) -> List<u32> {
   }
 
   for at in start..keys.size {
-    invariant has_selected(keys, least, most, at, places, count)
-
     places[count] = u32(at)
     count += Int(least <= kind_of(keys[at]) <= most)
   }
@@ -165,14 +152,11 @@ fn write_touches(chunk: Chunk, ends: [Point], places: [u32], edit out: [Intersec
   claim chunk.has_written(old out, places, out)
 
   for at in places { chunk.segments.prefetch(chunk.second(at)) }
-  for done, at in places {
-    invariant chunk.has_written(old out, places[..done], out)
-
+  for at in places {
     (key, first, second) = (chunk.keys[at], chunk.first(at), chunk.second(at))
     point = ends[2 * place_of_first(key) + Int(kind_of(key) == pairs.right_end)]
     if not has_end(chunk.segments[second], point) { misreported() }
     out[at] = Intersection { first, second, meeting: :touch(point) }
-    prove chunk.is_written(out, at)
   }
 }
 
@@ -182,8 +166,6 @@ fn ends_of(segments: [Segment], base: u32, count: Size) -> List<Point> {
 
   var ends = List.filled(2 * count, Point { x: 0, y: 0 })
   for k, segment in segments[base..base + count] {
-    invariant are_ends(ends[..2 * k], segments, base)
-
     flip = Int(points_left(segment))
     (ends[2 * k + flip], ends[2 * k + 1 - flip]) = (segment.start, segment.end)
   }
@@ -194,27 +176,20 @@ fn ends_of(segments: [Segment], base: u32, count: Size) -> List<Point> {
 fn write_copies(chunk: Chunk, places: [u32], edit out: [Intersection]) {
   claim chunk.has_written(old out, places, out)
 
-  for done, at in places {
-    invariant chunk.has_written(old out, places[..done], out)
-
+  for at in places {
     (first, second) = (chunk.first(at), chunk.second(at))
     stretch = rightward(chunk.segments[first])
     other = chunk.segments[second]
     is_copy = has_end(other, stretch.start) and has_end(other, stretch.end)
     if not is_copy or stretch.start == stretch.end { misreported() }
     out[at] = Intersection { first, second, meeting: :overlap(stretch) }
-    prove chunk.is_written(out, at)
   }
 }
 
 fn write_others(chunk: Chunk, places: [u32], edit out: [Intersection]) {
   claim chunk.has_written(old out, places, out)
 
-  for done, at in places {
-    invariant chunk.has_written(old out, places[..done], out)
-
-    out[at] = work_out(chunk, at)
-  }
+  for at in places { out[at] = work_out(chunk, at) }
 }
 
 fn write_crossings(
@@ -230,8 +205,6 @@ fn write_crossings(
   for at in places { chunk.segments.prefetch(chunk.second(at)) }
   var done: Size = 0
   while done < places.size {
-    invariant done <= places.size and chunk.has_written(old out, places[..done], out)
-
     group = places[done..].first_items(capacity)
     for slot, at in group {
       fractions.put(slot, chunk.segments[chunk.first(at)], chunk.segments[chunk.second(at)])
@@ -239,8 +212,6 @@ fn write_crossings(
 
     fractions.reduce(group.size)
     for slot, at in group {
-      invariant chunk.has_written(old out, places[..done + slot], out)
-
       (first, second) = (chunk.first(at), chunk.second(at))
       if fractions.point(slot, chunk.segments[first], chunk.segments[second]) is some(point) {
         out[at] = Intersection { first, second, meeting: :cross(point) }

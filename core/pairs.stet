@@ -131,11 +131,7 @@ pub inline fn Pairs.add_lanes(
 pub fn Pairs.add_all(edit self, take others: List<Pairs>) {
   claim @has_all(old self) and every more in old others { @has_all(more) }
 
-  for at, more in take others {
-    invariant @has_all(old self) and every i in 0..at { @has_all((old others)[i]) }
-
-    @absorb(more)
-  }
+  for more in take others { @absorb(more) }
 }
 
 fn Pairs.absorb(edit self, take more: Pairs) {
@@ -143,14 +139,7 @@ fn Pairs.absorb(edit self, take more: Pairs) {
 
   claim @has_all(old more) and @has_all(old self)
 
-  for at in 0..more.waiting {
-    invariant @has_all(old self)
-    invariant every i in 0..at {
-      if more.kinds[i] <= other { @has(more.ids[i], more.other_ids[i]) }
-    }
-
-    @add(more.ids[at], more.other_ids[at], more.kinds[at])
-  }
+  for at in 0..more.waiting { @add(more.ids[at], more.other_ids[at], more.kinds[at]) }
 
   @batches.append(take more.batches)
 }

@@ -57,8 +57,6 @@ pub fn Plan.new(segments: [Segment], strip_size: Size) -> Plan {
   prove every id, segment in segments {
     any survey in surveys { survey.knows(columns, segment, id) }
   } by {
-    prove 0 <= id / batch_size < surveys.size
-    prove segments.chunk_up_to(id / batch_size, batch_size)[id % batch_size] == segment
     prove surveys[id / batch_size].knows(
       columns,
       segment,
@@ -119,16 +117,6 @@ pub fn Plan.ids_in(self, k: Int) -> List<u32> {
 
   var ids = batch.collect(@entering, k)
   for column in @first_columns[k]..@first_columns[k + 1] {
-    invariant every id: u32 {
-      if any each in @entering { each.holds(k, id) } { ids.has(id) }
-    }
-
-    invariant every earlier in @first_columns[k]..column {
-      every id: u32 {
-        if any each in @starting { each.holds(earlier, id) } { ids.has(id) }
-      }
-    }
-
     ids.append(batch.collect(@starting, column))
   }
 
@@ -148,8 +136,6 @@ simd fn Survey.of(segments: [Segment], first_id: Int, columns: Columns) -> Surve
   var firsts = List.filled(segments.size, u16(0))
   var cut_places = List.filled(segments.size, u32(0)), cut_count = 0
   for at, segment in segments {
-    invariant 0 <= cut_count <= at
-      and every i in 0..at { columns.is_in(firsts[i], left_of(segments[i])) }
     invariant every i in 0..at {
       columns.is_in(firsts[i], right_of(segments[i]))
         or any j in 0..cut_count { cut_places[j] == i }
@@ -197,11 +183,6 @@ fn join_columns(columns: Columns, surveys: [Survey]) -> (List<Strip>, List<Int>)
     invariant tile(strips, whole_plane.left, left) and are_joined(strips, first_columns, columns)
     invariant first_columns[strips.size] <= k
       and (k < columns.rights.size or first_columns[strips.size] == k)
-    invariant if k < columns.rights.size {
-      left < columns.rights[k]
-    } else {
-      left == whole_plane.right
-    }
 
     started += starts[k]
     cut += changes[k]
@@ -228,9 +209,6 @@ fn entering_batch(cut: [Reach], strip_of_column: [u16], strip_count: Size) -> Ba
       and every i in 0..at { cut[i].is_entered(strip_of_column, ids, strips, 1 << 16) }
 
     for k in Int(strip_of_column[reach.first]) + 1..Int(strip_of_column[reach.last]) + 1 {
-      invariant ids.size == strips.size and reach.is_entered(strip_of_column, ids, strips, k)
-      invariant every i in 0..at { cut[i].is_entered(strip_of_column, ids, strips, 1 << 16) }
-
       ids.push(reach.id)
       strips.push(u16(k))
     }

@@ -32,25 +32,21 @@ pub fn remove_stairs(strip: Strip, edit pieces: List<Piece>, edit found: Pairs) 
   if spans.is_empty() { return }
 
   stairs = spans.map(span => pieces[span.at])
-  prove are_spans_of(spans, stairs, strip)
   proof a_staircase_is_in_order(strip, stairs, spans, pieces)
   add_overlaps(strip, stairs, spans, edit found)
 
   var is_stair = List.filled(pieces.size, false)
-  for k, span in spans {
+  for span in spans {
     invariant is_stair.size == pieces.size and every at in 0..pieces.size {
       if is_stair[at] { stairs.has(pieces[at]) }
     }
 
-    prove stairs[k] == pieces[span.at]
     is_stair[span.at] = true
   }
 
-  spec earlier = found
   is_clear = gaps.clear_of_stairs(strip, stairs, pieces)
   var kept = 0
   for at in 0..pieces.size {
-    invariant pieces.size == old pieces.size and are_in(strip, pieces) and found.has_all(earlier)
     invariant 0 <= kept <= at and every i in at..pieces.size { pieces[i] == (old pieces)[i] }
     invariant every i in 0..at {
       is_stair[i] or any j in 0..kept { pieces[j] == (old pieces)[i] }
@@ -79,16 +75,11 @@ fn add_overlaps(strip: Strip, stairs: [Piece], spans: [Span], edit found: Pairs)
   claim found.has_all(old found) and every stair in stairs { has_met(strip, stair, stairs, found) }
 
   for i, stair in stairs {
-    invariant found.has_all(old found) and have_met_their_level(strip, stairs, spans, i, found)
-
     if stair.segment.start.x < strip.left { continue }
 
     var from = i, to = i + 1
     while from > 0 and compare(spans[from - 1].left, spans[i].left) == 0 { from -= 1 }
     while to < spans.size and compare(spans[to].left, spans[i].left) == 0 { to += 1 }
-    prove every j, span in spans {
-      if span.left.level() == spans[i].left.level() { from <= j < to }
-    }
 
     for j in from..to {
       invariant found.has_all(old found) and have_met_their_level(strip, stairs, spans, i, found)
@@ -122,10 +113,8 @@ pub fn remove_spanning(strip: Strip, edit pieces: List<Piece>, edit found: Pairs
 
   // The other pieces lie on the left edge, and there even spans that cross are in order.
   stairs = spans.map(span => pieces[span.at])
-  prove are_spans_of(spans, stairs, strip)
   proof sorted_spans_are_in_order(strip, stairs, spans)
   for at, piece in pieces {
-    invariant found.has_all(old found)
     invariant every i in 0..at {
       strip.is_spanned_by(pieces[i].segment) or has_met(strip, pieces[i], stairs, found)
     }
@@ -134,9 +123,6 @@ pub fn remove_spanning(strip: Strip, edit pieces: List<Piece>, edit found: Pairs
   }
 
   add_spanning_pairs(strip, stairs, spans, edit found)
-  prove every piece in pieces {
-    if strip.is_spanned_by(piece.segment) { stairs.has(piece) }
-  }
 
   pieces.retain(piece => not strip.is_spanned_by(piece.segment))
   proof only_others_are_left(strip, old pieces, stairs, pieces, found)
@@ -152,7 +138,6 @@ fn add_spanning_pairs(strip: Strip, pieces: [Piece], spans: [Span], edit found: 
   var order = List<u32>()
   for i, span in spans {
     invariant found.has_all(old found) and is_order_at_right(order, spans, i)
-    invariant have_met_those_passed(strip, pieces, spans, i, found)
 
     spec earlier = found
     var at = order.size
@@ -167,8 +152,6 @@ fn add_spanning_pairs(strip: Strip, pieces: [Piece], spans: [Span], edit found: 
       at -= 1
     }
 
-    prove every k in 0..at { spans[order[k]].right.level() < span.right.level() }
-    prove have_met_those_passed(strip, pieces, spans, i + 1, found)
     order.insert(at, u32(i))
   }
 
@@ -191,11 +174,6 @@ fn sorted_spans(strip: Strip, pieces: [Piece]) -> List<Span> {
   var spans = List<Span>()
   for at, piece in pieces {
     invariant every span in spans { span.is_among(pieces, strip) }
-    invariant every i in 0..at {
-      if strip.is_spanned_by(pieces[i].segment) {
-        any span in spans { span.at == i }
-      }
-    }
 
     if strip.is_spanned_by(piece.segment) {
       spans.push(Span {
@@ -245,13 +223,8 @@ fn longest_staircase(spans: [Span]) -> List<Span> {
 
   var staircase = List<Span>(), next: u32? = tops.last()
   while next is some(i) {
-    invariant every span in staircase { spans.has(span) }
     invariant if next is some(j) {
       j < spans.size and every span in staircase { is_step_up(spans[j], span) }
-    }
-
-    invariant every k in 0..staircase.size {
-      every j in 0..k { is_step_up(staircase[k], staircase[j]) }
     }
 
     staircase.push(spans[i])

@@ -25,8 +25,8 @@ pub fn sweep(strip: Strip, edit pieces: List<Piece>, patience: Size?, edit found
   head_start = sorted.size / 16 + 1  // This lets it get through a small knot.
   var notes = Notes {}, finished: Size = 0, waste = 0
   while finished < sorted.size {
+    // So it can stop between any two rounds.
     invariant finished <= sorted.size and are_finished(sorted, finished, found)
-    invariant found.has_all(old found)
 
     allowance = patience.map(each => each * (finished + head_start) - waste) else Int.max_value()
     if allowance <= 0 { break }
@@ -41,7 +41,6 @@ pub fn sweep(strip: Strip, edit pieces: List<Piece>, patience: Size?, edit found
   }
 
   pieces = List.filled_by(sorted.size - finished, at => sorted.piece(finished + at))
-  prove every at in finished..sorted.size { pieces[at - finished] == sorted.piece(at) }
   proof only_the_rest_are_left(sorted, finished, old pieces, pieces, found)
 }
 
@@ -92,8 +91,6 @@ simd fn Notes.compare(edit self, sorted: Table, start: Size, allowance: Int) -> 
   too_far = max(allowance / (exact_cost * lanes), lanes)
   var first = start
   while first < sorted.size and @abreast.size + @single.size < min(allowance, notes_size) {
-    invariant every i in start..first { @cover(sorted, i, i + 1, sorted.size) }
-
     if first + too_far < sorted.size and sorted.lanes_reaching(first, first + too_far) != 0 {
       @compare_one(sorted, first, first + 1)
       first += 1
@@ -116,24 +113,14 @@ inline fn Notes.compare_group(edit self, sorted: Table, first: Size) {
   group = sorted.row(first, 1)
   var next = first + 1, reaching: u64 = 0
   while next < sorted.size {
-    invariant @include(old self) and next > first
-    invariant every i in first..first + lanes { @cover(sorted, i, i + 1, i + next - first) }
-
     reaching = sorted.lanes_reaching(first, next)
     if reaching.count_ones() < least_abreast { break }
     @abreast.push(Note.of(sorted, group, first, 1, next))
     next += 1
   }
 
-  prove every i in first..first + lanes {
-    has_bit(reaching, i - first) or @cover(sorted, i, i + 1, sorted.size)
-  } by {
-    table.overlaps_come_first(sorted, i, i + next - first)
-  }
-
   // The taller ones then finish singly.
   while reaching != 0 {
-    invariant @include(old self)
     invariant every i in first..first + lanes { @cover(sorted, i, i + 1, i + next - first) }
     invariant every i in first..first + lanes {
       has_bit(reaching, i - first) or @cover(sorted, i, i + 1, sorted.size)
@@ -154,13 +141,9 @@ inline fn Notes.compare_one(edit self, sorted: Table, at: Size, from: Size) {
   tall = sorted.row(at, 0)
   var other = from
   while sorted.reaches(at, other) {
-    invariant @include(old self) and other >= from and @cover(sorted, at, from, other)
-
     @single.push(Note.of(sorted, tall, at, 0, other))
     other += lanes
   }
-
-  proof table.overlaps_come_first(sorted, at, other)
 }
 
 // One piece can leave a whole strip in doubt, and then it's quicker to give up than to finish it.
@@ -222,11 +205,6 @@ inline fn keep_near(edit notes: List<Note>) {
 
   var kept = 0
   for at in 0..notes.size {
-    invariant 0 <= kept <= at and every i in at..notes.size { notes[i] == (old notes)[i] }
-    invariant every i in 0..at {
-      (old notes)[i].estimate.near == 0 or any j in 0..kept { notes[j] == (old notes)[i] }
-    }
-
     note = notes[at]
     notes[kept] = note
     kept += Int(note.estimate.near != 0)
@@ -264,7 +242,6 @@ fn Note.settle(self, sorted: Table, stride: Stride, unsure: u16, edit found: Pai
 
   var left = u64(unsure)
   while left != 0 {
-    invariant found.has_all(old found)
     invariant every i in 0..lanes {
       if has_bit(unsure, i) and not has_bit(left, i) { @is_dealt_with_in(i, sorted, stride, found) }
     }

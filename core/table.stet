@@ -133,11 +133,6 @@ pub simd fn Table.of(strip: Strip, pieces: [Piece]) -> Table {
   var x1 = List.filled(size, i32(0)), y1 = List.filled(size, i32(0))
   order = order_by_low(strip, pieces)
   for at, key in order {
-    invariant every i in 0..at {
-      Piece { segment: Segment(x0[i], y0[i], x1[i], y1[i]), id: id[i] }
-        == pieces[u32.wrap(order[i])]
-    }
-
     piece = pieces[u32.wrap(key)]
     id[at] = piece.id
     (x0[at], y0[at]) = (piece.segment.start.x, piece.segment.start.y)
@@ -243,14 +238,6 @@ pub spec fn Table.overlaps(self, i: Int, j: Int) -> Bool {
   0 <= i < j < @size and @low[j] <= @high[i]
 }
 
-pub proof fn overlaps_come_first(sorted: Table, i: Int, j: Int) {
-  require sorted.is_sound(), i < j
-
-  claim every later in j..sorted.size {
-    if sorted.overlaps(i, later) { sorted.overlaps(i, j) }
-  }
-}
-
 pub proof fn owned_pairs_overlap(sorted: Table, i: Int, j: Int) {
   require sorted.is_sound(), 0 <= i < j < sorted.size
 
@@ -265,7 +252,5 @@ pub proof fn owned_pairs_overlap(sorted: Table, i: Int, j: Int) {
 pub proof fn lanes_are_a_pair(sorted: Table, a: Row, b: Row, k: masks.Lane16, i: Int, j: Int) {
   require sorted.is_sound(), sorted.has_in_lane(a, k, i), sorted.has_in_lane(b, k, j)
 
-  claim if 0 <= i < j < sorted.size { row.is_pair(a, b, k, sorted.strip) } by {
-    prove sorted.describes(i) and sorted.describes(j)
-  }
+  claim if 0 <= i < j < sorted.size { row.is_pair(a, b, k, sorted.strip) }
 }

@@ -46,6 +46,4 @@ pub proof fn fractions_are_ordered(a: Int, p: Int, b: Int, q: Int, c: Int, r: In
   claim if a * q <= b * p and b * r <= c * q { a * r <= c * p }
   claim if a * q < b * p and b * r <= c * q { a * r < c * p }
   claim if a * q <= b * p and b * r < c * q { a * r < c * p }
-
-  prove (c * p - a * r) * q == (b * p - a * q) * r + (c * q - b * r) * p
 }

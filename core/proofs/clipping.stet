@@ -43,7 +43,6 @@ proof fn rounds_outward(first: F64, last: F64, fine_first: Int, fine_last: Int) 
   rounds_to_whole(first, fine_first)
   rounds_to_whole(last, fine_last)
   heights.order_is_close(first, fine_first, last, fine_last)
-  heights.order_is_close(last, fine_last, first, fine_first)
 }
 
 proof fn rounds_to_whole(y: F64, fine: Int) {
@@ -57,11 +56,6 @@ proof fn tolerance_is_enough(s: Segment, width: F64, rise: F64) {
   require width == F64(s.end.x - s.start.x), rise == F64(rise_of(s))
 
   claim is_tolerance(tolerance_for(greater(width, rise.abs()) + 1.0), size_of(s))
-
-  prove greater(width, rise.abs()) >= F64(size_of(s) - 1) - 0.0001 by {
-    cases rise_of(s) >= 0
-    cases size_of(s) - 1 == s.end.x - s.start.x
-  }
 
   prove if size_of(s) >= 1 << 30 {
     width >= 1073741823.0 or rise >= 1073741823.0 or rise <= -1073741823.0

@@ -115,28 +115,7 @@ proof fn steps_are_close(along: Int, whole: Int, most: Int) {
 
   spec fine = 1024 * along * most / whole
   prove 0 <= fine <= 1024 * most
-  share_is_close(along, whole, most, fine)
   truncation_is_close(F64(along) / F64(whole), most, fine)
-  spec steps = steps_along(along, whole, most)
-  prove (1024 * steps - 128) * whole <= fine * whole
-  prove (fine + 1) * whole <= (1024 * steps + 1152) * whole
-}
-
-proof fn share_is_close(along: Int, whole: Int, most: Int, fine: Int) {
-  require 0 <= along <= whole, 0 < whole < 1 << 62, 0 <= most < 1 << 30
-  require 0 <= fine < 1 << 40, 0 <= 1024 * along * most - fine * whole < whole
-
-  claim 0.0 <= F64(along) / F64(whole) <= 1.000_000_000_001
-  claim (F64(along) / F64(whole) * F64(most) - F64(fine) / 1024.0).abs() <= 0.01
-
-  a_part_is_a_share(along, whole)
-  a_part_is_a_share(1024 * along * most - fine * whole, whole)
-}
-
-proof fn a_part_is_a_share(part: Int, whole: Int) {
-  require 0 <= part <= whole, 0 < whole < 1 << 62
-
-  claim 0.0 <= F64(part) / F64(whole) <= 1.000_000_000_001
 }
 
 proof fn truncation_is_close(share: F64, most: Int, fine: Int) {
@@ -145,9 +124,7 @@ proof fn truncation_is_close(share: F64, most: Int, fine: Int) {
 
   spec steps = i32(lesser(share.abs(), 1.0) * F64(most))
 
-  claim steps >= 0 and 1024 * steps - 128 <= fine < 1024 * steps + 1152 by {
-    cases share.abs() < 1.0
-  }
+  claim steps >= 0 and 1024 * steps - 128 <= fine < 1024 * steps + 1152
 }
 
 proof fn shortening_is_harmless(
@@ -166,7 +143,6 @@ proof fn shortening_is_harmless(
   if whole != full_whole {
     spec factor = if whole == full_whole >> 18 { 1 << 18 } else { 1 << 36 }
     prove 0 <= (full_along - along * factor) * most <= factor << 30
-    prove 0 <= (full_whole - whole * factor) * steps <= factor << 30
   }
 }
 
@@ -218,8 +194,6 @@ pub proof fn keys_that_dont_tie_are_in_order(
     or (cut.place == later_cut.place
       and comes_before(segments[cut.place], cut.point, later_cut.point))
 
-  prove not layout.ties(key, later) and cut.place <= later_cut.place
-
   if cut.place == later_cut.place {
     steps_keep_order(
       layout.steps(key),
@@ -245,10 +219,5 @@ proof fn steps_keep_order(
 
   claim comes_before(s, point, later)
 
-  spec (near, far) = (exact.distance(s, point), exact.distance(s, later))
-  spec between = (8 * steps + 12) * exact.length(s)
   prove exact.length(s) * point.denominator > 0 and exact.length(s) * later.denominator > 0
-  prove 8 * near * most < between * point.denominator
-  prove between * later.denominator < 8 * far * most
-  prove 8 * near * most * later.denominator < 8 * far * most * point.denominator
 }

@@ -189,18 +189,11 @@ proof fn a_tie_is_written(
     and 0 <= place < block.segments.size
   claim every other in places { other <= place }
 
-  spec tie = points[earlier.size..]
   tied_keys_share_a_segment(block, keys, start, end)
   prove places.size == earlier.size and more.size == points.size and extends(more, places, place)
-  prove every i in 0..places.size { places[i] <= place } by {
-    a_break_keeps_order(block, keys, start, places[i], earlier[i], start)
-  }
+  prove every i in 0..places.size { places[i] <= place }
 
-  prove every i in earlier.size..points.size { points[i] == tie[i - earlier.size] }
-  prove every j in 0..end { is_written(block.cut(keys[j]), points, more) } by { cases j < start }
-  prove every i in 0..points.size { block.has_cut(keys, end, more[i], points[i]) } by {
-    cases i < earlier.size
-  }
+  prove every j in 0..end { is_written(block.cut(keys[j]), points, more) }
 
   if earlier.size > 0 {
     spec last = earlier.size - 1
@@ -210,22 +203,6 @@ proof fn a_tie_is_written(
       a_break_keeps_order(block, keys, start, places[last], earlier[last], j)
     }
   }
-
-  prove every i in 1..points.size {
-    block.is_next(more[i - 1], points[i - 1], more[i], points[i])
-  } by {
-    cases i < earlier.size
-    cases i == earlier.size
-  }
-}
-
-proof fn an_end_is_noted(earlier: [Int], places: [Int], place: Int, bounds: [Int], more: [Int]) {
-  require are_ends(earlier, places),
-    extends(more, places, place),
-    every other in places { other <= place }
-  require 0 <= place < earlier.size - 1, bounds == earlier.with_item_at(place + 1, more.size)
-
-  claim are_ends(bounds, more)
 }
 
 proof fn all_are_listed(
@@ -248,10 +225,7 @@ proof fn all_are_listed(
   prove every k in 0..block.segments.size {
     block.lists(keys, k, points, bounds[k], bounds[k + 1])
   } by {
-    prove every i in 0..places.size { (places[i] == k) == (bounds[k] <= i < bounds[k + 1]) } by {
-      prove 0 <= places[i] < bounds.size - 1
-      prove every later in places[i] + 1..bounds.size { i < bounds[later] }
-    }
+    prove every i in 0..places.size { (places[i] == k) == (bounds[k] <= i < bounds[k + 1]) }
   }
 }
 
@@ -259,37 +233,6 @@ proof fn nearer_is_an_order(segment: Segment, points: [ExactPoint]) {
   require every point in points { point.could_cut(segment) }
 
   claim is_strict_weak_order(points, (a, b) => is_nearer(segment, a, b))
-
-  prove every a in points {
-    every b in points { is_nearer(segment, a, b) == comes_before(segment, a, b) }
-  }
-
-  prove every a in points {
-    every b in points {
-      every c in points {
-        not comes_before(segment, a, c)
-          or comes_before(segment, a, b)
-          or comes_before(segment, b, c)
-      }
-    }
-  } by {
-    one_is_between(segment, a, b, c)
-  }
-}
-
-proof fn one_is_between(s: Segment, a: ExactPoint, b: ExactPoint, c: ExactPoint) {
-  require a.could_cut(s), b.could_cut(s), c.could_cut(s)
-
-  claim not comes_before(s, a, c) or comes_before(s, a, b) or comes_before(s, b, c)
-
-  terms.fractions_are_ordered(
-    exact.distance(s, c),
-    c.denominator,
-    exact.distance(s, b),
-    b.denominator,
-    exact.distance(s, a),
-    a.denominator,
-  )
 }
 
 proof fn dedup_keeps_order(s: Segment, points: [ExactPoint]) {

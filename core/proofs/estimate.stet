@@ -90,28 +90,11 @@ proof fn sound_sides_are_right(a: Segment, b: Segment, strip: Strip, sides: Side
     strip,
   )
 
-  clearance_is_sound(sides.b_start, sides.b_end, side_of_start(a, b), side_of_end(a, b), tolerance)
-  clearance_is_sound(
-    sides.a_enter,
-    sides.a_leave,
-    side_after(a, b, strip.entry(a)),
-    side_after(a, b, strip.exit(a)),
-    tolerance,
-  )
   prove if strip.owns(a, b) { sides.gap() <= tolerance } by {
     exact_sides.an_owned_pair_is_near(a, b, strip)
   }
 
-  prove if sides.turn.abs() > tolerance { across(a.start, a.end, b) != 0 }
   if sides.gap() < -tolerance { exact_sides.opposite_sides_cross(a, b, strip) }
-}
-
-proof fn clearance_is_sound(x: F32, y: F32, exact_x: Int, exact_y: Int, tolerance: F32) {
-  require tolerance >= 0.0, is_sound(x, exact_x, tolerance), is_sound(y, exact_y, tolerance)
-
-  claim clearance(x, y).abs() <= 1e30
-  claim clearance(x, y) <= tolerance or exact_sides.have_one_sign(exact_x, exact_y)
-  claim if clearance(x, y) < -tolerance { exact_sides.have_one_sign(exact_x, -exact_y) }
 }
 
 proof fn sides_are_sound(a: Segment, b: Segment, of_a: Clipped, of_b: Clipped, strip: Strip) {
@@ -150,18 +133,6 @@ proof fn tolerances_add_up(of_a: F32, of_b: F32, a: Int, b: Int) {
     or (0 < a < 1 << 30 and 0 < b < 1 << 30 and is_enough(of_a + of_b, scale_of((a + b) * (a + b))))
 
   prove of_a >= 0.0 and of_b >= 0.0
-
-  if of_a != F32.infinity() and of_b != F32.infinity() {
-    prove 1 <= (a + b) * (a + b) <= 2 * (a * a + b * b) < 1 << 62
-    prove F64(2 * (a * a + b * b)) * (31.5 * unit) <= F64(of_a + of_b) <= 1e21
-    more_is_enough(of_a + of_b, (a + b) * (a + b), 2 * (a * a + b * b))
-  }
-}
-
-proof fn more_is_enough(tolerance: F32, area: Int, larger: Int) {
-  require 1 <= area <= larger < 1 << 62, F64(larger) * (31.5 * unit) <= F64(tolerance) <= 1e21
-
-  claim is_enough(tolerance, scale_of(area))
 }
 
 proof fn share_is_small(share: F32, n: Int, run: Int) {
@@ -259,9 +230,7 @@ proof fn cross_is_sound(ux: i32, uy: i32, vx: i32, vy: i32, reach: Int, toleranc
   claim is_near(estimate, F64(exact), scale, 7.5 * unit) and is_sound(estimate, exact, tolerance)
 
   product_is_within(ux, vy, reach, reach)
-  product_is_within(uy, vx, reach, reach)
   converts_within(ux * vy, reach * reach)
-  converts_within(uy * vx, reach * reach)
   converts_within(exact, reach * reach)
   rounding.cross_is_near(ux, uy, vx, vy, scale)
   near_is_sound(estimate, exact, scale, tolerance)
@@ -278,7 +247,6 @@ proof fn turn_is_small(a: Segment, b: Segment, reach: Int) {
   claim rounding.fits(turn) and F64(turn).abs() <= scale_of(reach * reach)
 
   product_is_within(a.end.x - a.start.x, b.end.y - b.start.y, size_of(a), size_of(b))
-  product_is_within(a.end.y - a.start.y, b.end.x - b.start.x, size_of(a), size_of(b))
   prove 2 * size_of(a) * size_of(b) <= reach * reach < 1 << 62
   converts_within(turn, reach * reach)
 }
@@ -324,7 +292,6 @@ proof fn line_is_sound(
 
   claim is_sound(share.mul_add(slope, start), exact, tolerance)
 
-  share_is_small(share, n, run)
   rounding.line_is_near(
     share,
     slope,

@@ -68,7 +68,6 @@ proof fn ends_are_close(s: Segment, n: Int) {
 
   one_move_is_close(s.start.y, s.end.y, rise_of(s), run_of(s), n)
   exact_heights.near_plain_is_about(s, n, from_start)
-  exact_heights.near_plain_is_about(s, n, from_end)
 }
 
 proof fn climb_is_close(rise: Int, run: Int, n: Int) {
@@ -121,9 +120,6 @@ proof fn two_moves_are_close(y: i32, rise: Int, run: Int, first: Int, second: In
   spec plain = plain_height(y, rise, run, first + second)
 
   claim (slope.mul_add(x, slope.mul_add(F64(first), F64(y))) - plain).abs() <= 2e-5
-
-  climb_is_close(rise, run, first)
-  climb_is_close(rise, run, second)
 }
 
 proof fn a_margin_is_real(
@@ -181,7 +177,6 @@ proof fn a_gap_is_clear(
   claim is_clear_of(stairs, s, strip)
 
   if are_in_order_for(stairs, s, strip) {
-    prove strip.has_part_of(s)
     an_end_is_in_the_gap(strip, stairs, lines, floor, s, strip.entry(s), x0, y0)
     an_end_is_in_the_gap(strip, stairs, lines, floor, s, strip.exit(s), x1, y1)
     staircases.neighbors_rule_out_the_rest(s, stairs, floor, floor, strip)

@@ -42,6 +42,7 @@ pub proof fn near_plain_is_about(s: Segment, n: Int, y: F64) {
 
   claim is_about(y, fine_height(s, n))
 
+  // The remainder that `fine_height` drops fits in 64 bits, so it can be compared as a float.
   plain_is_close(s.start.y, rise_of(s), run_of(s), n, fine_height(s, n))
   errors_add_up(y, plain_height(s.start.y, rise_of(s), run_of(s), n), fine_height(s, n))
 }

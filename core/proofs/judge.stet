@@ -55,7 +55,6 @@ proof fn judge_one_is_right(
   }
 
   shared_ends_meet(a, b)
-  shared_ends_meet(b, a)
 }
 
 proof fn shared_ends_meet(a: Segment, b: Segment) {

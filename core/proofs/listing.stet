@@ -105,20 +105,12 @@ proof fn keys_make_a_block(
 
   claim lists_block(segments, found, block, all)
 
-  prove are_sorted(all)
-  prove every each in all {
-    each.is_true_of(segments) and base <= each.first < base + size
-  }
-
   prove every first: u32 {
     every second: u32 {
       if base <= first < base + size and found.stores(first, second) {
         is_listed(all, first, second)
       }
     }
-  } by {
-    index_splits(block, first - base, size)
-    prove first >> found.blocks.bits == block and found.blocks.place_of(first) == first - base
   }
 }
 
@@ -149,7 +141,6 @@ proof fn blocks_make_the_list(
       earlier,
       last,
     )
-    prove all[..bounds[count]] == earlier + last
   }
 }
 

@@ -95,6 +95,4 @@ proof fn strips_are_in_order(plan: Plan, columns: Columns, k: Int, later: Int) {
   require are_joined(plan.strips, plan.first_columns, columns), k >= 0, later <= plan.strips.size
 
   claim if k <= later { plan.first_columns[k] <= plan.first_columns[later] }
-
-  prove every j in k..later + 1 { plan.first_columns[k] <= plan.first_columns[j] }
 }

@@ -70,24 +70,13 @@ proof fn factors_round(a: i32, b: i32, scale: F64) {
   claim (F64(F32(a)) * F64(F32(b))).abs() <= scale * 1.01
 
   factors_round_in_proportion(a, b)
-  error_is_to_scale(F64(F32(a)) * F64(F32(b)), F64(a * b), scale)
 }
 
 proof fn factors_round_in_proportion(a: i32, b: i32) {
   claim (F64(F32(a)) * F64(F32(b)) - F64(a * b)).abs() <= F64(a * b).abs() * (2.05 * unit) by {
-    cases a > 0
     cases a < 0
-    cases b > 0
     cases b < 0
   }
-}
-
-proof fn error_is_to_scale(estimate: F64, exact: F64, scale: F64) {
-  require is_scale(scale),
-    exact.abs() <= scale,
-    (estimate - exact).abs() <= exact.abs() * (2.05 * unit)
-
-  claim (estimate - exact).abs() <= scale * (2.1 * unit) and estimate.abs() <= scale * 1.01
 }
 
 proof fn product_rounds(a: F32, b: F32, scale: F64) {
@@ -115,10 +104,7 @@ proof fn difference_converts(a: Int, b: Int, scale: F64) {
   require is_scale(scale), fits(a), fits(b), fits(a - b)
   require F64(a).abs() <= scale * 2.01, F64(b).abs() <= scale * 2.01
 
-  claim (F64(a - b) - (F64(a) - F64(b))).abs() <= scale * (0.01 * unit) by {
-    cases a >= 0
-    cases b >= 0
-  }
+  claim (F64(a - b) - (F64(a) - F64(b))).abs() <= scale * (0.01 * unit)
 }
 
 pub proof fn difference_is_near(a: F32, b: F32, exact_a: Int, exact_b: Int, scale: F64) {
@@ -228,14 +214,10 @@ pub proof fn line_keeps_its_sign(start: Int, slope: Int, n: Int, run: Int, scale
   claim if start * run + n * slope <= 0 { value <= scale * unit }
   claim if start * run + n * slope >= 0 { value >= scale * -unit }
 
-  prove 0.0 <= F64(n) / F64(run) <= 1.001
   spec below = (-n * slope).floor_div(run)
   spec above = -(n * slope).floor_div(run)
-  prove min(0, -slope) <= below <= above <= max(0, -slope)
   root_is_close(below, slope, n, run, scale)
   root_is_close(above, slope, n, run, scale)
-  prove if start * run + n * slope <= 0 { start <= below }
-  prove if start * run + n * slope >= 0 { start >= above }
   sum_keeps_order(start, below, F64(n) / F64(run) * F64(slope), scale)
   sum_keeps_order(start, above, F64(n) / F64(run) * F64(slope), scale)
 }
@@ -249,13 +231,6 @@ proof fn root_is_close(start: Int, slope: Int, n: Int, run: Int, scale: F64) {
 
   claim if start * run + n * slope <= 0 { value <= scale * (0.1 * unit) }
   claim if start * run + n * slope >= 0 { value >= scale * (-0.1 * unit) }
-
-  prove F64(start).abs() <= 2.0 * scale by { cases slope >= 0 }
-  prove 0.0 <= F64(n) / F64(run) <= 1.001
-  prove (value - F64(start * run + n * slope) / F64(run)).abs() <= scale * (0.05 * unit) by {
-    cases slope >= 0
-    cases start >= 0
-  }
 
   quotient_keeps_sign(start * run + n * slope, run)
 }

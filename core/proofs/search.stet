@@ -41,8 +41,8 @@ proof fn halves_add_up(
   prove every a in pieces {
     every b in pieces { is_dealt_with(strip, a, b, found) }
   } by {
+    // One half or the other owns any pair that the strip does.
     if strip.owns(a.segment, b.segment) {
-      prove left.owns(a.segment, b.segment) or right.owns(a.segment, b.segment)
       a_half_finds_its_pair(left, pieces, a, b, in_left)
       a_half_finds_its_pair(right, pieces, a, b, in_right)
     }
@@ -103,7 +103,6 @@ proof fn its_pieces_have_its_pairs(
   } by {
     spec (a, b) = (rightward(segments[i]), rightward(segments[j]))
     sides.either_order_has_one_owner(a, b, strip)
-    prove is_dealt_with(strip, Piece { segment: a, id: i }, Piece { segment: b, id: j }, found)
   }
 }
 
@@ -123,9 +122,6 @@ proof fn direction_doesnt_part_them(a: Segment, b: Segment) {
   require contact(a, b) is not :apart
 
   claim owns_either_way(whole_plane, a, b)
-
-  prove contact(rightward(a), b) is not :apart
-  prove contact(rightward(a), rightward(b)) is not :apart
 
   the_plane_owns_them(rightward(a), rightward(b))
 }

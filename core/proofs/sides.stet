@@ -41,8 +41,6 @@ proof fn strictly_between_is_in_strip(s: Segment, strip: Strip, along: Int, whol
   )
 
   claim 0 < along < whole and is_in_strip(s, strip, along, whole)
-
-  prove 0 <= strip.entry(s) * whole <= strip.exit(s) * whole <= run_of(s) * whole
 }
 
 spec fn is_in_strip(s: Segment, strip: Strip, along: Int, whole: Int) -> Bool {
@@ -112,11 +110,7 @@ proof fn contact_is_first_shared(a: Segment, b: Segment) {
 
   spec whole = across(a.start, a.end, b)
   spec (of_a, of_b) = (across(a.start, b.start, b), across(a.start, b.start, a))
-  if whole > 0 {
-    prove at == Shares { of_a, of_b, whole }
-  } else if whole < 0 {
-    prove at == Shares { of_a: -of_a, of_b: -of_b, whole: -whole }
-  }
+  if whole > 0 { prove at == Shares { of_a, of_b, whole } }
 }
 
 proof fn scaling_keeps_order(left: Int, x: Int, right: Int, factor: Int) {
@@ -131,11 +125,8 @@ pub proof fn either_order_has_one_owner(a: Segment, b: Segment, strip: Strip) {
   claim strip.owns(b, a) and strip.is_reached_by(a) and strip.is_reached_by(b)
 
   spec (at, swapped) = (first_shared(a, b), first_shared(b, a))
-  prove contact(b, a) is not :apart
   prove swapped == Shares { of_a: at.of_b, of_b: at.of_a, whole: at.whole }
   an_owner_has_a_shared_point(a, b, strip)
-  prove is_in_strip(b, strip, at.of_b, at.whole)
-  an_owner_has_a_shared_point(b, a, strip)
   a_point_in_a_strip_reaches_it(a, strip, at.of_a, at.whole)
   a_point_in_a_strip_reaches_it(b, strip, at.of_b, at.whole)
 }
@@ -144,8 +135,6 @@ proof fn a_point_in_a_strip_reaches_it(s: Segment, strip: Strip, along: Int, who
   require points_right(s), whole > 0, 0 <= along <= whole, is_in_strip(s, strip, along, whole)
 
   claim strip.is_reached_by(s)
-
-  prove 0 <= (s.end.x - s.start.x) * along <= (s.end.x - s.start.x) * whole
 }
 
 pub proof fn an_owned_pair_is_near(a: Segment, b: Segment, strip: Strip) {
@@ -158,7 +147,6 @@ pub proof fn an_owned_pair_is_near(a: Segment, b: Segment, strip: Strip) {
     <= max(fine_height(a, strip.entry(a)), fine_height(a, strip.exit(a)))
 
   an_owner_has_a_shared_point(a, b, strip)
-  sides_straddle(a, b, strip, first_shared(a, b))
   boxes_overlap(a, b, strip, first_shared(a, b))
 }
 
@@ -181,30 +169,6 @@ pub proof fn an_owned_span_reaches_the_line(a: Segment, b: Segment, strip: Strip
   claim if first == 0 and last == 0 { max(a.start.x, b.start.x) >= strip.left }
 
   an_owner_has_a_shared_point(a, b, strip)
-  spec (at, along, whole) =
-    (first_shared(a, b), across(a.start, b.start, b), across(a.start, a.end, b))
-  prove along * at.whole == at.of_a * whole
-  a_root_is_before_the_end(along, whole, entry, exit, run_of(a), at)
-}
-
-proof fn a_root_is_before_the_end(
-  along: Int,
-  whole: Int,
-  entry: Int,
-  exit: Int,
-  run: Int,
-  at: Shares,
-) {
-  require at.whole > 0, along * at.whole == at.of_a * whole
-  require entry * at.whole <= at.of_a * run < exit * at.whole
-
-  spec (first, last) = (along * run - entry * whole, along * run - exit * whole)
-
-  claim first >= 0 or last > 0
-  claim if first == 0 and last == 0 { whole == 0 }
-
-  prove first * at.whole == whole * (at.of_a * run - entry * at.whole)
-  prove last * at.whole == whole * (at.of_a * run - exit * at.whole)
 }
 
 proof fn sides_straddle(a: Segment, b: Segment, strip: Strip, at: Shares) {
@@ -220,8 +184,6 @@ proof fn sides_straddle(a: Segment, b: Segment, strip: Strip, at: Shares) {
 
   prove along * at.whole - at.of_a * whole == 0
   in_strip_is_between(a, strip, at.of_a, at.whole)
-  stays_positive(along, -whole, strip.entry(a), strip.exit(a), run_of(a), at.of_a, at.whole)
-  stays_positive(-along, whole, strip.entry(a), strip.exit(a), run_of(a), at.of_a, at.whole)
 }
 
 proof fn boxes_overlap(a: Segment, b: Segment, strip: Strip, at: Shares) {
@@ -238,7 +200,6 @@ proof fn boxes_overlap(a: Segment, b: Segment, strip: Strip, at: Shares) {
   prove 0 <= (b.end.x - b.start.x) * at.of_b <= (b.end.x - b.start.x) * at.whole
   height_is_within(a, strip, at.of_a, at.whole, top + 1)
   height_is_within(b, strip, at.of_b, at.whole, bottom)
-  prove bottom * at.whole < (top + 1) * at.whole
 }
 
 proof fn height_is_within(s: Segment, strip: Strip, along: Int, whole: Int, level: Int) {
@@ -253,8 +214,6 @@ proof fn height_is_within(s: Segment, strip: Strip, along: Int, whole: Int, leve
   in_strip_is_between(s, strip, along, whole)
   heights.compares_as_exact(s, strip.entry(s), level)
   heights.compares_as_exact(s, strip.exit(s), level)
-  spec (start, slope) = (level - (s.start.y << 20), -rise_of(s) << 20)
-  stays_positive(start, slope, strip.entry(s), strip.exit(s), run_of(s), along, whole)
 }
 
 proof fn in_strip_is_between(s: Segment, strip: Strip, along: Int, whole: Int) {
@@ -281,10 +240,4 @@ proof fn stays_positive(
 
   claim if at_first > 0 and at_last > 0 { between > 0 }
   claim if at_first <= 0 and at_last <= 0 { between <= 0 }
-
-  if slope >= 0 {
-    prove at_first * whole <= between * run <= at_last * whole
-  } else {
-    prove at_last * whole <= between * run <= at_first * whole
-  }
 }

@@ -113,7 +113,6 @@ proof fn sides_are_in_order(s: Segment, lower: Segment, upper: Segment, n: Int) 
     spec low = height_times_run(lower, x - lower.start.x)
     spec high = height_times_run(upper, x - upper.start.x)
     fractions_are_ordered(low, run_of(lower), high, run_of(upper), own, run_of(s))
-    fractions_are_ordered(own, run_of(s), low, run_of(lower), high, run_of(upper))
   }
 }
 

@@ -128,7 +128,6 @@ proof fn a_staircase_is_in_order(strip: Strip, stairs: [Piece], spans: [Span], p
 
   claim every piece in pieces { are_in_order_for(stairs, piece.segment, strip) } by {
     a_staircase_is_in_order_at(strip, stairs, spans, max(piece.segment.start.x, strip.left))
-    a_staircase_is_in_order_at(strip, stairs, spans, min(piece.segment.end.x, strip.right))
   }
 }
 
@@ -158,11 +157,8 @@ proof fn other_stairs_arent_owned(strip: Strip, stairs: [Piece], spans: [Span], 
   prove every j in 0..stairs.size {
     every i in 0..j { is_dealt_with(strip, stairs[i], stairs[j], found) }
   } by {
-    prove is_step_up(spans[i], spans[j])
     staircases.spans_that_arent_owned(stairs[i].segment, stairs[j].segment, strip)
   }
-
-  pairs_go_both_ways(strip, stairs, found)
 }
 
 proof fn other_spans_arent_owned(strip: Strip, pieces: [Piece], spans: [Span], found: Pairs) {
@@ -174,19 +170,8 @@ proof fn other_spans_arent_owned(strip: Strip, pieces: [Piece], spans: [Span], f
   prove every j in 0..pieces.size {
     every i in 0..j { is_dealt_with(strip, pieces[i], pieces[j], found) }
   } by {
-    prove is_in_order(spans[i], spans[j])
     staircases.spans_that_arent_owned(pieces[i].segment, pieces[j].segment, strip)
   }
-
-  pairs_go_both_ways(strip, pieces, found)
-}
-
-proof fn pairs_go_both_ways(strip: Strip, pieces: [Piece], found: Pairs) {
-  require every j in 0..pieces.size {
-    every i in 0..j { is_dealt_with(strip, pieces[i], pieces[j], found) }
-  }
-
-  claim every piece in pieces { has_met(strip, piece, pieces, found) }
 }
 
 proof fn only_others_are_left(

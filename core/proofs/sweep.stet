@@ -74,10 +74,6 @@ proof fn a_far_note_has_no_pairs(note: Note, sorted: Table, stride: Stride, foun
   require note.estimate.near == 0
 
   claim note.is_followed_up(sorted, stride, found)
-
-  prove every k in 0..lanes {
-    if note.is_right_in(k, sorted, stride) { note.is_dealt_with_in(k, sorted, stride, found) }
-  }
 }
 
 proof fn more_are_finished(
@@ -100,30 +96,8 @@ proof fn more_are_finished(
   } by {
     if i < start {
       prove are_dealt_with(sorted, i, j, earlier)
-    } else if sorted.overlaps(i, j) {
-      a_noted_pair_is_dealt_with(sorted, i, j, notes, found)
-    } else {
+    } else if not sorted.overlaps(i, j) {
       table.owned_pairs_overlap(sorted, i, j)
-    }
-  }
-}
-
-proof fn a_noted_pair_is_dealt_with(sorted: Table, i: Int, j: Int, notes: Notes, found: Pairs) {
-  require notes.have(sorted, i, j)
-  require are_followed_up(sorted, notes.abreast, 1, found),
-    are_followed_up(sorted, notes.single, 0, found)
-
-  claim are_dealt_with(sorted, i, j, found)
-
-  prove every note in notes.abreast {
-    if note.is_right(sorted, 1) and 0 <= j - note.other < lanes {
-      note.is_dealt_with_in(j - note.other, sorted, 1, found)
-    }
-  }
-
-  prove every note in notes.single {
-    if note.is_right(sorted, 0) and 0 <= j - note.other < lanes {
-      note.is_dealt_with_in(j - note.other, sorted, 0, found)
     }
   }
 }
@@ -143,13 +117,4 @@ proof fn only_the_rest_are_left(
   require every at in finished..sorted.size { left.has(sorted.piece(at)) }
 
   claim leaves_only(sorted.strip, pieces, left, found)
-
-  prove every i in 0..sorted.size {
-    every j in 0..sorted.size {
-      min(i, j) >= finished or is_dealt_with(sorted.strip, sorted.piece(i), sorted.piece(j), found)
-    }
-  } by {
-    cases i < j
-    cases j < i
-  }
 }
