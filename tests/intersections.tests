@@ -36,3 +36,11 @@ test "a grid with more crossings than a batch holds has them all, in order" {
     expect common == :cross((at % 190, at / 190, 1))
   }
 }
+
+test "an overlap is found, though rounding puts one segment well to the side of the other" {
+  // This was the worst of 300 million random tries. It uses an eighteenth of the tolerance.
+  a = Segment(0, 0, 284_107_824, 278_188_911)
+  b = Segment(283_384_272, 277_480_433, 544_724_064, 533_375_646)
+  stretch = Segment { start: b.start, end: a.end }
+  expect intersections([a, b]) == [Intersection { first: 0, second: 1, meeting: :overlap(stretch) }]
+}
