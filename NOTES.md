@@ -4,7 +4,7 @@
 - **How wide is an "integer endpoint"?** SPEC.md doesn't say. A coordinate is any `i32`, which holds the globe to about a centimeter, and lets every crossing be a fraction of `i128`s. Wider coordinates would need big integers in the results.
 - **Is a shared endpoint a touch?** It's taken to be, so each joint of a polyline is reported. The package isn't told which segments are neighbors.
 - **Is a segment's own end a cut point?** It's taken not to be, since cutting there would leave a piece of no length.
-- **May "exact arithmetic" use floats where they can't change an answer?** It's taken to. A float's sign is used only beyond a bound on its rounding, and anything closer is worked out in integers.
+- **May "exact arithmetic" use floats where they can't change an answer?** It's taken to. A float's sign is used only beyond a proved bound on its rounding, and anything closer is worked out in integers.
 
 ## Rules that must always hold
 1. Every two segments that have a point in common are reported exactly once, even when they meet on a strip's boundary, and no others are.
