@@ -1,0 +1,36 @@
+#!/bin/bash
+# Checks that the time for a drawing with few intersections doesn't grow with the square of its size.
+#
+# With 32 times the segments, these take 30 to 70 times as long, and the square would be 1,024. It
+# counts one thread's processor time, so neither a slow machine nor a busy one changes the ratio much.
+set -e
+
+folder=$(mktemp -d)
+trap 'rm -rf "$folder"' EXIT
+stet build bench/main.stet -o "$folder/bench"
+
+# Runs a shape at a size, and sets `ms`.
+run() {
+  TIMEFORMAT=%3U
+  { time STET_CORES=1 timeout 120 "$folder/bench" "$1" "$2" >"$folder/out" 2>&1; } 2>"$folder/time" ||
+    { cat "$folder/out"; echo "$1: it failed, or reached the time limit"; exit 1; }
+  ms=$((10#$(tr -cd 0-9 <"$folder/time")))
+}
+
+# Takes a shape, the smaller size, and what the larger one has to print.
+check() {
+  run "$1" "$2"
+  small=$ms
+  run "$1" $((32 * $2))
+  echo "$1: $small ms, and then $ms ms"
+  grep -q "$3" "$folder/out" || { echo "$1: expected $3, but got $(cat "$folder/out")"; exit 1; }
+  [ "$ms" -le $((160 * (small + 10))) ] || { echo "$1: its time grows too fast"; exit 1; }
+}
+
+check hatching 31250 "checksum 20266a09f254fdca"
+check rings 31250 "checksum 4597eb697eba01a2"
+check fan 31250 "checksum be252deeb1066de7"
+for shape in steep shallow leaning; do
+  check $shape 31250 "^0 crossings, 0 touches, 0 overlaps"
+done
+check bundles 250000 "7994756 overlaps, checksum d8f83f7f16b87f0c"
