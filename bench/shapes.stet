@@ -21,6 +21,8 @@ pub type Shape =
   | leaning  // Such lines side by side, which lean too far for a strip to part them.
   // Long lines that overlap or are copies, beside a row of dashes that makes many strips.
   | bundles
+  // Long lines that overlap, below a tall picture whose every column of pixels fills a strip.
+  | raster
 
 pub fn draw(shape: Shape, size: Size) -> List<Segment> {
   var rng = random.new(1)
@@ -59,6 +61,11 @@ pub fn draw(shape: Shape, size: Size) -> List<Segment> {
       0 => line(-k, 0, size + k, 0)
       1 => line(0, 1, size, 1)
       else => line(k, 2 + k, k + 1, 2 + k)
+    })
+    :raster => List.filled_by(size, k => {
+      width = size / 16_000 + 1
+      (x, y) = (k % width, 1 + k / width * 2)
+      if k < size.isqrt() { line(-k, 0, width + k, 0) } else { line(x, y, x, y + 1) }
     })
   }
 }

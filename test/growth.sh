@@ -34,3 +34,4 @@ for shape in steep shallow leaning; do
   check $shape 31250 "^0 crossings, 0 touches, 0 overlaps"
 done
 check bundles 250000 "7994756 overlaps, checksum d8f83f7f16b87f0c"
+check raster 250000 "3997378 overlaps, checksum 64c318a644f1c088"
