@@ -1,0 +1,58 @@
+// Counts how many comparisons the search makes, which unlike its time is the same on any machine.
+
+import crossings
+import random { Rng }
+import ./geometry { Segment }
+import ./row
+import ./search { Tuning, find_pairs }
+
+// How the long lines lie.
+type Lines = overlapping | copies | two_bundles | parallel | through_a_point | at_random
+
+// These make about one strip for each column, with all of the long lines in it.
+const column_count = 60
+const column_size = 40
+const line_count = 36
+const tuning = Tuning { strip_size: column_size, patience: 1 }
+
+fn line(x0: Int, y0: Int, x1: Int, y1: Int) -> Segment {
+  Segment(i32(x0), i32(y0), i32(x1), i32(y1))
+}
+
+fn long_lines(lines: Lines, width: Int, edit rng: Rng) -> List<Segment> {
+  (lift, slope) = (rng.between(-200, 200), rng.between(-2, 2))
+  List.filled_by(line_count, k => {
+    (left, right) = (rng.between(-9, 2), width + rng.between(-2, 9))
+    (height, rise) = match lines {
+      :overlapping | :copies => (lift, slope)
+      :two_bundles => (lift - k % 2 * width / 2, slope + k % 2)
+      :parallel => (lift + k, slope)
+      :through_a_point => (lift - k * (width / 2), k)
+      :at_random => (rng.between(-200, 200), rng.between(-3, 3))
+    }
+
+    (x0, x1) = if lines is :copies { (0, width) } else { (left, right) }
+    line(x0, height + x0 * rise, x1, height + x1 * rise)
+  })
+}
+
+fn search_within(segments: [Segment], _limit: Int) {
+  tested claim geometry.contact.calls.size + row.estimate.calls.size <= _limit
+
+  _ = find_pairs(segments, tuning)
+}
+
+test "comparisons are in proportion to the segments and the pairs that meet" (
+  lines: Lines,
+  seed: Int,
+) {
+  var rng = random.new(seed)
+  spacing = rng.between(1, 3)  // At 1, no strip has an end inside it.
+  strokes = List.filled_by(column_count * column_size, k => {
+    (x, y) = (k % column_count * spacing, k / column_count * 2)
+    line(x, y, x + rng.below(spacing), y + 1)
+  })
+
+  segments = long_lines(lines, column_count * spacing, edit rng) + strokes
+  search_within(segments, 4 * (segments.size + crossings.intersections(segments).size))
+}
