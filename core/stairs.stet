@@ -34,6 +34,7 @@ pub fn remove_stairs(strip: Strip, edit pieces: List<Piece>, edit found: Pairs) 
   stairs = spans.map(span => pieces[span.at])
   proof a_staircase_is_in_order(strip, stairs, spans, pieces)
   add_overlaps(strip, stairs, spans, edit found)
+  proof other_spans_arent_owned(strip, stairs, spans, found)
 
   var is_stair = List.filled(pieces.size, false)
   for span in spans {
@@ -67,34 +68,36 @@ pub fn remove_stairs(strip: Strip, edit pieces: List<Piece>, edit found: Pairs) 
   proof only_others_are_left(strip, old pieces, stairs, pieces, found)
 }
 
-// Two stairs can only meet within the strip by lying along each other, and it owns them only if one
+// Adds the pairs of spanning pieces that lie along each other. The strip owns two only if one
 // starts on its left edge. Trying the others would repeat the work in every strip that they span.
-fn add_overlaps(strip: Strip, stairs: [Piece], spans: [Span], edit found: Pairs) {
-  proved require are_spans_of(spans, stairs, strip) and is_staircase(spans)
+fn add_overlaps(strip: Strip, pieces: [Piece], spans: [Span], edit found: Pairs) {
+  proved require are_spans_of(spans, pieces, strip) and are_sorted(spans)
 
-  claim found.has_all(old found) and every stair in stairs { has_met(strip, stair, stairs, found) }
+  claim found.has_all(old found) and have_met_those_along(strip, pieces, spans, spans.size, found)
 
-  for i, stair in stairs {
-    if stair.segment.start.x < strip.left { continue }
+  for i, piece in pieces {
+    if piece.segment.start.x < strip.left { continue }
 
     var from = i, to = i + 1
-    while from > 0 and compare(spans[from - 1].left, spans[i].left) == 0 { from -= 1 }
-    while to < spans.size and compare(spans[to].left, spans[i].left) == 0 { to += 1 }
+    while from > 0 and coincide(spans[from - 1], spans[i]) { from -= 1 }
+    while to < spans.size and coincide(spans[to], spans[i]) { to += 1 }
 
     for j in from..to {
-      invariant found.has_all(old found) and have_met_their_level(strip, stairs, spans, i, found)
+      invariant found.has_all(old found) and have_met_those_along(strip, pieces, spans, i, found)
       invariant every k in from..j {
-        if spans[k].left.level() == spans[i].left.level() {
-          is_dealt_with(strip, stair, stairs[k], found)
-        }
+        if are_level(spans[k], spans[i]) { is_dealt_with(strip, piece, pieces[k], found) }
       }
 
-      is_done = j <= i and stairs[j].segment.start.x >= strip.left
-      if not is_done { add_if_owned(strip, stair, stairs[j], edit found) }
+      is_done = j <= i and pieces[j].segment.start.x >= strip.left
+      if not is_done { add_if_owned(strip, piece, pieces[j], edit found) }
     }
   }
+}
 
-  proof other_stairs_arent_owned(strip, stairs, spans, found)
+inline fn coincide(a: Span, b: Span) -> Bool {
+  claim if a.is_proper() and b.is_proper() { result == are_level(a, b) }
+
+  compare(a.left, b.left) == 0 and compare(a.right, b.right) == 0
 }
 
 // Like `remove_stairs`, for a strip that can't be split because no segment ends between its edges.
@@ -122,18 +125,20 @@ pub fn remove_spanning(strip: Strip, edit pieces: List<Piece>, edit found: Pairs
     if not strip.is_spanned_by(piece.segment) { meet_stairs(strip, stairs, piece, edit found) }
   }
 
-  add_spanning_pairs(strip, stairs, spans, edit found)
+  add_overlaps(strip, stairs, spans, edit found)
+  add_passing_pairs(strip, stairs, spans, edit found)
+  proof other_spans_arent_owned(strip, stairs, spans, found)
 
   pieces.retain(piece => not strip.is_spanned_by(piece.segment))
   proof only_others_are_left(strip, old pieces, stairs, pieces, found)
 }
 
-// As an insertion sort puts the spans in order at the right edge, each passes just those that it
-// meets.
-fn add_spanning_pairs(strip: Strip, pieces: [Piece], spans: [Span], edit found: Pairs) {
+// Adds the pairs of spanning pieces that meet at one point. As an insertion sort puts the spans in
+// order at the right edge, each passes just those that it meets in that way before the edge.
+fn add_passing_pairs(strip: Strip, pieces: [Piece], spans: [Span], edit found: Pairs) {
   proved require are_spans_of(spans, pieces, strip) and are_sorted(spans)
 
-  claim found.has_all(old found) and every piece in pieces { has_met(strip, piece, pieces, found) }
+  claim found.has_all(old found) and have_met_those_passed(strip, pieces, spans, spans.size, found)
 
   var order = List<u32>()
   for i, span in spans {
@@ -141,10 +146,10 @@ fn add_spanning_pairs(strip: Strip, pieces: [Piece], spans: [Span], edit found: 
 
     spec earlier = found
     var at = order.size
-    while at > 0 and compare(spans[order[at - 1]].right, span.right) >= 0 {
+    while at > 0 and compare(spans[order[at - 1]].right, span.right) > 0 {
       invariant 0 <= at <= order.size and found.has_all(earlier)
       invariant every k in at..order.size {
-        spans[order[k]].right.level() >= span.right.level()
+        spans[order[k]].right.level() > span.right.level()
           and is_dealt_with(strip, pieces[i], pieces[order[k]], found)
       }
 
@@ -154,8 +159,6 @@ fn add_spanning_pairs(strip: Strip, pieces: [Piece], spans: [Span], edit found: 
 
     order.insert(at, u32(i))
   }
-
-  proof other_spans_arent_owned(strip, pieces, spans, found)
 }
 
 // Returns the spanning pieces from bottom to top at the left edge. Those that are level there go

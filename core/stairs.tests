@@ -31,10 +31,15 @@ test "copies of one line are all stairs, and each overlaps the others" {
   expect ids_in(found) == [(0, 1), (0, 2), (1, 2)]
 }
 
-test "overlapping stairs are the strip's if either starts on its left edge" {
+test "overlapping spans are the strip's if either starts on its left edge" {
   starts: List<i32> = [each(-1, 0), each(-2, 0), each(-3, 0)]
   var found = Pairs(Blocks.of(5)), pieces = pieces_of(starts.map(x => Segment(x, x, 30, 30)))
-  remove_stairs(band, edit pieces, edit found)
+  if each(true, false) {
+    remove_stairs(band, edit pieces, edit found)
+  } else {
+    remove_spanning(band, edit pieces, edit found)
+  }
+
   all: List<(Int, u32)> = [(0, 1), (0, 2), (1, 2)]
   expect ids_in(found) == all.filter(((i, j)) => starts[i] == 0 or starts[j] == 0)
 }

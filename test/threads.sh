@@ -8,7 +8,8 @@ trap 'rm -rf "$folder"' EXIT
 stet build bench/main.stet -o "$folder/bench"
 
 # Takes a shape, a number of segments, the checksums of its intersections and its cut points, and how
-# the output has to begin if that's known. The checksums are from a version that used only integers.
+# the output has to begin if that's known. The checksums are from earlier versions, and all but
+# raster's from one that used only integers.
 check() {
   first=$(STET_CORES=1 timeout 120 "$folder/bench" "$1" "$2")
   case $first in
@@ -34,6 +35,7 @@ for shape in steep shallow leaning; do
   check $shape 32000 0000000000000000 0000000000000000 "0 crossings, 0 touches, 0 overlaps"
 done
 check bundles 250000 7dd00f326141f588 3232bd34c1ac1762
+check raster 250000 12531c6d3a79a6f6 29aca9754f374a83 "0 crossings, 0 touches, 124750 overlaps"
 check tangle 3000 af06d4bc337195ca 71a94776cf10bd62
 check grid 2000 a00397fbd244ec25 e9867ae05b8949f9 "1000000 crossings, 0 touches, 0 overlaps"
 check star 1000 c7c6c6d27ba1666d 0ae91c125968ab05 "499500 crossings, 0 touches, 0 overlaps"

@@ -28,6 +28,10 @@ spec fn is_in_order(a: Span, b: Span) -> Bool {
     or (a.left.level() == b.left.level() and a.right.level() >= b.right.level())
 }
 
+spec fn are_level(a: Span, b: Span) -> Bool {
+  a.left.level() == b.left.level() and a.right.level() == b.right.level()
+}
+
 spec fn are_sorted(spans: [Span]) -> Bool {
   every j in 0..spans.size {
     every i in 0..j { is_in_order(spans[i], spans[j]) }
@@ -67,26 +71,24 @@ spec fn has_met(strip: Strip, piece: Piece, stairs: [Piece], found: Pairs) -> Bo
   every stair in stairs { is_dealt_with(strip, piece, stair, found) }
 }
 
-// Whether each of the first `count` that starts on the left edge has met those that are level
-// there.
-spec fn have_met_their_level(
+// Whether each of the first `count` that starts on the left edge has met those that lie along it.
+spec fn have_met_those_along(
   strip: Strip,
-  stairs: [Piece],
+  pieces: [Piece],
   spans: [Span],
   count: Int,
   found: Pairs,
 ) -> Bool {
-  count <= stairs.size == spans.size and every i in 0..count {
-    every j in 0..stairs.size {
-      if stairs[i].segment.start.x >= strip.left
-          and spans[i].left.level() == spans[j].left.level() {
-        is_dealt_with(strip, stairs[i], stairs[j], found)
+  count <= pieces.size == spans.size and every i in 0..count {
+    every j in 0..pieces.size {
+      if pieces[i].segment.start.x >= strip.left and are_level(spans[i], spans[j]) {
+        is_dealt_with(strip, pieces[i], pieces[j], found)
       }
     }
   }
 }
 
-// Whether each of the first `count` has met the earlier ones that are no lower at the right edge.
+// Whether each of the first `count` has met the earlier ones that are higher at the right edge.
 spec fn have_met_those_passed(
   strip: Strip,
   pieces: [Piece],
@@ -96,7 +98,7 @@ spec fn have_met_those_passed(
 ) -> Bool {
   count <= pieces.size == spans.size and every i in 0..count {
     every j in 0..i {
-      spans[j].right.level() < spans[i].right.level()
+      spans[j].right.level() <= spans[i].right.level()
         or is_dealt_with(strip, pieces[i], pieces[j], found)
     }
   }
@@ -148,21 +150,9 @@ proof fn a_staircase_is_in_order_at(strip: Strip, stairs: [Piece], spans: [Span]
   }
 }
 
-proof fn other_stairs_arent_owned(strip: Strip, stairs: [Piece], spans: [Span], found: Pairs) {
-  require are_spans_of(spans, stairs, strip), is_staircase(spans)
-  require have_met_their_level(strip, stairs, spans, stairs.size, found)
-
-  claim every stair in stairs { has_met(strip, stair, stairs, found) }
-
-  prove every j in 0..stairs.size {
-    every i in 0..j { is_dealt_with(strip, stairs[i], stairs[j], found) }
-  } by {
-    staircases.spans_that_arent_owned(stairs[i].segment, stairs[j].segment, strip)
-  }
-}
-
 proof fn other_spans_arent_owned(strip: Strip, pieces: [Piece], spans: [Span], found: Pairs) {
   require are_spans_of(spans, pieces, strip), are_sorted(spans)
+  require have_met_those_along(strip, pieces, spans, pieces.size, found)
   require have_met_those_passed(strip, pieces, spans, pieces.size, found)
 
   claim every piece in pieces { has_met(strip, piece, pieces, found) }
