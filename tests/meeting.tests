@@ -68,3 +68,11 @@ test "random segments of every size meet as the model says" (seed: Int) {
     expect_model_agrees(a, b)
   }
 }
+
+test "a crossing on a level line is still on it as floats" {
+  y: i32 = 108_080_950
+  level = Segment(-(1 << 28), y, 1 << 28, y)
+  other = Segment(108_580_682, -(1 << 28), -246_199_268, 268_435_430)
+  some(:cross(point)) = meeting(level, other) else panic("they cross")
+  expect point.to_floats().1 == F64(y)
+}
