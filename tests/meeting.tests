@@ -45,6 +45,7 @@ fn expect_model_agrees(a: Segment, b: Segment) {
   expect meeting(b, a) == found
   if found is some(:cross(point)) {
     expect model.is_on_line(a, point) and model.is_on_line(b, point)
+    expect point.to_floats() == model.nearest_floats(point)
   }
 }
 

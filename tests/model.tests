@@ -111,3 +111,13 @@ fn whole_place(point: Point) -> Place { (point.x, point.y, 1) }
 fn progress(s: Segment, place: Place) -> Integer {
   product(i128(s.end.x) - s.start.x, place.0).add(product(i128(s.end.y) - s.start.y, place.1))
 }
+
+// The floats that are nearest to a point's coordinates.
+pub fn nearest_floats(point: ExactPoint) -> (F64, F64) {
+  (nearest_float(point.x, point.denominator), nearest_float(point.y, point.denominator))
+}
+
+fn nearest_float(numerator: i128, denominator: i128) -> F64 {
+  quotient = Integer.from_i128(numerator).divide_to_float(Integer.from_i128(denominator))
+  quotient else panic("a denominator is positive")
+}
