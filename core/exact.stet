@@ -30,9 +30,29 @@ pub fn ExactPoint.of(point: Point) -> ExactPoint {
   ExactPoint { x: point.x, y: point.y, denominator: 1 }
 }
 
-// Returns x and y as floats, for drawing. They're rounded, so different points may come out equal.
+// Returns the floats that are nearest to x and y, for drawing. Different points may come out equal.
 pub fn ExactPoint.to_floats(self) -> (F64, F64) {
-  (F64(@x) / F64(@denominator), F64(@y) / F64(@denominator))
+  (nearest_float(@x, @denominator), nearest_float(@y, @denominator))
+}
+
+// The denominator has at most 66 bits, and the fraction is a coordinate.
+fn nearest_float(numerator: i128, denominator: i128) -> F64 {
+  size = numerator.abs()
+
+  // Numbers this small convert exactly, so only the division rounds.
+  if max(size, denominator) <= 1 << 53 { return F64(Int(numerator)) / F64(Int(denominator)) }
+
+  // The quotient gets 56 or 57 bits, of which a float keeps 53. Its last bit is set if anything is
+  // left over, so that it isn't taken for a tie.
+  shift = 56 + bit_width(denominator) - bit_width(size)
+  scaled = size << shift
+  quotient = scaled / denominator
+  bits = Int(quotient) | Int(quotient * denominator != scaled)
+  F64(bits * Int(numerator.sign())) / F64(i128(1) << shift)
+}
+
+fn bit_width(n: i128) -> Int {
+  if Int.of(n) is some(narrow) { narrow.bit_width() } else { 63 + Int(n >> 63).bit_width() }
 }
 
 pub spec fn ExactPoint.is_on(self, segment: Segment) -> Bool {
