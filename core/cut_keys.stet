@@ -156,7 +156,6 @@ simd fn Layout.gather(
     if rest.get(k + lookahead) is some(later) { mentions.prefetch(found, later) }
     place = @blocks.place_of(id_of(found, rest[k]))
     (along, whole) = narrow_share(segments[place], point_of(found, rest[k]))
-    prove @is_gathered(segments, found, rest[k], place, along, whole)
     (group.places[k], group.alongs[k], group.wholes[k]) = (place, along, whole)
   }
 }

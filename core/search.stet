@@ -113,7 +113,7 @@ fn search_strip(strip: Strip, take pieces: List<Piece>, blocks: Blocks, patience
     spec (rest, so_far) = (pieces, found)
     sweep(strip, edit pieces, none, edit found)
     proof stages_add_up(strip, unswept, rest, [], so_far, found)
-    proof stages_add_up(strip, old pieces, unswept, [], swept, found)
+    proof stages_add_up(strip, old pieces, unswept, [], swept, found)  // Add the first sweep.
     return found
   }
 
@@ -127,7 +127,7 @@ fn search_strip(strip: Strip, take pieces: List<Piece>, blocks: Blocks, patience
   found.add_all(found_in_halves)
   proof halves_add_up(strip, middle, pieces, in_halves[0], in_halves[1], found)
   proof stages_add_up(strip, unswept, pieces, [], so_far, found)
-  proof stages_add_up(strip, old pieces, unswept, [], swept, found)
+  proof stages_add_up(strip, old pieces, unswept, [], swept, found)  // Add the first sweep.
   found
 }
 

@@ -187,9 +187,7 @@ fn sorted_spans(strip: Strip, pieces: [Piece]) -> List<Span> {
     }
   }
 
-  prove is_strict_weak_order(spans, (a, b) => goes_before(a, b))
   parallel.sort_with(edit spans, (a, b) => goes_before(a, b))
-  prove every span in spans { span.is_among(pieces, strip) }
   spans
 }
 

@@ -57,10 +57,6 @@ proof fn tolerance_is_enough(s: Segment, width: F64, rise: F64) {
 
   claim is_tolerance(tolerance_for(greater(width, rise.abs()) + 1.0), size_of(s))
 
-  prove if size_of(s) >= 1 << 30 {
-    width >= 1073741823.0 or rise >= 1073741823.0 or rise <= -1073741823.0
-  }
-
   tolerance_grows_with_size(greater(width, rise.abs()), size_of(s))
 }
 

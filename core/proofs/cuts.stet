@@ -191,7 +191,6 @@ proof fn a_tie_is_written(
 
   tied_keys_share_a_segment(block, keys, start, end)
   prove places.size == earlier.size and more.size == points.size and extends(more, places, place)
-  prove every i in 0..places.size { places[i] <= place }
 
   prove every j in 0..end { is_written(block.cut(keys[j]), points, more) }
 

@@ -230,7 +230,6 @@ proof fn cross_is_sound(ux: i32, uy: i32, vx: i32, vy: i32, reach: Int, toleranc
   claim is_near(estimate, F64(exact), scale, 7.5 * unit) and is_sound(estimate, exact, tolerance)
 
   product_is_within(ux, vy, reach, reach)
-  converts_within(ux * vy, reach * reach)
   converts_within(exact, reach * reach)
   rounding.cross_is_near(ux, uy, vx, vy, scale)
   near_is_sound(estimate, exact, scale, tolerance)

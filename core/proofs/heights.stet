@@ -67,6 +67,5 @@ proof fn plain_is_close(y: i32, rise: Int, run: Int, n: Int, fine: Int) {
 
   claim (plain_height(y, rise, run, n) - F64(fine) / 1048576.0).abs() <= 5e-6
 
-  prove 0.0 <= F64(n) / F64(run) <= 1.001
   prove 0.0 <= F64((y * run + n * rise) * 1048576 - fine * run) / F64(run) <= 1.001
 }

@@ -104,14 +104,6 @@ proof fn keys_make_a_block(
   }
 
   claim lists_block(segments, found, block, all)
-
-  prove every first: u32 {
-    every second: u32 {
-      if base <= first < base + size and found.stores(first, second) {
-        is_listed(all, first, second)
-      }
-    }
-  }
 }
 
 proof fn blocks_make_the_list(
