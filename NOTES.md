@@ -4,6 +4,7 @@
 - **How wide is an "integer endpoint"?** SPEC.md doesn't say. A coordinate is any `i32`, which holds the globe to about a centimeter, and lets every crossing be a fraction of `i128`s. Wider coordinates would need big integers in the results.
 - **Is a shared endpoint a touch?** It's taken to be, so each joint of a polyline is reported. The package isn't told which segments are neighbors.
 - **Is a segment's own end a cut point?** It's taken not to be, since cutting there would leave a piece of no length.
+- **Should `cut_points` refuse intersections that came from other segments?** It's taken not to. So a caller who moves segments and reuses the old list gets points that aren't on them, with no warning. Checking each point would make every call slower.
 - **May "exact arithmetic" use floats where they can't change an answer?** It's taken to. A float's sign is used only beyond a proved bound on its rounding, and anything closer is worked out in integers.
 
 ## Rules that must always hold
@@ -16,4 +17,4 @@
 
 ## Other rules
 - A segment that's a single point touches whatever it lies on, including a copy of itself. It never crosses or overlaps.
-- `cut_points` panics if an intersection names a segment that isn't in the list, and `along` panics if it's asked for one. Neither checks that the intersections came from those segments.
+- `cut_points` panics if an intersection names a segment that isn't in the list, and `along` panics if it's asked for one.
