@@ -1,11 +1,7 @@
 # Notes
 
 ## Open questions
-- **How wide is an "integer endpoint"?** SPEC.md doesn't say. A coordinate is any `i32`, which holds the globe to about a centimeter, and lets every crossing be a fraction of `i128`s. Wider coordinates would need big integers in the results.
-- **Is a shared endpoint a touch?** It's taken to be, so each joint of a polyline is reported. The package isn't told which segments are neighbors.
-- **Is a segment's own end a cut point?** It's taken not to be, since cutting there would leave a piece of no length.
-- **Should `cut_points` refuse intersections that came from other segments?** It's taken not to. So a caller who moves segments and reuses the old list gets points that aren't on them, with no warning. Checking each point would make every call slower.
-- **May "exact arithmetic" use floats where they can't change an answer?** It's taken to. A float's sign is used only beyond a proved bound on its rounding, and anything closer is worked out in integers.
+None.
 
 ## Rules that must always hold
 1. Every two segments that have a point in common are reported exactly once, even when they meet on a strip's boundary, and no others are.
@@ -13,8 +9,20 @@
 3. A point that's reported lies exactly on both segments.
 4. The list and its order are the same at any thread count.
 5. A segment's cut points are all the places inside it where it's crossed or touched, or where an overlap begins or ends. Each is listed once, in order from its start to its end.
-6. A drawing with few intersections is quick, whatever its shape. No drawing makes the package compare every segment with every other, unless they really meet.
+6. A drawing with few intersections is quick, whatever its shape. No drawing makes the package compare every segment with every other, unless they really meet. A network's time also goes with the total length of its routes, and never with the segments times the vertices.
+7. Two edges of a network have nothing in common but a vertex that ends both, and no vertex lies inside an edge.
+8. Every segment survives in a network as an unbroken route from its own start to its own end, which never strays more than half a unit from it in x or in y.
+9. A network and its orders are the same at any thread count.
 
 ## Other rules
+- A float may be used only where it can't change an answer: its sign counts beyond a proved bound on its rounding, and anything closer is worked out in integers.
 - A segment that's a single point touches whatever it lies on, including a copy of itself. It never crosses or overlaps.
 - `cut_points` panics if an intersection names a segment that isn't in the list, and `along` panics if it's asked for one.
+- `cut_points` doesn't check that its intersections came from these segments. Stale ones give points that aren't on them.
+- The cell of a whole point (X, Y) is every place with X − 1/2 ≤ x < X + 1/2 and Y − 1/2 ≤ y < Y + 1/2. Whether a segment reaches one is decided exactly, for any coordinates.
+- A network's vertices are the whole points whose cells hold an end or a crossing, sorted by x and then y.
+- A segment's route is every vertex whose cell holds a point of it, in order from its start to its end.
+- An edge is two vertices that follow each other in a route, with the lower first. Edges are listed once each, sorted.
+- An edge's sources are the segments whose routes use it, in rising order, each marked forward or backward.
+- The edges around a vertex are ordered by the angle at which they leave it, from +x through +y.
+- Asking a network about a segment, an edge or a vertex that doesn't exist panics.
