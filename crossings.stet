@@ -7,6 +7,7 @@ import ./core/exact
 import ./core/geometry
 import ./core/intersection
 import ./core/listing
+import ./core/networks
 import ./core/search
 
 pub type Point = geometry.Point
@@ -15,6 +16,7 @@ pub type ExactPoint = exact.ExactPoint
 pub type Meeting = intersection.Meeting
 pub type Intersection = intersection.Intersection
 pub type CutPoints = cuts.CutPoints
+pub type Network = networks.Network
 
 // Returns how two segments meet, or none if they have no point in common.
 pub fn meeting(a: Segment, b: Segment) -> Meeting? {
@@ -44,4 +46,13 @@ pub fn intersections(segments: [Segment]) -> List<Intersection> {
 // or ends. `found` has to come from `intersections(segments)`, but you may leave some of it out.
 pub fn cut_points(segments: [Segment], found: [Intersection]) -> CutPoints {
   cuts.find_cut_points(segments, found)
+}
+
+// Cleans a drawing into edges that have whole coordinates, and meet only at their ends. Each end
+// and crossing is rounded to a vertex, and each segment is bent to every vertex whose cell it
+// reaches.
+pub fn network(segments: [Segment]) -> Network {
+  require segments.size <= 1 << 32  // A segment's place has to fit in a u32.
+
+  networks.build_network(segments)
 }

@@ -36,7 +36,7 @@ inline fn mismatch(a: Point, b: Point) -> i32 {
 pub inline fn points_left(segment: Segment) -> Bool { rank(segment.end) < rank(segment.start) }
 
 // These are in the same order as the points, and can be compared without a branch.
-inline fn rank(point: Point) -> Int { Int(point.x) * (1 << 32) + (Int(point.y) + (1 << 31)) }
+pub inline fn rank(point: Point) -> Int { Int(point.x) * (1 << 32) + (Int(point.y) + (1 << 31)) }
 
 // The same segment, pointing right, or up if it's vertical.
 pub inline fn rightward(segment: Segment) -> Segment {

@@ -121,3 +121,23 @@ fn nearest_float(numerator: i128, denominator: i128) -> F64 {
   quotient = Integer.from_i128(numerator).divide_to_float(Integer.from_i128(denominator))
   quotient else panic("a denominator is positive")
 }
+
+// The whole point whose cell holds a place. Halves go up.
+fn cell_of(place: Place) -> Point {
+  Point { x: nearest_whole(place.0, place.2), y: nearest_whole(place.1, place.2) }
+}
+
+fn nearest_whole(numerator: i128, denominator: i128) -> i32 {
+  i32(numerator.floor_div(denominator) + Int(2 * numerator.floor_mod(denominator) >= denominator))
+}
+
+// The whole points whose cells hold an end or a crossing.
+pub fn vertices_of(segments: [Segment]) -> List<Point> {
+  var points = Set<Point>()
+  for s in segments { points.extend([s.start, s.end]) }
+  for (_, _, found) in all_common(segments) {
+    if found is :cross(place) { points.add(cell_of(place)) }
+  }
+
+  points.keys().sorted_by(p => (p.x, p.y))
+}
