@@ -80,7 +80,7 @@ inline fn search_planned(
   found.finish()
 }
 
-fn gather(segments: [Segment], ids: [u32], strip: Strip) -> List<Piece> {
+pub fn gather(segments: [Segment], ids: [u32], strip: Strip) -> List<Piece> {
   require strip.left < strip.right
 
   claim are_in(strip, result) and every id in ids { has_piece(result, segments, id) }
@@ -131,7 +131,7 @@ fn search_strip(strip: Strip, take pieces: List<Piece>, blocks: Blocks, patience
   found
 }
 
-fn clip(pieces: [Piece], strip: Strip) -> List<Piece> {
+pub fn clip(pieces: [Piece], strip: Strip) -> List<Piece> {
   pieces.filter(piece => strip.is_reached_by(piece.segment))
 }
 

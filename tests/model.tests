@@ -141,3 +141,34 @@ pub fn vertices_of(segments: [Segment]) -> List<Point> {
 
   points.keys().sorted_by(p => (p.x, p.y))
 }
+
+// A time at which a segment is in a cell, if it ever is. It's at its start at 0, and at its end at
+// `whole`. It only gets to a side of a cell at an even time, so each of those is tried, and the
+// next.
+pub fn time_in_cell(s: Segment, center: Point) -> i128? {
+  (dx, dy) = (i128(s.end.x) - s.start.x, i128(s.end.y) - s.start.y)
+  whole = 4 * max(dx.abs(), 1) * max(dy.abs(), 1)
+  var times: List<i128> = [0]
+  for (gap, speed) in [(i128(center.x) - s.start.x, dx), (i128(center.y) - s.start.y, dy)] {
+    if speed == 0 { continue }
+    for half in [-1, 1] {
+      time = (2 * gap + half) * whole / (2 * speed)
+      times.extend([time, time + 1])
+    }
+  }
+
+  times.first_where(time => {
+    0 <= time <= whole
+      and cell_of((s.start.x * whole + dx * time, s.start.y * whole + dy * time, whole)) == center
+  })
+}
+
+// Tries every vertex.
+pub fn route_of(s: Segment, vertices: [Point]) -> List<Int> {
+  var visits = List<(i128, Int)>()
+  for number, vertex in vertices {
+    if time_in_cell(s, vertex) is some(time) { visits.push((time, number)) }
+  }
+
+  visits.sorted().map(visit => visit.1)
+}

@@ -1,0 +1,120 @@
+// Finds the vertices whose cells each segment reaches.
+//
+// In a strip, a piece is tried against the vertices that are level with it. If there are too many,
+// it goes on to the strip's two halves, where there are fewer.
+
+import parallel
+import ./cell
+import ./geometry { Point, Segment }
+import ./groups { Groups, Pile }
+import ./height { height_at }
+import ./piece { Piece }
+import ./plan { Plan }
+import ./search { Tuning }
+import ./strip { Strip }
+
+// A vertex, and its place in the list of them all.
+data Site { point: Point, number: Int }
+
+// The numbers of the vertices that have been found for each segment, in no order.
+type Visits = Pile<Int>
+
+// A thread takes this many pieces or vertices at a time.
+const share = 1 << 14
+
+// Returns a group for each segment, with the numbers of its vertices from its start to its end.
+pub fn find_routes(segments: [Segment], vertices: [Point], tuning: Tuning) -> Groups<Int> {
+  plan = Plan(segments, tuning.strip_size)
+  var visits = Visits.new(segments.size)
+  visits.add_each(plan.strips.size, 1, (k, edit found) => {
+    strip = plan.strips[k]
+    first = count_left_of(vertices, strip.left)
+    own = vertices[first..count_left_of(vertices, strip.right)]
+    var sites = List.filled_by(own.size, at => Site { point: own[at], number: first + at })
+    parallel.sort_by_int(edit sites, site => site.point.y)
+    pieces = search.gather(segments, plan.ids_in(k), strip)
+    visit_strip(own, sites, pieces, tuning.patience, edit found)
+  })
+
+  visits.into_groups(0, (id, edit route) => {
+    route.sort_with((a, b) => cell.is_earlier(segments[id], vertices[a], vertices[b]))
+  })
+}
+
+fn count_left_of(vertices: [Point], x: Int) -> Int { vertices.partition_point(each => each.x < x) }
+
+// Adds the visits of these pieces to a strip's vertices. `vertices` has them from left to right,
+// and `sites` has the same ones from bottom to top.
+fn visit_strip(
+  vertices: [Point],
+  sites: [Site],
+  nearby: [Piece],
+  patience: Size,
+  edit visits: Visits,
+) {
+  if vertices.is_empty() { return }
+  strip = Strip { left: vertices[0].x, right: Int(vertices[vertices.size - 1].x) + 1 }
+  var pieces = search.clip(nearby, strip)
+  if strip.right == strip.left + 1 {
+    return visits.add_each(pieces.size, share, (at, edit found) => {
+      visit_column(sites, pieces[at], edit found)
+    })
+  }
+
+  remove_uncrowded(strip, sites, edit pieces, patience, edit visits)
+  if pieces.is_empty() { return }
+
+  middle = max(vertices[vertices.size / 2].x, strip.left + 1)
+  split = count_left_of(vertices, middle)
+
+  // allow(may-not-terminate): Each half is narrower, and two splits halve the vertices or leave a column.
+  visits.add_each(2, 1, (half, edit found) => {
+    own = if half == 0 { vertices[..split] } else { vertices[split..] }
+    own_sites = sites.filter(site => Int(site.point.x >= middle) == half)
+    visit_strip(own, own_sites, pieces, patience, edit found)
+  })
+}
+
+// In a single column, the cells that a piece reaches are neighbors, so no try is wasted.
+fn visit_column(sites: [Site], piece: Piece, edit visits: Visits) {
+  bottom = min(piece.segment.start.y, piece.segment.end.y)
+  below = sites.partition_point(
+    site => site.point.y < bottom or cell.passes_above(piece.segment, site.point)
+  )
+  for site in sites[below..] {
+    if not cell.reaches(piece.segment, site.point) { break }
+    visits.add(piece.id, site.number)
+  }
+}
+
+// Removes the pieces that have few vertices level with them, and adds their visits. It makes at
+// most `patience` tries for each piece and each vertex.
+fn remove_uncrowded(
+  strip: Strip,
+  sites: [Site],
+  edit pieces: List<Piece>,
+  patience: Size,
+  edit visits: Visits,
+) {
+  if pieces.is_empty() { return }
+  allowance = patience * (pieces.size + sites.size) / pieces.size
+  pieces.retain(piece => {
+    (bottom, top) = rows_within(strip, piece.segment)
+    rest = sites[sites.partition_point(site => site.point.y < bottom)..]
+    if rest.get(allowance) is some(site) and site.point.y <= top { return true }
+    for site in rest {
+      if site.point.y > top { break }
+      if cell.reaches(piece.segment, site.point) { visits.add(piece.id, site.number) }
+    }
+
+    false
+  })
+}
+
+// Returns bounds on the y of the cells that a piece reaches in a strip. They may be loose.
+inline fn rows_within(strip: Strip, segment: Segment) -> (Int, Int) {
+  Segment { start, end } = segment
+  entry = if start.x < strip.left { height_at(segment, strip.left - 1).whole } else { start.y }
+  exit = if end.x > strip.right { height_at(segment, strip.right).whole } else { end.y }
+  (min(entry, exit), Int(max(entry, exit)) + 1)
+}
