@@ -1,7 +1,9 @@
 // Finds the vertices whose cells each segment reaches.
 //
 // In a strip, a piece is tried against the vertices that are level with it. If there are too many,
-// it goes on to the strip's two halves, where there are fewer.
+// and it spans the strip, it may be one of the stairs, among which each vertex is placed by
+// bisection. The other pieces go on to the strip's two halves. Each of those has an end in the
+// strip or meets a stair, so long lines are only handed on as often as they meet others.
 
 import parallel
 import ./cell
@@ -11,7 +13,8 @@ import ./height { height_at }
 import ./piece { Piece }
 import ./plan { Plan }
 import ./search { Tuning }
-import ./strip { Strip }
+import ./stairs { places_of_stairs }
+import ./strip { Strip, whole_plane }
 
 // A vertex, and its place in the list of them all.
 data Site { point: Point, number: Int }
@@ -62,6 +65,7 @@ fn visit_strip(
   }
 
   remove_uncrowded(strip, sites, edit pieces, patience, edit visits)
+  remove_stairs(strip, sites, edit pieces, edit visits)
   if pieces.is_empty() { return }
 
   middle = max(vertices[vertices.size / 2].x, strip.left + 1)
@@ -117,4 +121,30 @@ inline fn rows_within(strip: Strip, segment: Segment) -> (Int, Int) {
   entry = if start.x < strip.left { height_at(segment, strip.left - 1).whole } else { start.y }
   exit = if end.x > strip.right { height_at(segment, strip.right).whole } else { end.y }
   (min(entry, exit), Int(max(entry, exit)) + 1)
+}
+
+// Removes as many spanning pieces as don't cross each other, and adds their visits.
+fn remove_stairs(strip: Strip, sites: [Site], edit pieces: List<Piece>, edit visits: Visits) {
+  // The first column's cells stick out to the left, and the stairs have to be in order there too.
+  if strip.left == whole_plane.left { return }
+  places = places_of_stairs(Strip { ..strip, left: strip.left - 1 }, pieces)
+  if places.is_empty() { return }
+
+  stairs = places.map(at => pieces[at])
+  visits.add_each(sites.size, share, (at, edit found) => {
+    site = sites[at]
+    below = stairs.partition_point(stair => cell.passes_below(stair.segment, site.point))
+    for stair in stairs[below..] {
+      if cell.passes_above(stair.segment, site.point) { break }
+      found.add(stair.id, site.number)
+    }
+  })
+
+  var is_stair = List.filled(pieces.size, false), others = List<Piece>()
+  for at in places { is_stair[at] = true }
+  for at, piece in pieces {
+    if not is_stair[at] { others.push(piece) }
+  }
+
+  pieces = others
 }

@@ -68,6 +68,13 @@ pub fn remove_stairs(strip: Strip, edit pieces: List<Piece>, edit found: Pairs) 
   proof only_others_are_left(strip, old pieces, stairs, pieces, found)
 }
 
+// Returns the places of as many spanning pieces as don't cross each other, from bottom to top.
+pub fn places_of_stairs(strip: Strip, pieces: [Piece]) -> List<u32> {
+  proved require are_in(strip, pieces)
+
+  longest_staircase(sorted_spans(strip, pieces)).map(span => span.at)
+}
+
 // Adds the pairs of spanning pieces that lie along each other. The strip owns two only if one
 // starts on its left edge. Trying the others would repeat the work in every strip that they span.
 fn add_overlaps(strip: Strip, pieces: [Piece], spans: [Span], edit found: Pairs) {

@@ -2,7 +2,10 @@
 
 import crossings
 import random { Rng }
-import ./geometry { Segment }
+import ./cell
+import ./geometry { Point, Segment }
+import ./height
+import ./routes { find_routes }
 import ./row
 import ./search { Tuning, find_pairs }
 
@@ -55,4 +58,31 @@ test "comparisons are in proportion to the segments and the pairs that meet" (
 
   segments = long_lines(lines, column_count * spacing, edit rng) + strokes
   search_within(segments, 4 * (segments.size + crossings.intersections(segments).size))
+}
+
+fn route_within(segments: [Segment], vertices: [Point], _limit: Int) {
+  tested claim cell.passes_below.calls.size + height.height_at.calls.size <= _limit
+
+  _ = find_routes(segments, vertices, tuning)
+}
+
+test "long lines aren't tried against every vertex" {
+  var rng = random.new(each(1, 2, 3))
+  (kind, width) = (each(Lines.all), 1000)
+  lines = List.filled_by(4, _ => long_lines(kind, width, edit rng)).flatten()
+
+  // Each dot is as close above a line as it can be, without the line reaching its cell.
+  dots = List.filled_by(width, x => {
+    Segment { start, end } = lines[rng.below(lines.size)]
+    slope = Int((end.y - start.y) / (end.x - start.x))
+    y = start.y + (x - start.x) * slope + (slope.abs() + Int(slope < 0)) / 2 + 1
+    line(x, y, x, y)
+  })
+
+  segments = lines + dots
+  net = crossings.network(segments)
+  visits = List.filled_by(segments.size, k => net.route(k).size).sum()
+
+  // Trying all of the lines would take 144 tests for each vertex, and a bisection takes 8.
+  route_within(segments, net.vertices, visits + 32 * net.vertices.size)
 }
