@@ -3,6 +3,7 @@
 pub module
 
 import ./core/cuts
+import ./core/edges
 import ./core/exact
 import ./core/geometry
 import ./core/intersection
@@ -17,6 +18,8 @@ pub type Meeting = intersection.Meeting
 pub type Intersection = intersection.Intersection
 pub type CutPoints = cuts.CutPoints
 pub type Network = networks.Network
+pub type Edge = edges.Edge
+pub type Source = edges.Source
 
 // Returns how two segments meet, or none if they have no point in common.
 pub fn meeting(a: Segment, b: Segment) -> Meeting? {

@@ -1,16 +1,20 @@
 // Cleans a drawing into a network of whole points. The method is known as snap rounding.
 
+import ./edges { Edge, Source, find_edges }
 import ./geometry { Point, Segment }
 import ./groups { Groups }
 import ./routes { find_routes }
 import ./search { Tuning }
 import ./vertices { find_vertices }
 
-// A drawing as edges that meet only at their ends. A vertex's number is its place in the list.
+// A drawing as edges that meet only at their ends. A vertex's or an edge's number is its place in
+// its list.
 pub type Network {
   pub readonly segment_count: Size,
   pub readonly vertices: List<Point>,  // These are sorted by x, and then by y.
+  pub readonly edges: List<Edge>,      // These are sorted by `first`, and then by `second`.
   routes: Groups<Int>,
+  edge_sources: Groups<Source>,
 }
 
 // Returns the numbers of the vertices whose cells the segment at this place in the list reaches, in
@@ -21,8 +25,16 @@ pub fn Network.route(self, segment: Int) -> [Int] {
   @routes.group(segment)
 }
 
+// Returns the segments whose routes use an edge, in rising order.
+pub fn Network.sources(self, edge: Int) -> [Source] {
+  require 0 <= edge < @edges.size
+
+  @edge_sources.group(edge)
+}
+
 pub fn build_network(segments: [Segment], tuning: Tuning = Tuning {}) -> Network {
-  points = find_vertices(segments, search.find_pairs(segments, tuning))
-  routes = find_routes(segments, points, tuning)
-  Network { segment_count: segments.size, vertices: points, routes }
+  vertices = find_vertices(segments, search.find_pairs(segments, tuning))
+  routes = find_routes(segments, vertices, tuning)
+  (edges, edge_sources) = find_edges(routes, vertices.size)
+  Network { segment_count: segments.size, vertices, edges, routes, edge_sources }
 }

@@ -172,3 +172,24 @@ pub fn route_of(s: Segment, vertices: [Point]) -> List<Int> {
 
   visits.sorted().map(visit => visit.1)
 }
+
+// Each edge as its two vertices, and its sources as a segment and whether that goes forward.
+pub fn edges_of(routes: [List<Int>]) -> List<((Int, Int), List<(Int, Bool)>)> {
+  var sources = Map<(Int, Int), List<(Int, Bool)>>()
+  for segment, route in routes {
+    for k in 1..route.size {
+      (a, b) = (route[k - 1], route[k])
+      sources.get_or_insert(if a < b { (a, b) } else { (b, a) }, []).push((segment, a < b))
+    }
+  }
+
+  sources.map((edge, users) => (edge, users)).sorted()
+}
+
+// Whether some point of a segment is at most half a unit from p, in x and in y.
+pub fn is_within_half(s: Segment, p: Point) -> Bool {
+  (a, b, c) = line_through(s)
+  min(s.start.x, s.end.x) <= p.x <= max(s.start.x, s.end.x)
+    and min(s.start.y, s.end.y) <= p.y <= max(s.start.y, s.end.y)
+    and 2 * (a * p.x + b * p.y - c).abs() <= a.abs() + b.abs()
+}

@@ -1,4 +1,4 @@
-import crossings { Network, Segment, network }
+import crossings { Network, Point, Segment, network }
 import sim
 import tasks
 import ./drawings { Style, drawing }
@@ -13,34 +13,49 @@ fn routes_of(net: Network) -> Text {
   List.filled_by(net.segment_count, k => "{net.route(k)}".replace(" ", "")).join(", ")
 }
 
+fn edges_of(net: Network) -> Text {
+  List
+    .filled_by(net.edges.size, k => {
+      sources =
+        net.sources(k).map(each => "{each.segment}{if each.is_forward { "f" } else { "b" }}")
+      "{net.edges[k].first}-{net.edges[k].second} ({sources.join(", ")})"
+    })
+    .join(", ")
+}
+
 test "a crossing goes to the whole point whose cell holds it" {
   net = network([Segment(0, 0, 10, 0), Segment(1, -1, 2, 1), Segment(7, 0, 7, 5)])
   expect vertices_of(net) == "(0,0), (1,-1), (2,0), (2,1), (7,0), (7,5), (10,0)"
   expect routes_of(net) == "[0,2,4,6], [1,2,3], [4,5]"
+  expect edges_of(net) == "0-2 (0f), 1-2 (1f), 2-3 (1f), 2-4 (0f), 4-5 (2f), 4-6 (0f)"
 }
 
 test "overlaps and copies merge" {
   net = network([Segment(0, 0, 6, 0), Segment(9, 0, 3, 0), Segment(0, 0, 6, 0)])
   expect vertices_of(net) == "(0,0), (3,0), (6,0), (9,0)"
   expect routes_of(net) == "[0,1,2], [3,2,1], [0,1,2]"
+  expect edges_of(net) == "0-1 (0f, 2f), 1-2 (0f, 1b, 2f), 2-3 (1b)"
 }
 
 test "a segment bends to the vertex of one that it never meets" {
   net = network([Segment(0, 0, 10, 1), Segment(4, 0, 4, -3), Segment(6, 0, 6, -3)])
   expect vertices_of(net) == "(0,0), (4,-3), (4,0), (6,-3), (6,0), (10,1)"
   expect routes_of(net) == "[0,2,5], [2,1], [4,3]"
+  expect edges_of(net) == "0-2 (0f), 1-2 (1b), 2-5 (0f), 3-4 (2b)"
 }
 
 test "a corner is in the cell above it and to its right" {
   net = network([Segment(0, 1, 1, 0), Segment(0, 0, 0, 0), Segment(1, 1, 1, 1)])
   expect vertices_of(net) == "(0,0), (0,1), (1,0), (1,1)"
   expect routes_of(net) == "[1,3,2], [0], [3]"
+  expect edges_of(net) == "1-3 (0f), 2-3 (0b)"
 }
 
 test "segments that only touched share an edge when two crossings share a cell" {
   net = network([Segment(0, 0, 10, 1), Segment(0, 0, 10, 0), Segment(3, -2, 3, 2)])
   expect vertices_of(net) == "(0,0), (3,-2), (3,0), (3,2), (10,0), (10,1)"
   expect routes_of(net) == "[0,2,5], [0,2,4], [1,2,3]"
+  expect edges_of(net) == "0-2 (0f, 1f), 1-2 (2f), 2-3 (2f), 2-4 (1f), 2-5 (0f)"
 }
 
 test "the plane's diagonals cross in the cell of the origin" {
@@ -48,11 +63,12 @@ test "the plane's diagonals cross in the cell of the origin" {
   expect net.vertices.map(p => (p.x, p.y))
     == [(low, low), (low, high), (0, 0), (high, low), (high, high)]
   expect routes_of(net) == "[0,2,4], [1,2,3]"
+  expect edges_of(net) == "0-2 (0f), 1-2 (1f), 2-3 (1f), 2-4 (0f)"
 }
 
 test "no segments give an empty network" {
   net = network([])
-  expect net.vertices.is_empty()
+  expect net.vertices.is_empty() and net.edges.is_empty()
   sim.allow_panics(1)
   expect tasks.isolated(() => net.route(0).size) fails tasks.StopReport { .. }
 }
@@ -62,6 +78,13 @@ pub fn expect_model_agrees(segments: [Segment], net: Network) {
   routes = segments.map(segment => model.route_of(segment, vertices))
   expect net.vertices == vertices
   for k, route in routes { expect net.route(k) == route }
+
+  edges = model.edges_of(routes)
+  ends = edges.map(edge => edge.0)
+  expect net.edges.map(edge => (edge.first, edge.second)) == ends
+  for k, (_, sources) in edges {
+    expect net.sources(k).map(each => (Int(each.segment), each.is_forward)) == sources
+  }
 }
 
 test "any segments give the model's network" (segments: List<Segment>) {
@@ -71,4 +94,46 @@ test "any segments give the model's network" (segments: List<Segment>) {
 test "awkward drawings give the model's network" (style: Style, seed: Int) {
   segments = drawing(style, seed, 25)
   expect_model_agrees(segments, network(segments))
+}
+
+// This and the next test are about the harm, so they don't ask the model for its network.
+test "edges meet only at their ends, and no vertex is inside one" (style: Style, seed: Int) {
+  net = network(drawing(style, seed, 16))
+  lines = net.edges.map(edge => {
+    Segment { start: net.vertices[edge.first], end: net.vertices[edge.second] }
+  }) + net.vertices.map(vertex => Segment { start: vertex, end: vertex })
+
+  for each in crossings.intersections(lines) {
+    expect each.meeting is :touch(point)
+      and [lines[each.first], lines[each.second]].all(line => [line.start, line.end].has(point))
+  }
+}
+
+test "each segment can be walked from its start to its end, by edges that stay beside it" (
+  style: Style,
+  seed: Int,
+) {
+  segments = drawing(style, seed, 25)
+  net = network(segments)
+  var steps = Map<(Int, Point), Point>()
+  for k, edge in net.edges {
+    (a, b) = (net.vertices[edge.first], net.vertices[edge.second])
+    for source in net.sources(k) {
+      (from, to) = if source.is_forward { (a, b) } else { (b, a) }
+      expect not steps.has((Int(source.segment), from))
+      steps[(Int(source.segment), from)] = to
+    }
+  }
+
+  for k, segment in segments {
+    var at = segment.start
+    while steps.swap_remove((k, at)) is some(next) {
+      expect model.is_within_half(segment, next)
+      at = next
+    }
+
+    expect at == segment.end
+  }
+
+  expect steps.is_empty()
 }
