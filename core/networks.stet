@@ -1,5 +1,6 @@
 // Cleans a drawing into a network of whole points. The method is known as snap rounding.
 
+import ./angles { edges_around }
 import ./edges { Edge, Source, find_edges }
 import ./geometry { Point, Segment }
 import ./groups { Groups }
@@ -15,6 +16,7 @@ pub type Network {
   pub readonly edges: List<Edge>,      // These are sorted by `first`, and then by `second`.
   routes: Groups<Int>,
   edge_sources: Groups<Source>,
+  vertex_edges: Groups<Int>,
 }
 
 // Returns the numbers of the vertices whose cells the segment at this place in the list reaches, in
@@ -32,9 +34,18 @@ pub fn Network.sources(self, edge: Int) -> [Source] {
   @edge_sources.group(edge)
 }
 
+// Returns the numbers of the edges at a vertex, by the angle at which they leave it. That runs from
+// 0, along +x, through +y to just under a full turn.
+pub fn Network.around(self, vertex: Int) -> [Int] {
+  require 0 <= vertex < @vertices.size
+
+  @vertex_edges.group(vertex)
+}
+
 pub fn build_network(segments: [Segment], tuning: Tuning = Tuning {}) -> Network {
   vertices = find_vertices(segments, search.find_pairs(segments, tuning))
   routes = find_routes(segments, vertices, tuning)
   (edges, edge_sources) = find_edges(routes, vertices.size)
-  Network { segment_count: segments.size, vertices, edges, routes, edge_sources }
+  vertex_edges = edges_around(vertices, edges)
+  Network { segment_count: segments.size, vertices, edges, routes, edge_sources, vertex_edges }
 }

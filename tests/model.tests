@@ -193,3 +193,21 @@ pub fn is_within_half(s: Segment, p: Point) -> Bool {
     and min(s.start.y, s.end.y) <= p.y <= max(s.start.y, s.end.y)
     and 2 * (a * p.x + b * p.y - c).abs() <= a.abs() + b.abs()
 }
+
+// The numbers of the edges at a vertex, by the angle at which they leave it.
+pub fn edges_around(vertex: Int, vertices: [Point], edges: [(Int, Int)]) -> List<Int> {
+  var found = List<((Int, i128), Int)>()
+  for k, (a, b) in edges {
+    if a == vertex { found.push((angle(vertices[a], vertices[b]), k)) }
+    if b == vertex { found.push((angle(vertices[b], vertices[a]), k)) }
+  }
+
+  found.sorted().map(each => each.1)
+}
+
+// A number of quarter turns, and the slope that's left, with enough bits to tell any two apart.
+fn angle(from: Point, to: Point) -> (Int, i128) {
+  var x = i128(to.x) - from.x, y = i128(to.y) - from.y, quarters = 0
+  while not (x > 0 and y >= 0) { (x, y, quarters) = (y, -x, quarters + 1) }
+  (quarters, (y << 70) / x)
+}

@@ -28,6 +28,7 @@ test "a crossing goes to the whole point whose cell holds it" {
   expect vertices_of(net) == "(0,0), (1,-1), (2,0), (2,1), (7,0), (7,5), (10,0)"
   expect routes_of(net) == "[0,2,4,6], [1,2,3], [4,5]"
   expect edges_of(net) == "0-2 (0f), 1-2 (1f), 2-3 (1f), 2-4 (0f), 4-5 (2f), 4-6 (0f)"
+  expect net.around(2) == [3, 2, 0, 1] and net.around(4) == [5, 4, 3]
 }
 
 test "overlaps and copies merge" {
@@ -49,6 +50,7 @@ test "a corner is in the cell above it and to its right" {
   expect vertices_of(net) == "(0,0), (0,1), (1,0), (1,1)"
   expect routes_of(net) == "[1,3,2], [0], [3]"
   expect edges_of(net) == "1-3 (0f), 2-3 (0b)"
+  expect net.around(0).is_empty() and net.around(3) == [0, 1]
 }
 
 test "segments that only touched share an edge when two crossings share a cell" {
@@ -56,6 +58,7 @@ test "segments that only touched share an edge when two crossings share a cell" 
   expect vertices_of(net) == "(0,0), (3,-2), (3,0), (3,2), (10,0), (10,1)"
   expect routes_of(net) == "[0,2,5], [0,2,4], [1,2,3]"
   expect edges_of(net) == "0-2 (0f, 1f), 1-2 (2f), 2-3 (2f), 2-4 (1f), 2-5 (0f)"
+  expect net.around(2) == [3, 4, 2, 0, 1]
 }
 
 test "the plane's diagonals cross in the cell of the origin" {
@@ -64,6 +67,7 @@ test "the plane's diagonals cross in the cell of the origin" {
     == [(low, low), (low, high), (0, 0), (high, low), (high, high)]
   expect routes_of(net) == "[0,2,4], [1,2,3]"
   expect edges_of(net) == "0-2 (0f), 1-2 (1f), 2-3 (1f), 2-4 (0f)"
+  expect net.around(2) == [3, 1, 0, 2]
 }
 
 test "no segments give an empty network" {
@@ -84,6 +88,10 @@ pub fn expect_model_agrees(segments: [Segment], net: Network) {
   expect net.edges.map(edge => (edge.first, edge.second)) == ends
   for k, (_, sources) in edges {
     expect net.sources(k).map(each => (Int(each.segment), each.is_forward)) == sources
+  }
+
+  for k in 0..vertices.size {
+    expect net.around(k) == model.edges_around(k, vertices, ends)
   }
 }
 
@@ -136,4 +144,19 @@ test "each segment can be walked from its start to its end, by edges that stay b
   }
 
   expect steps.is_empty()
+}
+
+test "edges as long as the plane are in order, even at nearly the same angle" {
+  tips = [(high, high - 2), (high - 2, high), (high, high), (low, high), (high, low)]
+  net = network(tips.map(((x, y)) => Segment(low, low, x, y)))
+  expect net.around(0) == [2, 3, 4, 1, 0]
+}
+
+test "asking about a segment, an edge or a vertex that doesn't exist panics" {
+  net = network([Segment(0, 0, 4, 4), Segment(0, 4, 4, 0)])
+  (segment, edge, vertex) = each((-1, -1, -1), (2, 4, 5))
+  sim.allow_panics(3)
+  expect tasks.isolated(() => net.route(segment).size) fails tasks.StopReport { .. }
+  expect tasks.isolated(() => net.sources(edge).size) fails tasks.StopReport { .. }
+  expect tasks.isolated(() => net.around(vertex).size) fails tasks.StopReport { .. }
 }

@@ -1,0 +1,37 @@
+// Orders the edges at each vertex by the angle at which they leave it.
+
+import ./edges { Edge }
+import ./geometry { Point, Step, cross_product, step }
+import ./groups { Groups, Pile }
+
+// A thread takes this many edges at a time.
+const share = 1 << 14
+
+// Returns a group for each vertex, with the numbers of its edges in order.
+pub fn edges_around(vertices: [Point], edges: [Edge]) -> Groups<Int> {
+  var ends = Pile<Int>.new(vertices.size)
+  ends.add_each(edges.size, share, (k, edit found) => {
+    found.add(edges[k].first, k)
+    found.add(edges[k].second, k)
+  })
+
+  ends.into_groups(0, (vertex, edit group) => {
+    group.sort_with((a, b) => {
+      has_less_angle(leaving(vertices, vertex, edges[a]), leaving(vertices, vertex, edges[b]))
+    })
+  })
+}
+
+inline fn leaving(vertices: [Point], vertex: Int, edge: Edge) -> Step {
+  step(vertices[vertex], vertices[edge.first + edge.second - vertex])
+}
+
+// Angles run from 0, along +x, through +y to just under a full turn. Neither step may be zero.
+pub inline fn has_less_angle(a: Step, b: Step) -> Bool {
+  if is_upper(a) != is_upper(b) { is_upper(a) } else { cross_product(a, b) > 0 }
+}
+
+// Whether its angle is less than half a turn.
+inline fn is_upper(direction: Step) -> Bool {
+  direction.y > 0 or (direction.y == 0 and direction.x > 0)
+}
