@@ -7,7 +7,6 @@ set -e
 
 folder=$(mktemp -d)
 trap 'rm -rf "$folder"' EXIT
-stet build bench/main.stet -o "$folder/bench"
 
 # Runs a shape at a size, and sets `ms`.
 run() {
@@ -27,6 +26,7 @@ check() {
   [ "$ms" -le $((160 * (small + 10))) ] || { echo "$1: its time grows too fast"; exit 1; }
 }
 
+stet build bench/main.stet -o "$folder/bench"
 check hatching 31250 "checksum 20266a09f254fdca"
 check rings 31250 "checksum 4597eb697eba01a2"
 check fan 31250 "checksum be252deeb1066de7"
@@ -35,3 +35,8 @@ for shape in steep shallow leaning; do
 done
 check bundles 250000 "7994756 overlaps, checksum d8f83f7f16b87f0c"
 check raster 250000 "3997378 overlaps, checksum 64c318a644f1c088"
+
+stet build bench/network.stet -o "$folder/bench"
+check hatching 20000 "checksum e07ff2d3fa61497b"
+check rings 20000 "checksum e54d64b8698484ba"
+check leaning 20000 "checksum 5740cd63669c3247"

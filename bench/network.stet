@@ -1,0 +1,109 @@
+// Times `network` on a large drawing. It prints the network's size, with a checksum that depends on
+// every order in it, and logs the time. With `check`, it panics if the network breaks a rule.
+
+import arrays
+import crossings { Network, Point, Segment }
+import ./shapes { Shape }
+
+fn main() -> u8 {
+  args = Env.args()
+  is_checked = args.size == 3 and "{args[2]}" == "check"
+  if args[..args.size - Int(is_checked)] is [name, count]
+      and Shape.from_name("{name}") is some(shape)
+      and count.to_int() is some(size)
+      and 0 <= size <= 40_000_000 {
+    segments = shapes.draw(shape, size)
+    start = Clock.monotonic()
+    net = crossings.network(segments)
+    Log.line("network: {(Clock.monotonic() - start).ms()} ms")
+    Console.print(summary(net))
+    if is_checked {
+      check_edges(net)
+      check_routes(segments, net)
+    }
+
+    return 0
+  }
+
+  Log.line("usage: network SHAPE SEGMENTS [check], as in `network map 8000000`")
+  2
+}
+
+fn mix(edit checksum: u64, n: Int) {
+  checksum = (checksum.rotate_left(23) ^ u64.wrap(n)) *% 0x9e37_79b9_7f4a_7c15
+}
+
+fn summary(net: Network) -> Text {
+  var checksum: u64 = 0, visits = 0
+  for k, vertex in net.vertices {
+    for n in [vertex.x, vertex.y] { mix(edit checksum, n) }
+    for edge in net.around(k) { mix(edit checksum, edge) }
+  }
+
+  for k, edge in net.edges {
+    for n in [edge.first, edge.second] { mix(edit checksum, n) }
+    for each in net.sources(k) {
+      mix(edit checksum, 2 * Int(each.segment) + Int(each.is_forward))
+    }
+  }
+
+  for k in 0..net.segment_count {
+    visits += net.route(k).size
+    mix(edit checksum, visits)
+    for vertex in net.route(k) { mix(edit checksum, vertex) }
+  }
+
+  "{net.vertices.size} vertices, {net.edges.size} edges, {visits} in routes, checksum {checksum.hex(16)}"
+}
+
+// Edges may only touch each other or a vertex at their own ends.
+fn check_edges(net: Network) {
+  var lines = net.edges.map(edge => {
+    Segment { start: net.vertices[edge.first], end: net.vertices[edge.second] }
+  })
+
+  for k, vertex in net.vertices {
+    if net.around(k).is_empty() { lines.push(Segment { start: vertex, end: vertex }) }
+  }
+
+  for each in crossings.intersections(lines) {
+    is_joint = each.meeting is :touch(point)
+      and [lines[each.first], lines[each.second]].all(line => [line.start, line.end].has(point))
+    if not is_joint {
+      panic("edges {each.first} and {each.second} meet inside one of them")
+    }
+  }
+}
+
+// Every route has to join its segment's ends, and some of the segments are tried against every
+// vertex.
+fn check_routes(segments: [Segment], net: Network) {
+  for k, segment in segments {
+    route = net.route(k)
+    if Segment { start: net.vertices[route[0]], end: net.vertices[route[route.size - 1]] }
+        != segment {
+      panic("route {k} doesn't join its segment's ends")
+    }
+  }
+
+  // A map's long lines come last.
+  for back in 0..segments.size by segments.size / 100 + 1 {
+    k = segments.size - 1 - back
+    route = net.route(k).sorted().map(vertex => net.vertices[vertex])
+    if route != net.vertices.filter(vertex => is_in_cell(segments[k], vertex)) {
+      panic("route {k} has the wrong vertices")
+    }
+  }
+}
+
+// A line is in a cell if it parts the corners, or goes through the bottom left one.
+fn is_in_cell(s: Segment, center: Point) -> Bool {
+  if not (min(s.start.x, s.end.x) <= center.x <= max(s.start.x, s.end.x)) { return false }
+  if not (min(s.start.y, s.end.y) <= center.y <= max(s.start.y, s.end.y)) { return false }
+  sides = arrays.map([(-1, -1), (-1, 1), (1, -1), (1, 1)], ((x, y)) => {
+    (i128(s.end.x) - s.start.x) * (2 * (Int(center.y) - s.start.y) + y)
+      - (i128(s.end.y) - s.start.y) * (2 * (Int(center.x) - s.start.x) + x)
+  })
+
+  sides[0] == 0 or (sides.any(side => side < 0) and sides.any(side => side > 0))
+}
