@@ -35,7 +35,10 @@ pub fn find_routes(segments: [Segment], vertices: [Point], tuning: Tuning) -> Gr
     own = vertices[first..count_left_of(vertices, strip.right)]
     var sites = List.filled_by(own.size, at => Site { point: own[at], number: first + at })
     parallel.sort_by_int(edit sites, site => site.point.y)
-    pieces = search.gather(segments, plan.ids_in(k), strip)
+
+    // In this order, one piece looks at much the same sites as the last, which are in the cache.
+    var pieces = search.gather(segments, plan.ids_in(k), strip)
+    parallel.sort_by_int(edit pieces, piece => piece.segment.start.y)
     visit_strip(own, sites, pieces, tuning.patience, edit found)
   })
 
@@ -102,17 +105,28 @@ fn remove_uncrowded(
 ) {
   if pieces.is_empty() { return }
   allowance = patience * (pieces.size + sites.size) / pieces.size
-  pieces.retain(piece => {
-    (bottom, top) = rows_within(strip, piece.segment)
-    rest = sites[sites.partition_point(site => site.point.y < bottom)..]
-    if rest.get(allowance) is some(site) and site.point.y <= top { return true }
-    for site in rest {
-      if site.point.y > top { break }
-      if cell.reaches(piece.segment, site.point) { visits.add(piece.id, site.number) }
+  ranges = parallel.map(pieces, piece => level_with(strip, sites, piece.segment, allowance))
+  visits.add_each(pieces.size, share, (at, edit found) => {
+    (from, to) = ranges[at] else return
+    Piece { segment, id } = pieces[at]
+    for site in sites[from..to] {
+      if cell.reaches(segment, site.point) { found.add(id, site.number) }
     }
-
-    false
   })
+
+  keep_places(edit pieces, at => ranges[at] is none)
+}
+
+// Returns the range of the sites that are level with a piece, or none if there are more than
+// `most`.
+inline fn level_with(strip: Strip, sites: [Site], segment: Segment, most: Int) -> (Int, Int)? {
+  (bottom, top) = rows_within(strip, segment)
+  from = sites.partition_point(site => site.point.y < bottom)
+  if sites.get(from + most) is some(last) and last.point.y <= top { return none }
+
+  var to = from
+  while to < sites.size and sites[to].point.y <= top { to += 1 }
+  (from, to)
 }
 
 // Returns bounds on the y of the cells that a piece reaches in a strip. They may be loose.
@@ -140,11 +154,16 @@ fn remove_stairs(strip: Strip, sites: [Site], edit pieces: List<Piece>, edit vis
     }
   })
 
-  var is_stair = List.filled(pieces.size, false), others = List<Piece>()
+  var is_stair = List.filled(pieces.size, false)
   for at in places { is_stair[at] = true }
+  keep_places(edit pieces, at => not is_stair[at])
+}
+
+inline fn keep_places(edit pieces: List<Piece>, is_kept: fn(Int) -> Bool) {
+  var kept = List<Piece>()
   for at, piece in pieces {
-    if not is_stair[at] { others.push(piece) }
+    if is_kept(at) { kept.push(piece) }
   }
 
-  pieces = others
+  pieces = kept
 }

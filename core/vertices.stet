@@ -21,7 +21,9 @@ fn of_block(segments: [Segment], found: Pairs, block: Int) -> List<Point> {
   own = segments.chunk_up_to(block, 1 << found.blocks.bits)
   var vertices = List<Point>()
   for segment in own { vertices.extend([segment.start, segment.end]) }
-  for key in found.sorted_keys(block) {
+  keys = found.sorted_keys(block)
+  for at, key in keys {
+    if keys.get(at + 32) is some(later) { segments.prefetch(id_of_second(later)) }
     first = own[place_of_first(key)]
     if contact(first, segments[id_of_second(key)]) is :cross(share) {
       vertices.push(cell.holding(first, share))
