@@ -1,11 +1,15 @@
-// What's proved about two segments, and about which strip owns them. Arithmetic here is exact.
+// What's proved about two segments, about which strip owns them, and about the cells that they
+// reach. Arithmetic here is exact.
+
+part core/proofs/cells
 
 import ./crossings { Intersection, meeting }
+import ./core/cell
 import ./core/exact
 import ./core/geometry { Point, Segment, contact, rightward }
 import ./core/plan { Plan }
 import ./core/strip { Edge, Strip, tile, whole_plane }
-import ./core/terms { across, is_end, is_on, passes_through, turn }
+import ./core/terms { across, is_end, is_in_cell, is_on, passes_through, turn }
 
 // Whether b's ends are strictly on opposite sides of a's line.
 spec fn separates(a: Segment, b: Segment) -> Bool {
@@ -138,6 +142,70 @@ proof fn owners_add_up(strips: [Strip], count: Int, a: Segment, b: Segment) {
     owners_add_up(strips, count - 1, a, b)
     a_split_leaves_one_owner(whole_plane.left, last.left, last.right, a, b)
   }
+}
+
+// The next five are about the tests that a network is built from.
+pub proof fn a_crossing_goes_to_its_cell(a: Segment, b: Segment) {
+  claim if meeting(a, b) is some(:cross(p)) {
+    contact(a, b) is :cross(share) and is_in_cell(cell.holding(a, share), p.x, p.y, p.denominator)
+  }
+
+  if meeting(a, b) is some(:cross(p)) and contact(a, b) is :cross(share) {
+    prove p.is_along(a, share.along, share.whole)
+    a_cell_holds_both_fractions(a, cell.holding(a, share), share.along, share.whole, p)
+  }
+}
+
+pub proof fn no_cell_is_missed(s: Segment, center: Point, x: Int, y: Int, d: Int) {
+  require passes_through(s, x, y, d), is_in_cell(center, x, y, d)
+
+  claim cell.reaches(rightward(s), center)
+
+  either_way(s, x, y, d)
+  a_point_is_reached(rightward(s), center, x, y, d)
+}
+
+pub proof fn a_cell_that_is_reached_holds_a_point(s: Segment, center: Point) {
+  require cell.reaches(rightward(s), center)
+
+  spec p = on_diagonal(rightward(s), center)
+
+  claim passes_through(s, p.0, p.1, p.2) and is_in_cell(center, p.0, p.1, p.2)
+
+  the_diagonal_is_crossed(rightward(s), center)
+  either_way(s, p.0, p.1, p.2)
+}
+
+// Whether a segment is in a cell when it's `along / whole` of the way from its start to its end.
+spec fn is_there_at(s: Segment, center: Point, along: Int, whole: Int) -> Bool {
+  x = s.start.x * whole + (s.end.x - s.start.x) * along
+  y = s.start.y * whole + (s.end.y - s.start.y) * along
+  is_in_cell(center, x, y, whole)
+}
+
+pub proof fn cells_are_ordered_as_they_are_reached(
+  s: Segment,
+  a: Point,
+  b: Point,
+  sooner: Int,
+  later: Int,
+  whole: Int,
+) {
+  require a != b, sooner <= later, is_there_at(s, a, sooner, whole), is_there_at(s, b, later, whole)
+
+  claim cell.is_earlier(s, a, b) and not cell.is_earlier(s, b, a)
+}
+
+// So no vertex can lie inside an edge: the route would have gone by way of it.
+pub proof fn a_route_passes_over_no_vertex(s: Segment, edge: Segment, inside: Point) {
+  require cell.reaches(rightward(s), edge.start), cell.reaches(rightward(s), edge.end)
+  require cell.is_earlier(s, edge.start, edge.end), is_on(edge, inside), not is_end(edge, inside)
+
+  claim cell.reaches(rightward(s), inside)
+  claim cell.is_earlier(s, edge.start, inside) and cell.is_earlier(s, inside, edge.end)
+
+  turn_is_between(rightward(s), edge, inside)
+  columns_are_between(edge, inside)
 }
 
 spec fn is_within(n: Int, limit: Int) -> Bool { 0 <= n <= limit or limit <= n <= 0 }

@@ -16,6 +16,11 @@ pub fn holding(segment: Segment, share: Share) -> Point {
 fn rounded(from: i32, to: i32, share: Share) -> i32 {
   require 0 < share.along < share.whole <= 1 << 65
 
+  spec exact = from * share.whole + (to - from) * share.along
+
+  claim -share.whole <= 2 * (exact - result * share.whole) < share.whole
+  claim never panics
+
   i32(from + (2 * share.along * (Int(to) - from) + share.whole).floor_div(2 * share.whole))
 }
 

@@ -10,11 +10,12 @@ import ./cell
 import ./geometry { Point, Segment }
 import ./groups { Groups, Pile }
 import ./height { height_at }
-import ./piece { Piece }
+import ./piece { Piece, are_in }
 import ./plan { Plan }
 import ./search { Tuning }
 import ./stairs { places_of_stairs }
 import ./strip { Strip, whole_plane }
+import ./terms
 
 // A vertex, and its place in the list of them all.
 data Site { point: Point, number: Int }
@@ -58,10 +59,12 @@ fn visit_strip(
   patience: Size,
   edit visits: Visits,
 ) {
+  proved require every piece in nearby { terms.points_right(piece.segment) }
+
   if vertices.is_empty() { return }
   strip = Strip { left: vertices[0].x, right: Int(vertices[vertices.size - 1].x) + 1 }
   var pieces = search.clip(nearby, strip)
-  if strip.right == strip.left + 1 {
+  if strip.right <= strip.left + 1 {
     return visits.add_each(pieces.size, share, (at, edit found) => {
       visit_column(sites, pieces[at], edit found)
     })
@@ -103,6 +106,8 @@ fn remove_uncrowded(
   patience: Size,
   edit visits: Visits,
 ) {
+  claim every piece in pieces { (old pieces).has(piece) }
+
   if pieces.is_empty() { return }
   allowance = patience * (pieces.size + sites.size) / pieces.size
   ranges = parallel.map(pieces, piece => level_with(strip, sites, piece.segment, allowance))
@@ -131,14 +136,42 @@ inline fn level_with(strip: Strip, sites: [Site], segment: Segment, most: Int) -
 
 // Returns bounds on the y of the cells that a piece reaches in a strip. They may be loose.
 inline fn rows_within(strip: Strip, segment: Segment) -> (Int, Int) {
+  claim every center: Point {
+    if strip.left <= center.x < strip.right and cell.reaches(segment, center) {
+      result.0 <= center.y <= result.1
+    }
+  }
+
   Segment { start, end } = segment
   entry = if start.x < strip.left { height_at(segment, strip.left - 1).whole } else { start.y }
   exit = if end.x > strip.right { height_at(segment, strip.right).whole } else { end.y }
+  proof a_height_bounds_the_cells(segment, strip.left - 1, entry)
+  proof a_height_bounds_the_cells(segment, strip.right, exit)
   (min(entry, exit), Int(max(entry, exit)) + 1)
+}
+
+// A cell that's uphill from x is no lower than the segment is at x, and one downhill is no higher.
+proof fn a_height_bounds_the_cells(s: Segment, x: Int, floor: Int) {
+  spec run = s.end.x - s.start.x
+  spec is_floor = floor * run <= terms.height_times_run(s, x - s.start.x) < (floor + 1) * run
+
+  claim every center: Point {
+    if is_floor and center.x != x and cell.reaches(s, center) {
+      if (x < center.x) == (s.start.y <= s.end.y) {
+        floor <= center.y
+      } else {
+        center.y <= floor + 1
+      }
+    }
+  }
 }
 
 // Removes as many spanning pieces as don't cross each other, and adds their visits.
 fn remove_stairs(strip: Strip, sites: [Site], edit pieces: List<Piece>, edit visits: Visits) {
+  proved require are_in(strip, pieces)
+
+  claim every piece in pieces { (old pieces).has(piece) }
+
   // The first column's cells stick out to the left, and the stairs have to be in order there too.
   if strip.left == whole_plane.left { return }
   places = places_of_stairs(Strip { ..strip, left: strip.left - 1 }, pieces)

@@ -20,6 +20,11 @@ pub spec fn is_on(s: Segment, p: Point) -> Bool { passes_through(s, p.x, p.y, 1)
 
 pub spec fn is_end(s: Segment, p: Point) -> Bool { p == s.start or p == s.end }
 
+// Whether the point (x / d, y / d) is in the cell of a whole point.
+pub spec fn is_in_cell(center: Point, x: Int, y: Int, d: Int) -> Bool {
+  d > 0 and -d <= 2 * (x - center.x * d) < d and -d <= 2 * (y - center.y * d) < d
+}
+
 // The cross product of the step from p to q and the segment's direction.
 pub spec fn across(p: Point, q: Point, s: Segment) -> Int {
   (q.x - p.x) * (s.end.y - s.start.y) - (q.y - p.y) * (s.end.x - s.start.x)

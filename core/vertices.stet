@@ -7,6 +7,8 @@ import ./pairs { Pairs, id_of_second, place_of_first }
 
 // Returns each vertex once, sorted by x and then by y. `found` has the pairs that meet.
 pub fn find_vertices(segments: [Segment], found: Pairs) -> List<Point> {
+  claim every at in 1..result.size { result[at - 1] < result[at] }
+
   var vertices =
     parallel.filled_by(found.blocks.count, block => of_block(segments, found, block)).flatten()
   parallel.sort_by_int(edit vertices, vertex => rank(vertex))
