@@ -10,6 +10,7 @@ import ./core/intersection
 import ./core/listing
 import ./core/networks
 import ./core/search
+import ./core/vertices { find_vertices, has_crossing }
 
 pub type Point = geometry.Point
 pub type Segment = geometry.Segment
@@ -57,5 +58,12 @@ pub fn cut_points(segments: [Segment], found: [Intersection]) -> CutPoints {
 pub fn network(segments: [Segment]) -> Network {
   require segments.size <= 1 << 32  // A segment's place has to fit in a u32.
 
-  networks.build_network(segments)
+  claim every at in 1..result.vertices.size { result.vertices[at - 1] < result.vertices[at] }
+  claim every i, segment in segments {
+    result.vertices.has(segment.start)
+      and result.vertices.has(segment.end)
+      and every j in i + 1..segments.size { has_crossing(result.vertices, segment, segments[j]) }
+  }
+
+  networks.build_network(segments, find_vertices(segments, search.find_pairs(segments)))
 }

@@ -147,12 +147,16 @@ proof fn owners_add_up(strips: [Strip], count: Int, a: Segment, b: Segment) {
 // The next five are about the tests that a network is built from.
 pub proof fn a_crossing_goes_to_its_cell(a: Segment, b: Segment) {
   claim if meeting(a, b) is some(:cross(p)) {
-    contact(a, b) is :cross(share) and is_in_cell(cell.holding(a, share), p.x, p.y, p.denominator)
+    cell.of_crossing(a, b) is some(center) and is_in_cell(center, p.x, p.y, p.denominator)
+  } else {
+    cell.of_crossing(a, b) is none
   }
 
-  if meeting(a, b) is some(:cross(p)) and contact(a, b) is :cross(share) {
+  if meeting(a, b) is some(:cross(p))
+      and contact(a, b) is :cross(share)
+      and cell.of_crossing(a, b) is some(center) {
     prove p.is_along(a, share.along, share.whole)
-    a_cell_holds_both_fractions(a, cell.holding(a, share), share.along, share.whole, p)
+    a_cell_holds_both_fractions(a, center, share.along, share.whole, p)
   }
 }
 

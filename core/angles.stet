@@ -35,3 +35,13 @@ pub inline fn has_less_angle(a: Step, b: Step) -> Bool {
 inline fn is_upper(direction: Step) -> Bool {
   direction.y > 0 or (direction.y == 0 and direction.x > 0)
 }
+
+// So the sort has just one right answer, unless two edges leave a vertex in the same direction.
+pub proof fn angles_are_in_one_order(a: Step, b: Step, c: Step) {
+  require every each in [a, b, c] { each.x != 0 or each.y != 0 }
+
+  spec is_same_way = a.x * b.y == a.y * b.x and a.x * b.x + a.y * b.y > 0
+
+  claim Int(has_less_angle(a, b)) + Int(has_less_angle(b, a)) + Int(is_same_way) == 1
+  claim if has_less_angle(a, b) and has_less_angle(b, c) { has_less_angle(a, c) }
+}

@@ -1,16 +1,14 @@
 // The cell of a whole point (X, Y) is every place with X - 1/2 <= x < X + 1/2 and
 // Y - 1/2 <= y < Y + 1/2. So it has its left and bottom sides, and only the corner between them.
 
-import ./geometry { Point, Segment, Share, cross_product, step }
+import ./geometry { Point, Segment, Share, contact, cross_product, step }
 
-// Returns the whole point whose cell holds the place that's a share of the way along a segment.
-pub fn holding(segment: Segment, share: Share) -> Point {
-  require 0 < share.along < share.whole <= 1 << 65
+// Returns the whole point whose cell holds two segments' crossing, or none if they don't cross.
+pub inline fn of_crossing(a: Segment, b: Segment) -> Point? {
+  claim never panics
 
-  Point {
-    x: rounded(segment.start.x, segment.end.x, share),
-    y: rounded(segment.start.y, segment.end.y, share),
-  }
+  :cross(share) = contact(a, b) else return none
+  Point { x: rounded(a.start.x, a.end.x, share), y: rounded(a.start.y, a.end.y, share) }
 }
 
 fn rounded(from: i32, to: i32, share: Share) -> i32 {

@@ -5,8 +5,6 @@ import ./edges { Edge, Source, find_edges }
 import ./geometry { Point, Segment }
 import ./groups { Groups }
 import ./routes { find_routes }
-import ./search { Tuning }
-import ./vertices { find_vertices }
 
 // A drawing as edges that meet only at their ends. A vertex's or an edge's number is its place in
 // its list.
@@ -42,9 +40,11 @@ pub fn Network.around(self, vertex: Int) -> [Int] {
   @vertex_edges.group(vertex)
 }
 
-pub fn build_network(segments: [Segment], tuning: Tuning = Tuning {}) -> Network {
-  vertices = find_vertices(segments, search.find_pairs(segments, tuning))
-  routes = find_routes(segments, vertices, tuning)
+// This and `find_routes` are inline for the same reason as `search.find_pairs`.
+pub inline fn build_network(segments: [Segment], take vertices: List<Point>) -> Network {
+  claim result.vertices == old vertices
+
+  routes = find_routes(segments, vertices)
   (edges, edge_sources) = find_edges(routes, vertices.size)
   vertex_edges = edges_around(vertices, edges)
   Network { segment_count: segments.size, vertices, edges, routes, edge_sources, vertex_edges }

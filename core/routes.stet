@@ -27,7 +27,11 @@ type Visits = Pile<Int>
 const share = 1 << 14
 
 // Returns a group for each segment, with the numbers of its vertices from its start to its end.
-pub fn find_routes(segments: [Segment], vertices: [Point], tuning: Tuning) -> Groups<Int> {
+pub inline fn find_routes(
+  segments: [Segment],
+  vertices: [Point],
+  tuning: Tuning = Tuning {},
+) -> Groups<Int> {
   plan = Plan(segments, tuning.strip_size)
   var visits = Visits.new(segments.size)
   visits.add_each(plan.strips.size, 1, (k, edit found) => {

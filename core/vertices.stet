@@ -1,38 +1,89 @@
 // Finds the whole points whose cells hold an end or a crossing.
 
+part proofs/vertices
+
 import parallel
 import ./cell
-import ./geometry { Point, Segment, contact, rank }
-import ./pairs { Pairs, id_of_second, place_of_first }
+import ./geometry { Point, Segment, rank }
+import ./pairs { Key, Pairs, id_of_second, place_of_first }
 
 // Returns each vertex once, sorted by x and then by y. `found` has the pairs that meet.
 pub fn find_vertices(segments: [Segment], found: Pairs) -> List<Point> {
-  claim every at in 1..result.size { result[at - 1] < result[at] }
+  require segments.size <= min(found.blocks.count << found.blocks.bits, 1 << 32)
 
-  var vertices =
-    parallel.filled_by(found.blocks.count, block => of_block(segments, found, block)).flatten()
-  parallel.sort_by_int(edit vertices, vertex => rank(vertex))
-  vertices.dedup()
-  vertices.shrink_to_fit()
+  claim every at in 1..result.size { result[at - 1] < result[at] }
+  claim every i in 0..segments.size { has_own(result, segments, found, i) }
+
+  in_blocks = parallel.filled_by(found.blocks.count, block => of_block(segments, found, block))
+  vertices = in_order(in_blocks.flatten())
+  prove every block in in_blocks {
+    every vertex in block { vertices.has(vertex) }
+  }
+
+  prove every i in 0..segments.size {
+    0 <= i >> found.blocks.bits < in_blocks.size
+      and has_own(in_blocks[i >> found.blocks.bits], segments, found, i)
+  }
+
+  prove every i in 0..segments.size { has_own(vertices, segments, found, i) } by {
+    more_have_them(in_blocks[i >> found.blocks.bits], vertices, segments, found, i)
+  }
+
   vertices
 }
 
 // Returns the ends of a block's segments, and the vertices where they cross later ones. Most
 // repeats are within a block, so they're dropped here, on many threads.
 fn of_block(segments: [Segment], found: Pairs, block: Int) -> List<Point> {
-  own = segments.chunk_up_to(block, 1 << found.blocks.bits)
-  var vertices = List<Point>()
-  for segment in own { vertices.extend([segment.start, segment.end]) }
-  keys = found.sorted_keys(block)
-  for at, key in keys {
-    if keys.get(at + 32) is some(later) { segments.prefetch(id_of_second(later)) }
-    first = own[place_of_first(key)]
-    if contact(first, segments[id_of_second(key)]) is :cross(share) {
-      vertices.push(cell.holding(first, share))
+  claim every i in 0..segments.size {
+    if segments.size <= 1 << 32 and i >> found.blocks.bits == block {
+      has_own(result, segments, found, i)
     }
   }
 
-  vertices.sort_by_int(vertex => rank(vertex))
+  own = segments.chunk_up_to(block, 1 << found.blocks.bits)
+  keys = found.sorted_keys(block)
+  vertices = ends_and_crossings(segments, own, keys)
+  prove every i in 0..segments.size {
+    if segments.size <= 1 << 32 and i >> found.blocks.bits == block {
+      has_own(vertices, segments, found, i)
+    }
+  } by {
+    a_block_has_them(vertices, segments, own, keys, found, i)
+  }
+
+  vertices
+}
+
+fn ends_and_crossings(segments: [Segment], own: [Segment], keys: [Key]) -> List<Point> {
+  claim has_ends(result, own) and every key in keys { has_key(result, segments, own, key) }
+
+  var vertices = List<Point>()
+  for at, segment in own {
+    invariant has_ends(vertices, own[..at])
+
+    vertices.push(segment.start)
+    vertices.push(segment.end)
+  }
+
+  for at, key in keys {
+    invariant has_ends(vertices, own)
+    invariant every k in 0..at { has_key(vertices, segments, own, keys[k]) }
+
+    if keys.get(at + 32) is some(later) { segments.prefetch(id_of_second(later)) }
+    if cell.of_crossing(own[place_of_first(key)], segments[id_of_second(key)]) is some(vertex) {
+      vertices.push(vertex)
+    }
+  }
+
+  in_order(vertices)
+}
+
+fn in_order(take vertices: List<Point>) -> List<Point> {
+  claim every at in 1..result.size { result[at - 1] < result[at] }
+  claim every vertex in old vertices { result.has(vertex) }
+
+  parallel.sort_by_int(edit vertices, vertex => rank(vertex))
   vertices.dedup()
   vertices.shrink_to_fit()
   vertices
