@@ -155,7 +155,6 @@ pub proof fn a_crossing_goes_to_its_cell(a: Segment, b: Segment) {
   if meeting(a, b) is some(:cross(p))
       and contact(a, b) is :cross(share)
       and cell.of_crossing(a, b) is some(center) {
-    prove p.is_along(a, share.along, share.whole)
     a_cell_holds_both_fractions(a, center, share.along, share.whole, p)
   }
 }
@@ -165,7 +164,6 @@ pub proof fn no_cell_is_missed(s: Segment, center: Point, x: Int, y: Int, d: Int
 
   claim cell.reaches(rightward(s), center)
 
-  either_way(s, x, y, d)
   a_point_is_reached(rightward(s), center, x, y, d)
 }
 
@@ -177,7 +175,6 @@ pub proof fn a_cell_that_is_reached_holds_a_point(s: Segment, center: Point) {
   claim passes_through(s, p.0, p.1, p.2) and is_in_cell(center, p.0, p.1, p.2)
 
   the_diagonal_is_crossed(rightward(s), center)
-  either_way(s, p.0, p.1, p.2)
 }
 
 // Whether a segment is in a cell when it's `along / whole` of the way from its start to its end.

@@ -16,14 +16,6 @@ pub fn find_vertices(segments: [Segment], found: Pairs) -> List<Point> {
 
   in_blocks = parallel.filled_by(found.blocks.count, block => of_block(segments, found, block))
   vertices = in_order(in_blocks.flatten())
-  prove every block in in_blocks {
-    every vertex in block { vertices.has(vertex) }
-  }
-
-  prove every i in 0..segments.size {
-    0 <= i >> found.blocks.bits < in_blocks.size
-      and has_own(in_blocks[i >> found.blocks.bits], segments, found, i)
-  }
 
   prove every i in 0..segments.size { has_own(vertices, segments, found, i) } by {
     more_have_them(in_blocks[i >> found.blocks.bits], vertices, segments, found, i)
@@ -59,9 +51,7 @@ fn ends_and_crossings(segments: [Segment], own: [Segment], keys: [Key]) -> List<
   claim has_ends(result, own) and every key in keys { has_key(result, segments, own, key) }
 
   var vertices = List<Point>()
-  for at, segment in own {
-    invariant has_ends(vertices, own[..at])
-
+  for segment in own {
     vertices.push(segment.start)
     vertices.push(segment.end)
   }

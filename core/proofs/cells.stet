@@ -38,10 +38,6 @@ proof fn within_half(m: Int, c: Int, n: Int, d: Int) {
   claim -d <= 2 * n < d
 }
 
-proof fn either_way(s: Segment, x: Int, y: Int, d: Int) {
-  claim passes_through(s, x, y, d) == passes_through(rightward(s), x, y, d)
-}
-
 proof fn a_point_is_reached(s: Segment, center: Point, x: Int, y: Int, d: Int) {
   require points_right(s), passes_through(s, x, y, d), is_in_cell(center, x, y, d)
 
@@ -53,8 +49,6 @@ proof fn a_point_is_reached(s: Segment, center: Point, x: Int, y: Int, d: Int) {
   rounding_stays_within(min(s.start.y, s.end.y), max(s.start.y, s.end.y), center.y, y, d)
   if dx > 0 {
     lift_is_small(2 * turn(s, center.x, center.y, 1), dx, dy, u, v, d)
-  } else {
-    prove center.x == s.start.x and turn(s, center.x, center.y, 1) == 0
   }
 }
 
@@ -71,9 +65,6 @@ proof fn lift_is_small(lift: Int, dx: Int, dy: Int, u: Int, v: Int, d: Int) {
   spec breadth = dx + max(dy, -dy)
 
   claim -max(breadth, 1) < lift < breadth + Int(dy <= 0)
-
-  prove -dx * d <= dx * v <= dx * (d - 1)
-  prove if dy > 0 { -dy * d <= dy * u <= dy * (d - 1) } else { dy * (d - 1) <= dy * u <= -dy * d }
 }
 
 // Where a segment that points right passes the diagonal of a cell that lies across its way.
@@ -95,7 +86,6 @@ proof fn the_diagonal_is_crossed(s: Segment, center: Point) {
   spec t = turn(s, center.x, center.y, 1)
   prove y - center.y * d == -t
   prove x - center.x * d == if s.end.y > s.start.y { t } else { -t }
-  prove is_in_cell(center, x, y, d)
   a_share_is_on(s, center.x - s.start.x + max(center.y - s.start.y, s.start.y - center.y), d)
 }
 
@@ -105,8 +95,6 @@ proof fn a_share_is_on(s: Segment, along: Int, whole: Int) {
   spec (dx, dy) = (s.end.x - s.start.x, s.end.y - s.start.y)
 
   claim passes_through(s, s.start.x * whole + dx * along, s.start.y * whole + dy * along, whole)
-
-  prove is_within(dx * along, dx * whole) and is_within(dy * along, dy * whole)
 }
 
 // A point on an edge is no further to either side of a line than the edge's ends are.
@@ -122,7 +110,7 @@ proof fn turn_is_between(s: Segment, edge: Segment, p: Point) {
   if a.x != b.x {
     in_proportion(part, all, p.x - a.x, b.x - a.x)
   } else if a.y != b.y {
-    in_proportion(part, all, p.y - a.y, b.y - a.y)
+    in_proportion(part, all, p.y - a.y, b.y - a.y)  // On a vertical edge, it's y that decides.
   }
 }
 
