@@ -160,3 +160,13 @@ test "asking about a segment, an edge or a vertex that doesn't exist panics" {
   expect tasks.isolated(() => net.sources(edge).size) fails tasks.StopReport { .. }
   expect tasks.isolated(() => net.around(vertex).size) fails tasks.StopReport { .. }
 }
+
+test "cleaning a network's own edges can bend them further" {
+  once = network([Segment(0, 0, 10, 1), Segment(4, 0, 4, -3), Segment(6, 0, 6, -3)])
+  twice = network(once.edges.map(edge => {
+    Segment { start: once.vertices[edge.first], end: once.vertices[edge.second] }
+  }))
+
+  expect twice.vertices == once.vertices
+  expect routes_of(twice) == "[0,2], [1,2], [2,4,5], [3,4]"
+}
