@@ -1,7 +1,6 @@
 // Times `network` on a large drawing. It prints the network's size, with a checksum that depends on
 // every order in it, and logs the time. With `check`, it panics if the network breaks a rule.
 
-import arrays
 import crossings { Network, Point, Segment }
 import ./shapes { Shape }
 
@@ -100,7 +99,7 @@ fn check_routes(segments: [Segment], net: Network) {
 fn is_in_cell(s: Segment, center: Point) -> Bool {
   if not (min(s.start.x, s.end.x) <= center.x <= max(s.start.x, s.end.x)) { return false }
   if not (min(s.start.y, s.end.y) <= center.y <= max(s.start.y, s.end.y)) { return false }
-  sides = arrays.map([(-1, -1), (-1, 1), (1, -1), (1, 1)], ((x, y)) => {
+  sides = [(-1, -1), (-1, 1), (1, -1), (1, 1)].map(((x, y)) => {
     (i128(s.end.x) - s.start.x) * (2 * (Int(center.y) - s.start.y) + y)
       - (i128(s.end.y) - s.start.y) * (2 * (Int(center.x) - s.start.x) + x)
   })
