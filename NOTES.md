@@ -1,7 +1,7 @@
 # Notes
 
 ## Open questions
-None.
+- Should a loose vertex that lies exactly on an edge split it? The ticket on loose dots leaves a loose vertex out of every line's route, but for (0,0,10,0), (4,0,4,0) that puts a vertex inside an edge. Rule 7 forbids that, and the ticket doesn't name it. So rule 7 is kept: that route is [0,1,2] and not [0,2], and the line's shape is the same. If such a dot should have no edges, rule 7 needs an exception for it.
 
 ## Rules that must always hold
 1. Every two segments that have a point in common are reported exactly once, even when they meet on a strip's boundary, and no others are.
@@ -13,6 +13,8 @@ None.
 7. Two edges of a network have nothing in common but a vertex that ends both, and no vertex lies inside an edge.
 8. Every segment survives in a network as an unbroken route from its own start to its own end, which never strays more than half a unit from it in x or in y.
 9. A network and its orders are the same at any thread count.
+10. With loose dots, adding or removing a dot never changes the shape of any line.
+11. Every dot is a vertex, at its own place, whether or not it's loose.
 
 ## Other rules
 - A float may be used only where it can't change an answer: its sign counts beyond a proved bound on its rounding, and anything closer is worked out in integers.
@@ -21,7 +23,8 @@ None.
 - `cut_points` doesn't check that its intersections came from these segments. Stale ones give points that aren't on them.
 - The cell of a whole point (X, Y) is every place with X − 1/2 ≤ x < X + 1/2 and Y − 1/2 ≤ y < Y + 1/2. Whether a segment reaches one is decided exactly, for any coordinates.
 - A network's vertices are the whole points whose cells hold an end or a crossing, sorted by x and then y.
-- A segment's route is every vertex whose cell holds a point of it, in order from its start to its end.
+- A dot is a segment that's a single point, and any other is a line. If the caller leaves the dots loose, a vertex is loose when its cell holds no end of a line and no crossing. The choice is for the whole drawing, and changes no vertex or vertex's number.
+- A dot's route is its own vertex. A line's is every vertex that isn't loose and whose cell holds a point of it, in order from its start to its end. A loose vertex joins it only where it lies exactly on the straight step between two of those (rule 7).
 - An edge is two vertices that follow each other in a route, with the lower first. Edges are listed once each, sorted.
 - An edge's sources are the segments whose routes use it, in rising order, each marked forward or backward.
 - The edges around a vertex are ordered by the angle at which they leave it, from +x through +y.
