@@ -69,7 +69,7 @@ fn ends_and_crossings(segments: [Segment], own: [Segment], keys: [Key]) -> List<
   in_order(vertices)
 }
 
-fn in_order(take vertices: List<Point>) -> List<Point> {
+pub fn in_order(take vertices: List<Point>) -> List<Point> {
   claim every at in 1..result.size { result[at - 1] < result[at] }
   claim every vertex in old vertices { result.has(vertex) }
 

@@ -1,6 +1,6 @@
 // Random drawings that are full of awkward cases.
 
-import crossings { Segment }
+import crossings { Point, Segment }
 import random { Rng }
 
 pub type Style =
@@ -26,6 +26,26 @@ pub fn drawing(style: Style, seed: Int, size: Size) -> List<Segment> {
       Segment(i32(x1), i32(y1), i32(x0), i32(y0))
     }
   })
+}
+
+// The same drawing, shuffled together with three dots on or beside each segment.
+pub fn dotted_drawing(style: Style, seed: Int, size: Size) -> List<Segment> {
+  var rng = random.new(seed), segments = drawing(style, seed, size)
+  for k in 0..3 * size {
+    place = point_near(segments[k % size], edit rng)
+    segments.push(Segment { start: place, end: place })
+  }
+
+  rng.shuffle(edit segments)
+  segments
+}
+
+// A third of these are exactly on the segment, and the rest are less than a unit away in x and y.
+fn point_near(s: Segment, edit rng: Rng) -> Point {
+  (dx, dy) = (Int(s.end.x) - s.start.x, Int(s.end.y) - s.start.y)
+  whole = if rng.below(3) == 0 { max(dx.gcd(dy), 1) } else { 60 }
+  along = i128(rng.between(0, whole))
+  Point { x: i32(s.start.x + dx * along / whole), y: i32(s.start.y + dy * along / whole) }
 }
 
 fn stroke(style: Style, scale: Int, edit rng: Rng) -> (Int, Int, Int, Int) {

@@ -142,6 +142,20 @@ pub fn vertices_of(segments: [Segment]) -> List<Point> {
   points.keys().sorted_by(p => (p.x, p.y))
 }
 
+// The places of the dots whose cells hold no end of a line, and no crossing.
+pub fn loose_vertices_of(segments: [Segment]) -> Set<Point> {
+  var points = Set.of(segments.filter(s => s.start == s.end).map(dot => dot.start))
+  for s in segments {
+    if s.start != s.end { points.retain(p => p != s.start and p != s.end) }
+  }
+
+  for (_, _, found) in all_common(segments) {
+    if found is :cross(place) { points.retain(p => p != cell_of(place)) }
+  }
+
+  points
+}
+
 // A time at which a segment is in a cell, if it ever is. It's at its start at 0, and at its end at
 // `whole`. It only gets to a side of a cell at an even time, so each of those is tried, and the
 // next.
