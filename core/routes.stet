@@ -32,6 +32,22 @@ pub inline fn find_routes(
   vertices: [Point],
   tuning: Tuning = Tuning {},
 ) -> Groups<Int> {
+  find_visits(segments, vertices, tuning, _ => true, (_, _) => 0)
+}
+
+// Like `find_routes`, but only for the vertices whose numbers `is_wanted` accepts, and without
+// those that a piece is to pass by.
+//
+// `side` is positive if a piece is to pass below a vertex though it reaches its cell, and negative
+// if it's to pass above. Bisection relies on it: a piece that passes below one vertex has to pass
+// below those over it too, and so do the stairs under that piece. The same goes for passing above.
+pub inline fn find_visits(
+  segments: [Segment],
+  vertices: [Point],
+  tuning: Tuning,
+  is_wanted: pure fn(Int) -> Bool,
+  side: pure fn(Piece, Point) -> Int,
+) -> Groups<Int> {
   plan = Plan(segments, tuning.strip_size)
   var visits = Visits.new(segments.size)
   visits.add_each(plan.strips.size, 1, (k, edit found) => {
@@ -39,12 +55,13 @@ pub inline fn find_routes(
     first = count_left_of(vertices, strip.left)
     own = vertices[first..count_left_of(vertices, strip.right)]
     var sites = List.filled_by(own.size, at => Site { point: own[at], number: first + at })
+    sites.retain(site => is_wanted(site.number))
     parallel.sort_by_int(edit sites, site => site.point.y)
 
     // In this order, one piece looks at much the same sites as the last, which are in the cache.
     var pieces = search.gather(segments, plan.ids_in(k), strip)
     parallel.sort_by_int(edit pieces, piece => piece.segment.start.y)
-    visit_strip(own, sites, pieces, tuning.patience, edit found)
+    visit_strip(own, sites, pieces, tuning.patience, side, edit found)
   })
 
   visits.into_groups(0, (id, edit route) => {
@@ -55,27 +72,28 @@ pub inline fn find_routes(
 fn count_left_of(vertices: [Point], x: Int) -> Int { vertices.partition_point(each => each.x < x) }
 
 // Adds the visits of these pieces to a strip's vertices. `vertices` has them from left to right,
-// and `sites` has the same ones from bottom to top.
+// and `sites` has those that are wanted from bottom to top.
 fn visit_strip(
   vertices: [Point],
   sites: [Site],
   nearby: [Piece],
   patience: Size,
+  side: pure fn(Piece, Point) -> Int,
   edit visits: Visits,
 ) {
   proved require every piece in nearby { terms.points_right(piece.segment) }
 
-  if vertices.is_empty() { return }
+  if sites.is_empty() { return }
   strip = Strip { left: vertices[0].x, right: Int(vertices[vertices.size - 1].x) + 1 }
   var pieces = search.clip(nearby, strip)
   if strip.right <= strip.left + 1 {
     return visits.add_each(pieces.size, share, (at, edit found) => {
-      visit_column(sites, pieces[at], edit found)
+      visit_column(sites, pieces[at], side, edit found)
     })
   }
 
-  remove_uncrowded(strip, sites, edit pieces, patience, edit visits)
-  remove_stairs(strip, sites, edit pieces, edit visits)
+  remove_uncrowded(strip, sites, edit pieces, patience, side, edit visits)
+  remove_stairs(strip, sites, edit pieces, side, edit visits)
   if pieces.is_empty() { return }
 
   middle = max(vertices[vertices.size / 2].x, strip.left + 1)
@@ -85,18 +103,25 @@ fn visit_strip(
   visits.add_each(2, 1, (half, edit found) => {
     own = if half == 0 { vertices[..split] } else { vertices[split..] }
     own_sites = sites.filter(site => Int(site.point.x >= middle) == half)
-    visit_strip(own, own_sites, pieces, patience, edit found)
+    visit_strip(own, own_sites, pieces, patience, side, edit found)
   })
 }
 
 // In a single column, the cells that a piece reaches are neighbors, so no try is wasted.
-fn visit_column(sites: [Site], piece: Piece, edit visits: Visits) {
+fn visit_column(
+  sites: [Site],
+  piece: Piece,
+  side: pure fn(Piece, Point) -> Int,
+  edit visits: Visits,
+) {
   bottom = min(piece.segment.start.y, piece.segment.end.y)
   below = sites.partition_point(
-    site => site.point.y < bottom or cell.passes_above(piece.segment, site.point)
+    site => site.point.y < bottom
+      or cell.passes_above(piece.segment, site.point)
+      or side(piece, site.point) < 0
   )
   for site in sites[below..] {
-    if not cell.reaches(piece.segment, site.point) { break }
+    if not cell.reaches(piece.segment, site.point) or side(piece, site.point) > 0 { break }
     visits.add(piece.id, site.number)
   }
 }
@@ -108,6 +133,7 @@ fn remove_uncrowded(
   sites: [Site],
   edit pieces: List<Piece>,
   patience: Size,
+  side: pure fn(Piece, Point) -> Int,
   edit visits: Visits,
 ) {
   claim every piece in pieces { (old pieces).has(piece) }
@@ -117,9 +143,11 @@ fn remove_uncrowded(
   ranges = parallel.map(pieces, piece => level_with(strip, sites, piece.segment, allowance))
   visits.add_each(pieces.size, share, (at, edit found) => {
     (from, to) = ranges[at] else return
-    Piece { segment, id } = pieces[at]
+    piece = pieces[at]
     for site in sites[from..to] {
-      if cell.reaches(segment, site.point) { found.add(id, site.number) }
+      if cell.reaches(piece.segment, site.point) and side(piece, site.point) == 0 {
+        found.add(piece.id, site.number)
+      }
     }
   })
 
@@ -171,7 +199,13 @@ proof fn a_height_bounds_the_cells(s: Segment, x: Int, floor: Int) {
 }
 
 // Removes as many spanning pieces as don't cross each other, and adds their visits.
-fn remove_stairs(strip: Strip, sites: [Site], edit pieces: List<Piece>, edit visits: Visits) {
+fn remove_stairs(
+  strip: Strip,
+  sites: [Site],
+  edit pieces: List<Piece>,
+  side: pure fn(Piece, Point) -> Int,
+  edit visits: Visits,
+) {
   proved require are_in(strip, pieces)
 
   claim every piece in pieces { (old pieces).has(piece) }
@@ -184,9 +218,11 @@ fn remove_stairs(strip: Strip, sites: [Site], edit pieces: List<Piece>, edit vis
   stairs = places.map(at => pieces[at])
   visits.add_each(sites.size, share, (at, edit found) => {
     site = sites[at]
-    below = stairs.partition_point(stair => cell.passes_below(stair.segment, site.point))
+    below = stairs.partition_point(
+      stair => cell.passes_below(stair.segment, site.point) or side(stair, site.point) > 0
+    )
     for stair in stairs[below..] {
-      if cell.passes_above(stair.segment, site.point) { break }
+      if cell.passes_above(stair.segment, site.point) or side(stair, site.point) < 0 { break }
       found.add(stair.id, site.number)
     }
   })

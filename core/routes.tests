@@ -1,5 +1,5 @@
 import random
-import ../tests/drawings { Style, drawing }
+import ../tests/drawings { Style, dotted_drawing, drawing }
 import ../tests/model
 
 fn expect_model_agrees(segments: [Segment], vertices: [Point]) {
@@ -34,4 +34,21 @@ test "long lines reach or miss the corner of a cell by a hair" (seed: Int) {
 
   dots = [Segment(0, 0, 0, 0), Segment(0, 1, 0, 1), Segment(1, 0, 1, 0), Segment(1, 1, 1, 1)]
   expect_model_agrees(lines + dots, model.vertices_of(lines + dots))
+}
+
+fn side_of_line(piece: Piece, point: Point) -> Int { -Int(model.side(piece.segment, point)) }
+
+test "a search can be for some of the vertices, and narrower than their cells" (
+  style: Style,
+  seed: Int,
+) {
+  segments = dotted_drawing(style, seed, 8)
+  vertices = model.vertices_of(segments)
+  for patience in [0, 1000] {
+    found = find_visits(segments, vertices, Tuning { patience }, k => k % 3 != 0, side_of_line)
+    for id, segment in segments {
+      route = model.route_of(segment, vertices)
+      expect found.group(id) == route.filter(k => k % 3 != 0 and model.is_on(segment, vertices[k]))
+    }
+  }
 }

@@ -29,12 +29,12 @@ fn line_through(s: Segment) -> (i128, i128, i128) {
   (a, b, a * s.start.x + b * s.start.y)
 }
 
-fn side(s: Segment, p: Point) -> i128 {
+pub fn side(s: Segment, p: Point) -> i128 {
   (a, b, c) = line_through(s)
   (a * p.x + b * p.y - c).sign()
 }
 
-fn is_on(s: Segment, p: Point) -> Bool {
+pub fn is_on(s: Segment, p: Point) -> Bool {
   min(s.start.x, s.end.x) <= p.x <= max(s.start.x, s.end.x)
     and min(s.start.y, s.end.y) <= p.y <= max(s.start.y, s.end.y)
     and side(s, p) == 0
