@@ -8,6 +8,37 @@ pub data Groups<T: Plain> { items: List<T>, bounds: List<Int> }
 
 pub inline fn Groups.group(self, k: Int) -> [T] { @items[@bounds[k]..@bounds[k + 1]] }
 
+// A thread joins this many groups at a time.
+const joining_share = 1 << 10
+
+// Adds each of `more`'s groups to the end of the same one here, and has `arrange` put those that
+// grew in order. `blank` is as for `into_groups`.
+pub inline fn Groups.joined(
+  self,
+  more: Groups<T>,
+  blank: T,
+  arrange: pure fn(Int, edit [T]),
+) -> Groups<T> {
+  require more.bounds.size == @bounds.size
+
+  count = @bounds.size - 1
+  bounds = parallel.filled_by(count + 1, k => @bounds[k] + more.bounds[k])
+  firsts =
+    List.filled_by(count.ceil_div(joining_share) + 1, part => min(part * joining_share, count))
+  var items = List.filled(bounds[count], blank)
+  parallel.parts(edit items, firsts.map(k => bounds[k]), (part, edit out) => {
+    for k in firsts[part]..firsts[part + 1] {
+      (own, added, start) = (@group(k), more.group(k), bounds[k] - bounds[firsts[part]])
+      edit group = out[start..start + own.size + added.size]
+      for at, item in own { group[at] = item }
+      for at, item in added { group[own.size + at] = item }
+      if not added.is_empty() { arrange(k, edit group) }
+    }
+  })
+
+  Groups { items, bounds }
+}
+
 data Entry<T: Plain> { group: Int, item: T }
 
 // Items that are on their way to their groups. They're first put in blocks of 2^bits groups.

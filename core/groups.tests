@@ -29,3 +29,19 @@ test "no item is lost when they fill several batches" {
   groups_of_items = List.filled_by(2 * batch_size + 5, k => k * 7 % group_count)
   expect_grouped(group_count, groups_of_items, each(100, 3000, 3 * batch_size))
 }
+
+fn groups_of(lists: [List<Int>]) -> Groups<Int> {
+  var bounds: List<Int> = [0]
+  for k, list in lists { bounds.push(bounds[k] + list.size) }
+  Groups { items: lists.flat_map(list => list), bounds }
+}
+
+test "joined groups have the items of both, and are arranged if they grew" {
+  count = each(0, 1, joining_share, 2 * joining_share + 1)
+  own = List.filled_by(count, k => List.filled_by(k % 3, at => k + at))
+  added = List.filled_by(count, k => List.filled(k % 4, -k))
+  found = groups_of(own).joined(groups_of(added), 0, (_, edit items) => items.reverse())
+  expect found == groups_of(List.filled_by(count, k => {
+    if added[k].is_empty() { own[k] } else { (own[k] + added[k]).reversed() }
+  }))
+}

@@ -2,8 +2,11 @@
 // A vertex is loose if only dots make it, and firm otherwise.
 
 import parallel
-import ./geometry { Point, Segment }
-import ./search
+import ./cell
+import ./geometry { Point, Segment, cross_product, rightward, step }
+import ./groups { Groups }
+import ./routes { find_visits, sort_route }
+import ./search { Tuning }
 import ./vertices { find_vertices, in_order }
 
 // Returns all of a drawing's vertices in order, and whether each is loose.
@@ -26,4 +29,45 @@ fn mark_missing(all: [Point], part: [Point]) -> List<Bool> {
   }
 
   is_missing
+}
+
+// Returns a group for each segment, with its route. The firm vertices alone give a line its shape.
+// No vertex may lie inside an edge, so the loose ones that are exactly on that shape then join it.
+//
+// It would be simpler to find every cell that a line reaches and drop the loose ones, but where
+// many lines pass many dots, that takes the one times the other.
+pub inline fn find_loose_routes(
+  segments: [Segment],
+  points: [Point],
+  is_loose: [Bool],
+  tuning: Tuning = Tuning {},
+) -> Groups<Int> {
+  shapes = find_visits(segments, points, tuning, k => not is_loose[k], (_, _) => 0)
+
+  // Shapes don't cross between vertices, so they're in the same order as their stairs.
+  on_shapes = find_visits(
+    segments,
+    points,
+    tuning,
+    k => is_loose[k],
+    (piece, point) => {
+      if not cell.reaches(piece.segment, point) or is_dot(piece.segment) { return 0 }
+      side_of(step_beside(segments[piece.id], shapes.group(piece.id), points, point), point)
+    },
+  )
+
+  shapes.joined(on_shapes, 0, (id, edit route) => sort_route(segments[id], points, edit route))
+}
+
+// Returns the step of a line's shape that passes a loose vertex whose cell the line reaches. There
+// is one, since both of its ends are firm.
+fn step_beside(line: Segment, shape: [Int], points: [Point], vertex: Point) -> Segment {
+  next = shape.partition_point(k => cell.is_earlier(line, points[k], vertex))
+  Segment { start: points[shape[next - 1]], end: points[shape[next]] }
+}
+
+// Returns 1 if a point is above the line through a segment, -1 if it's below, and 0 if it's on it.
+pub fn side_of(segment: Segment, point: Point) -> Int {
+  Segment { start, end } = rightward(segment)
+  Int(cross_product(step(start, end), step(start, point)).sign())
 }

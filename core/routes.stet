@@ -64,9 +64,11 @@ pub inline fn find_visits(
     visit_strip(own, sites, pieces, tuning.patience, side, edit found)
   })
 
-  visits.into_groups(0, (id, edit route) => {
-    route.sort_with((a, b) => cell.is_earlier(segments[id], vertices[a], vertices[b]))
-  })
+  visits.into_groups(0, (id, edit route) => sort_route(segments[id], vertices, edit route))
+}
+
+pub inline fn sort_route(segment: Segment, vertices: [Point], edit route: [Int]) {
+  route.sort_with((a, b) => cell.is_earlier(segment, vertices[a], vertices[b]))
 }
 
 fn count_left_of(vertices: [Point], x: Int) -> Int { vertices.partition_point(each => each.x < x) }

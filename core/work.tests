@@ -5,6 +5,7 @@ import random { Rng }
 import ./cell
 import ./geometry { Point, Segment }
 import ./height
+import ./loose
 import ./routes { find_routes }
 import ./row
 import ./search { Tuning, find_pairs }
@@ -85,4 +86,24 @@ test "long lines aren't tried against every vertex" {
 
   // Trying all of the lines would take 144 tests for each vertex, and a bisection takes 8.
   route_within(segments, net.vertices, visits + 32 * net.vertices.size)
+}
+
+fn route_loosely_within(segments: [Segment], vertices: [Point], is_loose: [Bool], _limit: Int) {
+  tested claim cell.passes_below.calls.size + height.height_at.calls.size <= _limit
+
+  _ = loose.find_loose_routes(segments, vertices, is_loose, tuning)
+}
+
+test "lines that all reach the cells of loose dots aren't tried against each of them" {
+  // The lines are copies or a narrow fan, and the dots are in a row or a column.
+  (spread, is_upright) = (each(0, 1), each(false, true))
+  var segments = List.filled_by(200, k => line(0, 0, 1_000_000, 1 + k * spread))
+  for x in 1..=2000 { segments.push(line(x, 0, x, 0)) }
+  if is_upright {
+    segments = segments.map(s => Segment(s.start.y, s.start.x, s.end.y, s.end.x))
+  }
+
+  // Trying all of the lines would take 200 tests for each dot.
+  (vertices, is_loose) = loose.mark_vertices(segments)
+  route_loosely_within(segments, vertices, is_loose, 32 * 2000)
 }

@@ -187,6 +187,32 @@ pub fn route_of(s: Segment, vertices: [Point]) -> List<Int> {
   visits.sorted().map(visit => visit.1)
 }
 
+// The routes when the dots are left loose.
+pub fn loose_routes_of(segments: [Segment]) -> List<List<Int>> {
+  (vertices, loose) = (vertices_of(segments), loose_vertices_of(segments))
+  segments.map(s => {
+    route = route_of(s, vertices)
+    if s.start == s.end { return route }
+    split_steps(route.filter(k => not loose.has(vertices[k])), vertices)
+  })
+}
+
+// Tries every vertex against each step of a route, so that none is left inside an edge.
+fn split_steps(route: [Int], vertices: [Point]) -> List<Int> {
+  var split: List<Int> = [route[0]]
+  for at in 1..route.size {
+    step = Segment { start: vertices[route[at - 1]], end: vertices[route[at]] }
+    var passed = List<Int>()
+    for k, vertex in vertices {
+      if is_on(step, vertex) and vertex != step.start { passed.push(k) }
+    }
+
+    split.append(if route[at - 1] < route[at] { passed } else { passed.reversed() })
+  }
+
+  split
+}
+
 // Each edge as its two vertices, and its sources as a segment and whether that goes forward.
 pub fn edges_of(routes: [List<Int>]) -> List<((Int, Int), List<(Int, Bool)>)> {
   var sources = Map<(Int, Int), List<(Int, Bool)>>()
