@@ -8,7 +8,9 @@ import ./core/exact
 import ./core/geometry
 import ./core/intersection
 import ./core/listing
+import ./core/loose
 import ./core/networks
+import ./core/routes
 import ./core/search
 import ./core/vertices { find_vertices, has_crossing }
 
@@ -21,6 +23,9 @@ pub type CutPoints = cuts.CutPoints
 pub type Network = networks.Network
 pub type Edge = edges.Edge
 pub type Source = edges.Source
+
+// Whether a network's lines bend to its dots, which are the segments that are a single point.
+pub type Dots = attached | loose
 
 // Returns how two segments meet, or none if they have no point in common.
 pub fn meeting(a: Segment, b: Segment) -> Meeting? {
@@ -55,7 +60,10 @@ pub fn cut_points(segments: [Segment], found: [Intersection]) -> CutPoints {
 // Cleans a drawing into edges that have whole coordinates, and meet only at their ends. Each end
 // and crossing is rounded to a vertex, and each segment is bent to every vertex whose cell it
 // reaches.
-pub fn network(segments: [Segment]) -> Network {
+//
+// With `dots: :loose`, no line is bent to a vertex that only dots make. Such a vertex has no edges,
+// unless it lies exactly on one, which it then splits.
+pub fn network(segments: [Segment], dots: Dots = :attached) -> Network {
   require segments.size <= 1 << 32  // A segment's place has to fit in a u32.
 
   claim every at in 1..result.vertices.size { result.vertices[at - 1] < result.vertices[at] }
@@ -65,5 +73,14 @@ pub fn network(segments: [Segment]) -> Network {
       and every j in i + 1..segments.size { has_crossing(result.vertices, segment, segments[j]) }
   }
 
-  networks.build_network(segments, find_vertices(segments, search.find_pairs(segments)))
+  match dots {
+    :attached => {
+      points = find_vertices(segments, search.find_pairs(segments))
+      networks.build_network(routes.find_routes(segments, points), points)
+    }
+    :loose => {
+      (points, is_loose) = loose.mark_vertices(segments)
+      networks.build_network(loose.find_loose_routes(segments, points, is_loose), points)
+    }
+  }
 }

@@ -2,9 +2,8 @@
 
 import ./angles { edges_around }
 import ./edges { Edge, Source, find_edges }
-import ./geometry { Point, Segment }
+import ./geometry { Point }
 import ./groups { Groups }
-import ./routes { find_routes }
 
 // A drawing as edges that meet only at their ends. A vertex's or an edge's number is its place in
 // its list.
@@ -18,7 +17,7 @@ pub type Network {
 }
 
 // Returns the numbers of the vertices whose cells the segment at this place in the list reaches, in
-// order from its start to its end.
+// order from its start to its end. A loose vertex is among them only if it's exactly on the route.
 pub fn Network.route(self, segment: Int) -> [Int] {
   require 0 <= segment < @segment_count
 
@@ -41,11 +40,11 @@ pub fn Network.around(self, vertex: Int) -> [Int] {
 }
 
 // This and `find_routes` are inline for the same reason as `search.find_pairs`.
-pub inline fn build_network(segments: [Segment], take vertices: List<Point>) -> Network {
+pub inline fn build_network(take routes: Groups<Int>, take vertices: List<Point>) -> Network {
   claim result.vertices == old vertices
 
-  routes = find_routes(segments, vertices)
+  segment_count = routes.bounds.size - 1
   (edges, edge_sources) = find_edges(routes, vertices.size)
   vertex_edges = edges_around(vertices, edges)
-  Network { segment_count: segments.size, vertices, edges, routes, edge_sources, vertex_edges }
+  Network { segment_count, vertices, edges, routes, edge_sources, vertex_edges }
 }

@@ -1,7 +1,7 @@
-import crossings { Network, Point, Segment, network }
+import crossings { Dots, Network, Point, Segment, network }
 import sim
 import tasks
-import ./drawings { Style, drawing }
+import ./drawings { Style, dotted_drawing, drawing }
 import ./model
 
 const low: i32 = -2_147_483_648
@@ -77,9 +77,13 @@ test "no segments give an empty network" {
   expect tasks.isolated(() => net.route(0).size) fails tasks.StopReport { .. }
 }
 
-pub fn expect_model_agrees(segments: [Segment], net: Network) {
+pub fn expect_model_agrees(segments: [Segment], net: Network, dots: Dots = :attached) {
   vertices = model.vertices_of(segments)
-  routes = segments.map(segment => model.route_of(segment, vertices))
+  routes = match dots {
+    :attached => segments.map(segment => model.route_of(segment, vertices))
+    :loose => model.loose_routes_of(segments)
+  }
+
   expect net.vertices == vertices
   for k, route in routes { expect net.route(k) == route }
 
@@ -106,7 +110,11 @@ test "awkward drawings give the model's network" (style: Style, seed: Int) {
 
 // This and the next test are about the harm, so they don't ask the model for its network.
 test "edges meet only at their ends, and no vertex is inside one" (style: Style, seed: Int) {
-  net = network(drawing(style, seed, 16))
+  expect_only_ends_meet(network(drawing(style, seed, 16)))
+  expect_only_ends_meet(network(dotted_drawing(style, seed, 8), dots: :loose))
+}
+
+fn expect_only_ends_meet(net: Network) {
   lines = net.edges.map(edge => {
     Segment { start: net.vertices[edge.first], end: net.vertices[edge.second] }
   }) + net.vertices.map(vertex => Segment { start: vertex, end: vertex })
@@ -122,7 +130,13 @@ test "each segment can be walked from its start to its end, by edges that stay b
   seed: Int,
 ) {
   segments = drawing(style, seed, 25)
-  net = network(segments)
+  expect_walkable(segments, network(segments))
+
+  dotted = dotted_drawing(style, seed, 8)
+  expect_walkable(dotted, network(dotted, dots: :loose))
+}
+
+fn expect_walkable(segments: [Segment], net: Network) {
   var steps = Map<(Int, Point), Point>()
   for k, edge in net.edges {
     (a, b) = (net.vertices[edge.first], net.vertices[edge.second])
@@ -169,4 +183,103 @@ test "cleaning a network's own edges can bend them further" {
 
   expect twice.vertices == once.vertices
   expect routes_of(twice) == "[0,2], [1,2], [2,4,5], [3,4]"
+}
+
+test "a line bends to a dot, unless the dots are loose" {
+  segments = [Segment(0, 0, 10, 1), Segment(4, 0, 4, 0)]
+  net = network(segments, dots: :loose)
+  expect vertices_of(net) == "(0,0), (4,0), (10,1)"
+  expect routes_of(net) == "[0,2], [1]"
+  expect edges_of(net) == "0-2 (0f)"
+  expect net.around(1).is_empty()
+  expect routes_of(network(segments)) == "[0,1,2], [1]"
+}
+
+test "a line passes the corner of a loose dot's cell" {
+  net = network([Segment(0, 1, 1, 0), Segment(0, 0, 0, 0), Segment(1, 1, 1, 1)], dots: :loose)
+  expect vertices_of(net) == "(0,0), (0,1), (1,0), (1,1)"
+  expect routes_of(net) == "[1,2], [0], [3]"
+  expect edges_of(net) == "1-2 (0f)"
+}
+
+test "a dot where a line ends isn't loose" {
+  net = network([Segment(0, 0, 10, 1), Segment(4, 0, 4, 0), Segment(4, 0, 4, -3)], dots: :loose)
+  expect vertices_of(net) == "(0,0), (4,-3), (4,0), (10,1)"
+  expect routes_of(net) == "[0,2,3], [2], [2,1]"
+  expect edges_of(net) == "0-2 (0f), 1-2 (2b), 2-3 (0f)"
+  expect net.around(2) == [2, 0, 1]
+}
+
+test "a dot whose cell holds a crossing isn't loose" {
+  net = network([Segment(0, 0, 10, 1), Segment(1, -1, 2, 1), Segment(2, 0, 2, 0)], dots: :loose)
+  expect vertices_of(net) == "(0,0), (1,-1), (2,0), (2,1), (10,1)"
+  expect routes_of(net) == "[0,2,4], [1,2,3], [2]"
+  expect edges_of(net) == "0-2 (0f), 1-2 (1f), 2-3 (1f), 2-4 (0f)"
+}
+
+test "two dots in one place make one loose vertex" {
+  dot = Segment(7, 1, 7, 1)
+  segments = [Segment(0, 0, 10, 1), Segment(10, 1, 0, 0), dot, dot, Segment(3, -2, 3, 2)]
+  net = network(segments, dots: :loose)
+  expect vertices_of(net) == "(0,0), (3,-2), (3,0), (3,2), (7,1), (10,1)"
+  expect routes_of(net) == "[0,2,5], [5,2,0], [4], [4], [1,2,3]"
+  expect edges_of(net) == "0-2 (0f, 1b), 1-2 (4f), 2-3 (4f), 2-5 (0f, 1b)"
+  expect net.around(2) == [3, 2, 0, 1] and net.around(4).is_empty()
+}
+
+test "there may be only loose dots, or nothing at all" {
+  net = network([Segment(2, 2, 2, 2), Segment(1, 5, 1, 5)], dots: :loose)
+  expect vertices_of(net) == "(1,5), (2,2)"
+  expect routes_of(net) == "[1], [0]"
+  expect net.edges.is_empty()
+  expect network([], dots: :loose).vertices.is_empty()
+}
+
+test "a loose dot that's exactly on an edge splits it" {
+  net = network([Segment(0, 0, 10, 0), Segment(4, 0, 4, 0), Segment(10, 0, 0, 0)], dots: :loose)
+  expect routes_of(net) == "[0,1,2], [1], [2,1,0]"
+  expect edges_of(net) == "0-1 (0f, 2b), 1-2 (0f, 2b)"
+}
+
+test "it's the bent edge that a loose dot splits, and not the line as it was drawn" {
+  // The line is bent to (2, 0). That takes it off (5, 1), and onto (1, 0) and (6, 1).
+  dots = [Segment(1, 0, 1, 0), Segment(5, 1, 5, 1), Segment(6, 1, 6, 1)]
+  net = network([Segment(0, 0, 10, 2), Segment(2, 0, 2, -3)] + dots, dots: :loose)
+  expect vertices_of(net) == "(0,0), (1,0), (2,-3), (2,0), (5,1), (6,1), (10,2)"
+  expect routes_of(net) == "[0,1,3,5,6], [3,2], [1], [4], [5]"
+}
+
+// The ends of a segment's route, and the places where it turns.
+fn shape_of(net: Network, segment: Int) -> List<Point> {
+  var corners = List<Point>()
+  for k in net.route(segment) {
+    end = net.vertices[k]
+    if corners is [.., start, last] and model.is_on(Segment { start, end }, last) {
+      _ = corners.pop()
+    }
+
+    corners.push(end)
+  }
+
+  corners
+}
+
+test "loose dots stay where they are, and change no line's shape" (style: Style, seed: Int) {
+  segments = dotted_drawing(style, seed, 12)
+  net = network(segments, dots: :loose)
+  bare = network(segments.filter(each => each.start != each.end))
+  var line = 0
+  for k, segment in segments {
+    if segment.start == segment.end {
+      expect net.route(k).map(vertex => net.vertices[vertex]) == [segment.start]
+    } else {
+      expect shape_of(net, k) == shape_of(bare, line)
+      line += 1
+    }
+  }
+}
+
+test "loose dots give the model's network" (style: Style, seed: Int) {
+  segments = dotted_drawing(style, seed, 12)
+  expect_model_agrees(segments, network(segments, dots: :loose), :loose)
 }
