@@ -1,30 +1,31 @@
 // Times `network` on a large drawing. It prints the network's size, with a checksum that depends on
 // every order in it, and logs the time. With `check`, it panics if the network breaks a rule.
+// With `loose`, it leaves the dots loose.
 
 import crossings { Network, Point, Segment }
 import ./shapes { Shape }
 
 fn main() -> u8 {
-  args = Env.args()
-  is_checked = args.size == 3 and "{args[2]}" == "check"
-  if args[..args.size - Int(is_checked)] is [name, count]
-      and Shape.from_name("{name}") is some(shape)
+  args = Env.args().map(arg => "{arg}")
+  (is_loose, is_checked) = (args.has("loose"), args.has("check"))
+  if args.filter(arg => arg != "loose" and arg != "check") is [name, count]
+      and Shape.from_name(name) is some(shape)
       and count.to_int() is some(size)
       and 0 <= size <= 40_000_000 {
     segments = shapes.draw(shape, size)
     start = Clock.monotonic()
-    net = crossings.network(segments)
+    net = crossings.network(segments, if is_loose { :loose } else { :attached })
     Log.line("network: {(Clock.monotonic() - start).ms()} ms")
     Console.print(summary(net))
     if is_checked {
       check_edges(net)
-      check_routes(segments, net)
+      if is_loose { check_shapes(segments, net) } else { check_routes(segments, net) }
     }
 
     return 0
   }
 
-  Log.line("usage: network SHAPE SEGMENTS [check], as in `network map 8000000`")
+  Log.line("usage: network SHAPE SEGMENTS [loose] [check], as in `network map 8000000`")
   2
 }
 
@@ -93,6 +94,37 @@ fn check_routes(segments: [Segment], net: Network) {
       panic("route {k} has the wrong vertices")
     }
   }
+}
+
+// Every dot has to be where it was, and every line has to have the shape that it has without them.
+fn check_shapes(segments: [Segment], net: Network) {
+  bare = crossings.network(segments.filter(each => each.start != each.end))
+  var line = 0
+  for k, segment in segments {
+    if segment.start == segment.end {
+      if corners(net, k) != [segment.start] { panic("dot {k} has moved") }
+    } else {
+      if corners(net, k) != corners(bare, line) { panic("a dot has bent line {k}") }
+      line += 1
+    }
+  }
+}
+
+// Returns the ends of a segment's route, and the places where it turns.
+fn corners(net: Network, segment: Int) -> List<Point> {
+  var found = List<Point>()
+  for k in net.route(segment) {
+    c = net.vertices[k]
+    if found is [.., a, b]
+        and (i128(b.x) - a.x) * (Int(c.y) - b.y) == (i128(b.y) - a.y) * (Int(c.x) - b.x)
+        and (a < b) == (b < c) {
+      _ = found.pop()
+    }
+
+    found.push(c)
+  }
+
+  found
 }
 
 // A line is in a cell if it parts the corners, or goes through the bottom left one.

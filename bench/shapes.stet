@@ -23,6 +23,8 @@ pub type Shape =
   | bundles
   // Long lines that overlap, below a tall picture whose every column of pixels fills a strip.
   | raster
+  | markers  // The map, with a dot beside a road for every eight segments.
+  | sheaf    // A narrow fan of lines, which all reach the cells of a long row of dots.
 
 pub fn draw(shape: Shape, size: Size) -> List<Segment> {
   var rng = random.new(1)
@@ -66,6 +68,10 @@ pub fn draw(shape: Shape, size: Size) -> List<Segment> {
       width = size / 16_000 + 1
       (x, y) = (k % width, 1 + k / width * 2)
       if k < size.isqrt() { line(-k, 0, width + k, 0) } else { line(x, y, x, y + 1) }
+    })
+    :markers => sheets.marked_map(edit rng, size)
+    :sheaf => List.filled_by(size, k => {
+      if k < size.isqrt() { line(0, 0, 2_000_000_000, k + 1) } else { line(k, 0, k, 0) }
     })
   }
 }

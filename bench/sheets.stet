@@ -1,4 +1,4 @@
-// Two drawings like those that real programs have.
+// Drawings like those that real programs have.
 
 import crossings { Point, Segment }
 import math { tau }
@@ -22,6 +22,24 @@ pub fn map(edit rng: Rng, size: Size) -> List<Segment> {
       1 => Segment(a, 0, a, i32(width))
       else => if k % 2 == 0 { Segment(0, a, i32(width), b) } else { Segment(a, 0, b, i32(width)) }
     })
+  }
+
+  segments
+}
+
+// The same map, and then a dot for every eight segments, each rounded from a place on a road.
+pub fn marked_map(edit rng: Rng, size: Size) -> List<Segment> {
+  var segments = map(edit rng, size)
+  first_road = 4 * (size / 8).isqrt().pow(2)
+  road_size = size / 2 / road_segments * road_segments
+  for _ in 0..road_size / 4 {
+    Segment { start, end } = segments[first_road + rng.below(road_size)]
+    along = rng.float()
+    place = point(
+      F64(start.x) + along * F64(end.x - start.x),
+      F64(start.y) + along * F64(end.y - start.y),
+    )
+    segments.push(Segment { start: place, end: place })
   }
 
   segments

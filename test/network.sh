@@ -6,11 +6,12 @@ folder=$(mktemp -d)
 trap 'rm -rf "$folder"' EXIT
 stet build bench/network.stet -o "$folder/network"
 
-# Takes a shape, a number of segments and its network's checksum. The last run checks the rules too.
+# Takes a shape, a number of segments, its network's checksum and perhaps `loose`. The last run
+# checks the rules too.
 check() {
   for threads in 1 2 3 8; do
     if [ $threads = 8 ]; then option=check; else option=; fi
-    got=$(STET_CORES=$threads timeout 240 "$folder/network" "$1" "$2" $option)
+    got=$(STET_CORES=$threads timeout 240 "$folder/network" "$1" "$2" $4 $option)
     case $got in
       *"checksum $3") ;;
       *) echo "$1: expected checksum $3, but got $got on $threads threads"; exit 1 ;;
@@ -32,6 +33,10 @@ check shallow 1000 166cffc620a66f78
 check leaning 32000 067cf2a4aff284f1
 check bundles 250000 86801c175d3337cf
 check raster 250000 0bc4bdae8f4d279d
+check markers 300000 e11183a86abaf197
+check markers 300000 6c5e6e27a8387497 loose
+check sheaf 1000000 9d76a20626d3b8ea loose
 
-# The largest map takes seconds, so it's only run once.
+# The largest maps take seconds, so each is only run once.
 timeout 240 "$folder/network" map 8000000 | grep "checksum 9bdae7af6808cd8f"
+timeout 240 "$folder/network" markers 8000000 loose | grep "checksum b45e1680e9d6a711"
