@@ -56,6 +56,7 @@ pub inline fn find_visits(
     own = vertices[first..count_left_of(vertices, strip.right)]
     var sites = List.filled_by(own.size, at => Site { point: own[at], number: first + at })
     sites.retain(site => is_wanted(site.number))
+    if sites.is_empty() { return }
     parallel.sort_by_int(edit sites, site => site.point.y)
 
     // In this order, one piece looks at much the same sites as the last, which are in the cache.
