@@ -7,6 +7,7 @@ import ./crossings { Intersection, meeting }
 import ./core/cell
 import ./core/exact
 import ./core/geometry { Point, Segment, contact, rightward }
+import ./core/loose
 import ./core/plan { Plan }
 import ./core/strip { Edge, Strip, tile, whole_plane }
 import ./core/terms { across, is_end, is_in_cell, is_on, passes_through, turn }
@@ -207,6 +208,17 @@ pub proof fn a_route_passes_over_no_vertex(s: Segment, edge: Segment, inside: Po
 
   turn_is_between(rightward(s), edge, inside)
   columns_are_between(edge, inside)
+}
+
+// So a loose vertex that passes this test bends nothing, and one that fails it isn't in that edge.
+pub proof fn a_loose_vertex_joins_only_an_edge_that_it_is_on(
+  s: Segment,
+  edge: Segment,
+  vertex: Point,
+) {
+  require cell.is_earlier(s, edge.start, vertex), cell.is_earlier(s, vertex, edge.end)
+
+  claim (loose.side_of(edge, vertex) == 0) == is_on(edge, vertex)
 }
 
 spec fn is_within(n: Int, limit: Int) -> Bool { 0 <= n <= limit or limit <= n <= 0 }

@@ -1,6 +1,8 @@
 // Keeps dots from bending lines. A dot is a segment that's a single point, and any other is a line.
 // A vertex is loose if only dots make it, and firm otherwise.
 
+part proofs/loose
+
 import parallel
 import ./cell
 import ./geometry { Point, Segment, cross_product, rightward, step }
@@ -9,22 +11,58 @@ import ./routes { find_visits, sort_route }
 import ./search { Tuning }
 import ./vertices { find_vertices, in_order }
 
-// Returns all of a drawing's vertices in order, and whether each is loose.
-pub fn mark_vertices(segments: [Segment]) -> (List<Point>, List<Bool>) {
+// Returns all of a drawing's vertices in order, and whether each is loose. It's inline for the same
+// reason as `search.find_pairs`.
+pub inline fn mark_vertices(segments: [Segment]) -> (List<Point>, List<Bool>) {
   require segments.size <= 1 << 32
+
+  claim are_in_order(result.0) and has_firm(result.0, segments)
+  claim every segment in segments { result.0.has(segment.start) }
+  claim result.1.size == result.0.size and every at, point in result.0 {
+    if result.1[at] { is_clear_of(segments, point) }
+  }
+
+  firm = firm_vertices(segments)
+  all = with_dots(firm, segments)
+  proof more_have_firm(firm, all, segments)
+  (all, mark_missing(all, firm))
+}
+
+inline fn firm_vertices(segments: [Segment]) -> List<Point> {
+  require segments.size <= 1 << 32
+
+  claim are_in_order(result) and has_firm(result, segments)
 
   lines = parallel.filter(segments, segment => not is_dot(segment))
   firm = find_vertices(lines, search.find_pairs(lines))
-  all = in_order(firm + segments.filter(is_dot).map(dot => dot.start))
-  (all, mark_missing(all, firm))
+  prove has_firm(firm, lines)
+  proof lines_are_enough(firm, segments)
+  firm
+}
+
+fn with_dots(firm: [Point], segments: [Segment]) -> List<Point> {
+  claim are_in_order(result) and every point in firm { result.has(point) }
+  claim every segment in segments {
+    if is_dot(segment) { result.has(segment.start) }
+  }
+
+  in_order(firm + segments.filter(is_dot).map(dot => dot.start))
 }
 
 inline fn is_dot(segment: Segment) -> Bool { segment.start == segment.end }
 
-// Says of each point in `all` whether `part` lacks it. Both lists have to be in the same order.
+// Says of each point in `all` whether `part` lacks it.
 fn mark_missing(all: [Point], part: [Point]) -> List<Bool> {
+  proved require are_in_order(all), are_in_order(part), every point in part { all.has(point) }
+
+  claim result.size == all.size and every at, point in all { result[at] == not part.has(point) }
+
   var is_missing = List.filled(all.size, false), next = 0
   for at, point in all {
+    invariant 0 <= next <= part.size and is_missing.size == all.size
+    invariant every k, each in part { (k < next) == (at > 0 and each <= all[at - 1]) }
+    invariant every k, each in all { is_missing[k] == (k < at and not part.has(each)) }
+
     if part.get(next) == point { next += 1 } else { is_missing[at] = true }
   }
 

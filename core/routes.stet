@@ -23,6 +23,10 @@ data Site { point: Point, number: Int }
 // The numbers of the vertices that have been found for each segment, in no order.
 type Visits = Pile<Int>
 
+// This is a type, and not a `proved require`, so that it's known inside `visit_strip`'s closures.
+type Rightward { pieces: List<Piece> }
+  claim every piece in @pieces { terms.points_right(piece.segment) }
+
 // A thread takes this many pieces or vertices at a time.
 const share = 1 << 14
 
@@ -58,11 +62,8 @@ pub inline fn find_visits(
     sites.retain(site => is_wanted(site.number))
     if sites.is_empty() { return }
     parallel.sort_by_int(edit sites, site => site.point.y)
-
-    // In this order, one piece looks at much the same sites as the last, which are in the cache.
-    var pieces = search.gather(segments, plan.ids_in(k), strip)
-    parallel.sort_by_int(edit pieces, piece => piece.segment.start.y)
-    visit_strip(own, sites, pieces, tuning.patience, side, edit found)
+    pieces = bottom_up(search.gather(segments, plan.ids_in(k), strip))
+    visit_strip(own, sites, Rightward { pieces }, tuning.patience, side, edit found)
   })
 
   visits.into_groups(0, (id, edit route) => sort_route(segments[id], vertices, edit route))
@@ -72,6 +73,14 @@ pub inline fn sort_route(segment: Segment, vertices: [Point], edit route: [Int])
   route.sort_with((a, b) => cell.is_earlier(segment, vertices[a], vertices[b]))
 }
 
+// In this order, one piece looks at much the same sites as the last, which are in the cache.
+fn bottom_up(take pieces: List<Piece>) -> List<Piece> {
+  claim every piece in result { (old pieces).has(piece) }
+
+  parallel.sort_by_int(edit pieces, piece => piece.segment.start.y)
+  pieces
+}
+
 fn count_left_of(vertices: [Point], x: Int) -> Int { vertices.partition_point(each => each.x < x) }
 
 // Adds the visits of these pieces to a strip's vertices. `vertices` has them from left to right,
@@ -79,16 +88,14 @@ fn count_left_of(vertices: [Point], x: Int) -> Int { vertices.partition_point(ea
 fn visit_strip(
   vertices: [Point],
   sites: [Site],
-  nearby: [Piece],
+  nearby: Rightward,
   patience: Size,
   side: pure fn(Piece, Point) -> Int,
   edit visits: Visits,
 ) {
-  proved require every piece in nearby { terms.points_right(piece.segment) }
-
   if sites.is_empty() { return }
   strip = Strip { left: vertices[0].x, right: Int(vertices[vertices.size - 1].x) + 1 }
-  var pieces = search.clip(nearby, strip)
+  var pieces = search.clip(nearby.pieces, strip)
   if strip.right <= strip.left + 1 {
     return visits.add_each(pieces.size, share, (at, edit found) => {
       visit_column(sites, pieces[at], side, edit found)
@@ -101,12 +108,13 @@ fn visit_strip(
 
   middle = max(vertices[vertices.size / 2].x, strip.left + 1)
   split = count_left_of(vertices, middle)
+  rest = Rightward { pieces }
 
   // allow(may-not-terminate): Each half is narrower, and two splits halve the vertices or leave a column.
   visits.add_each(2, 1, (half, edit found) => {
     own = if half == 0 { vertices[..split] } else { vertices[split..] }
     own_sites = sites.filter(site => Int(site.point.x >= middle) == half)
-    visit_strip(own, own_sites, pieces, patience, side, edit found)
+    visit_strip(own, own_sites, rest, patience, side, edit found)
   })
 }
 
