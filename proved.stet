@@ -145,7 +145,7 @@ proof fn owners_add_up(strips: [Strip], count: Int, a: Segment, b: Segment) {
   }
 }
 
-// The next five are about the tests that a network is built from.
+// The next six are about the tests that a network is built from.
 pub proof fn a_crossing_goes_to_its_cell(a: Segment, b: Segment) {
   claim if meeting(a, b) is some(:cross(p)) {
     cell.of_crossing(a, b) is some(center) and is_in_cell(center, p.x, p.y, p.denominator)
@@ -243,8 +243,8 @@ proof fn ends_on_other(a: Segment, b: Segment) {
       and if whole == 0 and is_on(a, p) { along == 0 }
   }
 
-  on_by_order(a, b.start)
-  on_by_order(a, b.end)  // Both ends are treated alike.
+  on_by_order(a, b.start)  // `contact` goes by the points' order, and not by a box.
+  on_by_order(a, b.end)    // Both ends are treated alike.
   on_by_share(a, b.start, b)
   on_by_share(a, b.end, b)
 }

@@ -36,7 +36,6 @@ inline fn firm_vertices(segments: [Segment]) -> List<Point> {
   lines = parallel.filter(segments, segment => not is_dot(segment))
   firm = find_vertices(lines, search.find_pairs(lines))
   prove has_firm(firm, lines)
-  proof lines_are_enough(firm, segments)
   firm
 }
 

@@ -126,7 +126,7 @@ fn search_strip(strip: Strip, take pieces: List<Piece>, blocks: Blocks, patience
   spec (so_far, in_halves) = (found, found_in_halves)
   found.add_all(found_in_halves)
   proof halves_add_up(strip, middle, pieces, in_halves[0], in_halves[1], found)
-  proof stages_add_up(strip, unswept, pieces, [], so_far, found)
+  proof stages_add_up(strip, unswept, pieces, [], so_far, found)     // Add the stairs.
   proof stages_add_up(strip, old pieces, unswept, [], swept, found)  // Add the first sweep.
   found
 }

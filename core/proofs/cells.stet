@@ -45,17 +45,9 @@ proof fn a_point_is_reached(s: Segment, center: Point, x: Int, y: Int, d: Int) {
 
   spec (dx, dy) = (s.end.x - s.start.x, s.end.y - s.start.y)
   spec (u, v) = (2 * (x - center.x * d), 2 * (y - center.y * d))
-  rounding_stays_within(s.start.x, s.end.x, center.x, x, d)
-  rounding_stays_within(min(s.start.y, s.end.y), max(s.start.y, s.end.y), center.y, y, d)
   if dx > 0 {
     lift_is_small(2 * turn(s, center.x, center.y, 1), dx, dy, u, v, d)
   }
-}
-
-proof fn rounding_stays_within(low: Int, high: Int, rounded: Int, n: Int, d: Int) {
-  require low * d <= n <= high * d, -d <= 2 * (n - rounded * d) < d
-
-  claim low <= rounded <= high
 }
 
 // The line has a point that's (u, v) / 2d from the cell's center.

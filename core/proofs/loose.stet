@@ -24,31 +24,6 @@ pub spec fn is_clear_of(segments: [Segment], point: Point) -> Bool {
   }
 }
 
-spec fn lines_of(segments: [Segment]) -> [Segment] {
-  segments.filter(segment => not is_dot(segment))
-}
-
-// A dot crosses nothing, and the lines keep their order.
-proof fn lines_are_enough(points: [Point], segments: [Segment]) {
-  require has_firm(points, lines_of(segments))
-
-  claim has_firm(points, segments)
-
-  if segments.last() is some(last) {
-    spec rest = segments[..segments.size - 1]
-    prove lines_of(segments) == lines_of(rest) + if is_dot(last) { [] } else { [last] }
-    lines_are_enough(points, rest)
-    prove every segment in rest { has_crossing(points, segment, last) } by {
-      dots_never_cross(segment, last)
-      prove is_dot(segment) or lines_of(rest).has(segment)
-    }
-  }
-}
-
-proof fn dots_never_cross(a: Segment, b: Segment) {
-  claim if is_dot(a) or is_dot(b) { cell.of_crossing(a, b) is none }
-}
-
 proof fn more_have_firm(fewer: [Point], more: [Point], segments: [Segment]) {
   require has_firm(fewer, segments), every point in fewer { more.has(point) }
 
