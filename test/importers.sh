@@ -18,7 +18,7 @@ start() {
   cd "$folder"
   quietly new "$1" "$2"
   cd "$1"
-  rm -f src/* test/*
+  rm -rf src/* test/* examples "$1.tests"
   quietly add "$package" me/crossings
 }
 
@@ -42,4 +42,49 @@ for n in $(seq "$example_count"); do
   start "example$n" tool
   block stet "$n" >src/main.stet
   release "$(block text "$n")"
+done
+
+# This makes every call. Its own claims bring more of the package into its proof.
+every_call='import me/crossings { Dots, ExactPoint, Intersection, Network, Segment }
+import parallel
+
+fn find(segments: [Segment]) -> List<Intersection> {
+  claim every each in result { each.second < segments.size }
+
+  crossings.intersections(segments)
+}
+
+fn clean(segments: [Segment], dots: Dots) -> Network {
+  claim every each in segments { result.vertices.has(each.start) }
+
+  crossings.network(segments, dots)
+}
+
+fn describe(x: i32) -> Text {
+  segments = [Segment(0, 0, 10, 1), Segment(x, -1, x, 2), Segment(2, 0, 2, 0)]
+  cut = crossings.cut_points(segments, find(segments)).along(0)[0]
+  meets = crossings.meeting(segments[0], segments[1]) == :cross(cut)
+  counts = parallel.map(Dots.all, dots => {
+    net = clean(segments, dots)
+    (net.route(0).size, net.sources(0).size, net.around(1).size)
+  })
+
+  "{ExactPoint.of(segments[0].start)} {cut.to_floats()} {meets} {counts}"
+}
+'
+
+start program tool
+echo "$every_call
+fn main() { Console.print(describe(5)) }" >src/main.stet
+release "(0, 0) (5, 0.5) true [(4, 1, 2), (3, 1, 0)]"
+
+start library package
+echo "pub module
+
+$every_call
+export fn report(x: i32) -> Text { describe(x) }" >library.stet
+quietly prove
+quietly release
+for host in c python wasm; do
+  quietly release library.stet --lib $host -o dist/$host
 done
