@@ -11,9 +11,8 @@ import ./routes { find_visits, sort_route }
 import ./search { Tuning }
 import ./vertices { find_vertices, in_order }
 
-// Returns all of a drawing's vertices in order, and whether each is loose. It's inline for the same
-// reason as `search.find_pairs`.
-pub inline fn mark_vertices(segments: [Segment]) -> (List<Point>, List<Bool>) {
+// Returns all of a drawing's vertices in order, and whether each is loose.
+pub fn mark_vertices(segments: [Segment]) -> (List<Point>, List<Bool>) {
   require segments.size <= 1 << 32
 
   claim are_in_order(result.0) and has_firm(result.0, segments)
@@ -28,7 +27,7 @@ pub inline fn mark_vertices(segments: [Segment]) -> (List<Point>, List<Bool>) {
   (all, mark_missing(all, firm))
 }
 
-inline fn firm_vertices(segments: [Segment]) -> List<Point> {
+fn firm_vertices(segments: [Segment]) -> List<Point> {
   require segments.size <= 1 << 32
 
   claim are_in_order(result) and has_firm(result, segments)

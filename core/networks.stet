@@ -39,8 +39,7 @@ pub fn Network.around(self, vertex: Int) -> [Int] {
   @vertex_edges.group(vertex)
 }
 
-// This and `find_routes` are inline for the same reason as `search.find_pairs`.
-pub inline fn build_network(take routes: Groups<Int>, take vertices: List<Point>) -> Network {
+pub fn build_network(take routes: Groups<Int>, take vertices: List<Point>) -> Network {
   claim result.vertices == old vertices
 
   segment_count = routes.bounds.size - 1

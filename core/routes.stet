@@ -10,7 +10,7 @@ import ./cell
 import ./geometry { Point, Segment }
 import ./groups { Groups, Pile }
 import ./height { height_at }
-import ./piece { Piece, are_in }
+import ./piece { Piece }
 import ./plan { Plan }
 import ./search { Tuning }
 import ./stairs { places_of_stairs }
@@ -23,15 +23,11 @@ data Site { point: Point, number: Int }
 // The numbers of the vertices that have been found for each segment, in no order.
 type Visits = Pile<Int>
 
-// This is a type, and not a `proved require`, so that it's known inside `visit_strip`'s closures.
-type Rightward { pieces: List<Piece> }
-  claim every piece in @pieces { terms.points_right(piece.segment) }
-
 // A thread takes this many pieces or vertices at a time.
 const share = 1 << 14
 
 // Returns a group for each segment, with the numbers of its vertices from its start to its end.
-pub inline fn find_routes(
+pub fn find_routes(
   segments: [Segment],
   vertices: [Point],
   tuning: Tuning = Tuning {},
@@ -63,7 +59,7 @@ pub inline fn find_visits(
     if sites.is_empty() { return }
     parallel.sort_by_int(edit sites, site => site.point.y)
     pieces = bottom_up(search.gather(segments, plan.ids_in(k), strip))
-    visit_strip(own, sites, Rightward { pieces }, tuning.patience, side, edit found)
+    visit_strip(own, sites, pieces, tuning.patience, side, edit found)
   })
 
   visits.into_groups(0, (id, edit route) => sort_route(segments[id], vertices, edit route))
@@ -75,8 +71,6 @@ pub inline fn sort_route(segment: Segment, vertices: [Point], edit route: [Int])
 
 // In this order, one piece looks at much the same sites as the last, which are in the cache.
 fn bottom_up(take pieces: List<Piece>) -> List<Piece> {
-  claim every piece in result { (old pieces).has(piece) }
-
   parallel.sort_by_int(edit pieces, piece => piece.segment.start.y)
   pieces
 }
@@ -88,14 +82,14 @@ fn count_left_of(vertices: [Point], x: Int) -> Int { vertices.partition_point(ea
 fn visit_strip(
   vertices: [Point],
   sites: [Site],
-  nearby: Rightward,
+  nearby: [Piece],
   patience: Size,
   side: pure fn(Piece, Point) -> Int,
   edit visits: Visits,
 ) {
   if sites.is_empty() { return }
   strip = Strip { left: vertices[0].x, right: Int(vertices[vertices.size - 1].x) + 1 }
-  var pieces = search.clip(nearby.pieces, strip)
+  var pieces = search.clip(nearby, strip)
   if strip.right <= strip.left + 1 {
     return visits.add_each(pieces.size, share, (at, edit found) => {
       visit_column(sites, pieces[at], side, edit found)
@@ -108,13 +102,12 @@ fn visit_strip(
 
   middle = max(vertices[vertices.size / 2].x, strip.left + 1)
   split = count_left_of(vertices, middle)
-  rest = Rightward { pieces }
 
   // allow(may-not-terminate): Each half is narrower, and two splits halve the vertices or leave a column.
   visits.add_each(2, 1, (half, edit found) => {
     own = if half == 0 { vertices[..split] } else { vertices[split..] }
     own_sites = sites.filter(site => Int(site.point.x >= middle) == half)
-    visit_strip(own, own_sites, rest, patience, side, edit found)
+    visit_strip(own, own_sites, pieces, patience, side, edit found)
   })
 }
 
@@ -147,8 +140,6 @@ fn remove_uncrowded(
   side: pure fn(Piece, Point) -> Int,
   edit visits: Visits,
 ) {
-  claim every piece in pieces { (old pieces).has(piece) }
-
   if pieces.is_empty() { return }
   allowance = patience * (pieces.size + sites.size) / pieces.size
   ranges = parallel.map(pieces, piece => level_with(strip, sites, piece.segment, allowance))
@@ -217,10 +208,6 @@ fn remove_stairs(
   side: pure fn(Piece, Point) -> Int,
   edit visits: Visits,
 ) {
-  proved require are_in(strip, pieces)
-
-  claim every piece in pieces { (old pieces).has(piece) }
-
   // The first column's cells stick out to the left, and the stairs have to be in order there too.
   if strip.left == whole_plane.left { return }
   places = places_of_stairs(Strip { ..strip, left: strip.left - 1 }, pieces)

@@ -23,9 +23,8 @@ pub data Tuning {
   patience: Size = 16,       // A sweep may make this many fruitless comparisons for each piece.
 }
 
-// Finds each pair once. This and `search_planned` are inline because Stet otherwise reports a gap
-// of its own when a caller's proof uses their claims.
-pub inline fn find_pairs(segments: [Segment], tuning: Tuning = Tuning {}) -> Pairs {
+// Finds each pair once.
+pub fn find_pairs(segments: [Segment], tuning: Tuning = Tuning {}) -> Pairs {
   claim every j in 0..segments.size {
     every i in 0..j { is_found(segments, i, j, result) }
   }
@@ -59,7 +58,7 @@ pub spec fn is_found(segments: [Segment], i: Int, j: Int, found: Pairs) -> Bool 
 }
 
 // Returns the pairs that a plan's kth strip owns.
-inline fn search_planned(
+fn search_planned(
   segments: [Segment],
   plan: Plan,
   k: Size,
@@ -118,17 +117,30 @@ fn search_strip(strip: Strip, take pieces: List<Piece>, blocks: Blocks, patience
   }
 
   stairs.remove_stairs(strip, edit pieces, edit found)
+  others = Rightward { pieces }
   halves = [Strip { ..strip, right: middle }, Strip { ..strip, left: middle }]
 
   // allow(may-not-terminate): Each half is narrower, and `median_end` keeps the recursion shallow.
-  found_in_halves =
-    parallel.map(halves, half => search_strip(half, clip(pieces, half), blocks, patience))
+  found_in_halves = parallel.filled_by(2, k => search_half(halves[k], others, blocks, patience))
   spec (so_far, in_halves) = (found, found_in_halves)
   found.add_all(found_in_halves)
-  proof halves_add_up(strip, middle, pieces, in_halves[0], in_halves[1], found)
-  proof stages_add_up(strip, unswept, pieces, [], so_far, found)     // Add the stairs.
-  proof stages_add_up(strip, old pieces, unswept, [], swept, found)  // Add the first sweep.
+  proof halves_add_up(strip, middle, others.pieces, in_halves[0], in_halves[1], found)
+  proof stages_add_up(strip, unswept, others.pieces, [], so_far, found)  // Add the stairs.
+  proof stages_add_up(strip, old pieces, unswept, [], swept, found)      // Add the first sweep.
   found
+}
+
+type Rightward { pieces: List<Piece> }
+  claim every piece in @pieces { points_right(piece.segment) }
+
+// This relies on a type, and has no `proved require`. If the closure above called `search_strip`
+// itself, the package would still be proved, but its importers wouldn't (test/importers.sh).
+fn search_half(half: Strip, others: Rightward, blocks: Blocks, patience: Size) -> Pairs {
+  require half.left < half.right
+
+  claim has_searched(half, others.pieces, result)
+
+  search_strip(half, clip(others.pieces, half), blocks, patience)
 }
 
 pub fn clip(pieces: [Piece], strip: Strip) -> List<Piece> {

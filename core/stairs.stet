@@ -10,7 +10,7 @@ part proofs/stairs
 
 import parallel
 import ./gaps
-import ./geometry { Point, Segment }
+import ./geometry { Point, Segment, points_left }
 import ./height { Height, compare, compare_line, height_at, level_at }
 import ./pairs { Pairs }
 import ./piece { Piece, add_if_owned, are_in, is_dealt_with, leaves_only }
@@ -70,7 +70,10 @@ pub fn remove_stairs(strip: Strip, edit pieces: List<Piece>, edit found: Pairs) 
 
 // Returns the places of as many spanning pieces as don't cross each other, from bottom to top.
 pub fn places_of_stairs(strip: Strip, pieces: [Piece]) -> List<u32> {
-  proved require are_in(strip, pieces)
+  // This is `are_in`. It's checked, since a library that imports the package can't prove it through
+  // the closures in `routes.visit_strip`'s recursion (test/importers.sh).
+  require strip.left < strip.right
+  require pieces.all(each => strip.is_reached_by(each.segment) and not points_left(each.segment))
 
   longest_staircase(sorted_spans(strip, pieces)).map(span => span.at)
 }
