@@ -23,8 +23,11 @@ pub type Shape =
   | bundles
   // Long lines that overlap, below a tall picture whose every column of pixels fills a strip.
   | raster
-  | markers  // The map, with a dot beside a road for every eight segments.
-  | sheaf    // A narrow fan of lines, which all reach the cells of a long row of dots.
+  | markers    // The map, with a dot beside a road for every eight segments.
+  | sheaf      // A narrow fan of lines, which all reach the cells of a long row of dots.
+  | addresses  // One line, and copies of a dot beside it.
+  | trips      // Copies of one line, which go there and back by turns.
+  | junction   // Copies of those lines and that dot, and of a line that crosses them.
 
 pub fn draw(shape: Shape, size: Size) -> List<Segment> {
   var rng = random.new(1)
@@ -73,8 +76,16 @@ pub fn draw(shape: Shape, size: Size) -> List<Segment> {
     :sheaf => List.filled_by(size, k => {
       if k < size.isqrt() { line(0, 0, 2_000_000_000, k + 1) } else { line(k, 0, k, 0) }
     })
+    :addresses => List.filled_by(size, k => if k == 0 { road } else { address })
+    :trips => List.filled_by(size, k => [road, road_back][k % 2])
+    :junction => List.filled_by(size, k => [road, side_road, address, road_back][k % 4])
   }
 }
+
+const road = Segment(0, 0, 10, 1)
+const road_back = Segment(10, 1, 0, 0)
+const side_road = Segment(1, -1, 2, 1)
+const address = Segment(4, 0, 4, 0)
 
 fn line(x0: Int, y0: Int, x1: Int, y1: Int) -> Segment {
   Segment(i32(x0), i32(y0), i32(x1), i32(y1))

@@ -40,3 +40,6 @@ stet build bench/network.stet -o "$folder/bench"
 check hatching 20000 "checksum e07ff2d3fa61497b"
 check rings 20000 "checksum e54d64b8698484ba"
 check leaning 20000 "checksum 5740cd63669c3247"
+check addresses 1000 "checksum 7862d5b455874941"
+check trips 1000 "checksum a16d90d639b7065f"
+check junction 1000 "checksum 4e51a0b4d335aaf6"
