@@ -1,7 +1,8 @@
 // Counts how many comparisons the search makes, which unlike its time is the same on any machine.
 
-import crossings
+import crossings { Dots }
 import random { Rng }
+import ../tests/drawings { Style, copied_drawing }
 import ./cell
 import ./geometry { Point, Segment }
 import ./height
@@ -106,4 +107,27 @@ test "lines that all reach the cells of loose dots aren't tried against each of 
   // Trying all of the lines would take 200 tests for each dot.
   (vertices, is_loose) = loose.mark_vertices(segments)
   route_loosely_within(segments, vertices, is_loose, 32 * 2000)
+}
+
+fn clean_within(segments: [Segment], dots: Dots, _limit: Int) {
+  tested claim geometry.contact.calls.size
+      + row.estimate.calls.size
+      + cell.passes_below.calls.size
+      + height.height_at.calls.size
+    <= _limit
+
+  _ = crossings.network(segments, dots)
+}
+
+test "copies cost a network comparisons in proportion to their routes" (
+  style: Style,
+  dots: Dots,
+  seed: Int,
+) {
+  segments = copied_drawing(style, seed, 2, 600)
+  net = crossings.network(segments, dots)
+  visits = List.filled_by(segments.size, k => net.route(k).size).sum()
+
+  // There are 8 originals, so comparing copies with each other would take over 37 tests for each.
+  clean_within(segments, dots, 8 * visits)
 }

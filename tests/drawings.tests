@@ -40,6 +40,19 @@ pub fn dotted_drawing(style: Style, seed: Int, size: Size) -> List<Segment> {
   segments
 }
 
+// A dotted drawing, shuffled together with copies of its segments that go either way round.
+pub fn copied_drawing(style: Style, seed: Int, size: Size, copy_count: Size) -> List<Segment> {
+  var rng = random.new(seed)
+  originals = dotted_drawing(style, seed, size)
+  var segments = originals + List.filled_by(copy_count, _ => {
+    Segment { start, end } = originals[rng.below(originals.size)]
+    if rng.below(2) == 0 { Segment { start, end } } else { Segment { start: end, end: start } }
+  })
+
+  rng.shuffle(edit segments)
+  segments
+}
+
 // A third of these are exactly on the segment, and the rest are less than a unit away in x and y.
 fn point_near(s: Segment, edit rng: Rng) -> Point {
   (dx, dy) = (Int(s.end.x) - s.start.x, Int(s.end.y) - s.start.y)

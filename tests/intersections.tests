@@ -44,3 +44,12 @@ test "an overlap is found, though rounding puts one segment well to the side of 
   stretch = Segment { start: b.start, end: a.end }
   expect intersections([a, b]) == [Intersection { first: 0, second: 1, meeting: :overlap(stretch) }]
 }
+
+test "every pair of copies is listed" {
+  (line, dot) = (Segment(0, 0, 10, 0), Segment(4, 0, 4, 0))
+  found = intersections([line, Segment(10, 0, 0, 0), dot, dot])
+  expect found.map(each => (each.first, each.second))
+    == [(0, 1), (0, 2), (0, 3), (1, 2), (1, 3), (2, 3)]
+  expect found[0].meeting == :overlap(line)
+  expect found[1..].all(each => each.meeting == :touch(dot.start))
+}
