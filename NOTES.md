@@ -16,6 +16,7 @@
 10. With loose dots, adding or removing a dot never changes the shape of any line.
 11. Every dot is a vertex, at its own place, whether or not it's loose.
 12. A program or a library that uses the package as README.md shows is proved and released with no extra step, flag or edit, whichever calls it makes.
+13. A network's time and memory never go with the square of the number of copies in a drawing. A copy is a segment with the same two ends as another, either way round, anywhere in the list.
 
 ## Other rules
 - A float may be used only where it can't change an answer: its sign counts beyond a proved bound on its rounding, and anything closer is worked out in integers.

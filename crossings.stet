@@ -75,7 +75,7 @@ pub fn network(segments: [Segment], dots: Dots = :attached) -> Network {
 
   match dots {
     :attached => {
-      points = find_vertices(segments, search.find_pairs(segments))
+      points = find_vertices(segments)
       networks.build_network(routes.find_routes(segments, points), points)
     }
     :loose => {

@@ -33,7 +33,7 @@ fn firm_vertices(segments: [Segment]) -> List<Point> {
   claim are_in_order(result) and has_firm(result, segments)
 
   lines = parallel.filter(segments, segment => not is_dot(segment))
-  firm = find_vertices(lines, search.find_pairs(lines))
+  firm = find_vertices(lines)
   prove has_firm(firm, lines)
   firm
 }

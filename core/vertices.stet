@@ -4,11 +4,29 @@ part proofs/vertices
 
 import parallel
 import ./cell
+import ./copies { without_copies }
 import ./geometry { Point, Segment, rank }
 import ./pairs { Key, Pairs, id_of_second, place_of_first }
+import ./search
 
-// Returns each vertex once, sorted by x and then by y. `found` has the pairs that meet.
-pub fn find_vertices(segments: [Segment], found: Pairs) -> List<Point> {
+// Returns each vertex once, sorted by x and then by y.
+pub fn find_vertices(segments: [Segment]) -> List<Point> {
+  require segments.size <= 1 << 32
+
+  claim every at in 1..result.size { result[at - 1] < result[at] }
+  claim has_ends(result, segments) and has_crossings(result, segments)
+
+  // Copies make no vertices of their own, and every two of them would be a pair.
+  distinct = without_copies(segments)
+  found = search.find_pairs(distinct)
+  vertices = of_pairs(distinct, found)
+  proof all_pairs_give_them(vertices, distinct, found)
+  proof copies_have_them(vertices, distinct, segments)
+  vertices
+}
+
+// `found` has the pairs that meet.
+fn of_pairs(segments: [Segment], found: Pairs) -> List<Point> {
   require segments.size <= min(found.blocks.count << found.blocks.bits, 1 << 32)
 
   claim every at in 1..result.size { result[at - 1] < result[at] }

@@ -36,6 +36,11 @@ check raster 250000 0bc4bdae8f4d279d
 check markers 300000 e11183a86abaf197
 check markers 300000 6c5e6e27a8387497 loose
 check sheaf 1000000 9d76a20626d3b8ea loose
+check addresses 1000001 4a08a10f325995fc
+check trips 1000000 2b6e525442292b2a
+check trips 1000000 2b6e525442292b2a loose
+check junction 1000000 fda68f0e4e7e009a
+check junction 1000000 ba84e974e2ac8ef3 loose
 
 # The largest maps take seconds, so each is only run once.
 timeout 240 "$folder/network" map 8000000 | grep "checksum 9bdae7af6808cd8f"

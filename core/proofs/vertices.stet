@@ -2,9 +2,17 @@
 
 part of vertices
 
+import ../geometry { Share, contact, rightward }
+
 // Whether the list has the vertex for two segments' crossing, if they cross.
 pub spec fn has_crossing(vertices: [Point], a: Segment, b: Segment) -> Bool {
   if cell.of_crossing(a, b) is some(vertex) { vertices.has(vertex) } else { true }
+}
+
+spec fn has_crossings(vertices: [Point], segments: [Segment]) -> Bool {
+  every i, segment in segments {
+    every j in i + 1..segments.size { has_crossing(vertices, segment, segments[j]) }
+  }
 }
 
 spec fn has_ends(vertices: [Point], segments: [Segment]) -> Bool {
@@ -52,4 +60,73 @@ proof fn more_have_them(fewer: [Point], more: [Point], segments: [Segment], foun
   require has_own(fewer, segments, found, i), every vertex in fewer { more.has(vertex) }
 
   claim has_own(more, segments, found, i)
+}
+
+proof fn all_pairs_give_them(vertices: [Point], segments: [Segment], found: Pairs) {
+  require every i in 0..segments.size { has_own(vertices, segments, found, i) }
+  require every j in 0..segments.size {
+    every i in 0..j { search.is_found(segments, i, j, found) }
+  }
+
+  claim has_ends(vertices, segments) and has_crossings(vertices, segments)
+}
+
+proof fn copies_have_them(vertices: [Point], distinct: [Segment], segments: [Segment]) {
+  require has_ends(vertices, distinct), has_crossings(vertices, distinct)
+  require every segment in segments { distinct.has(rightward(segment)) }
+
+  claim has_ends(vertices, segments) and has_crossings(vertices, segments)
+
+  prove every a in distinct {
+    every b in distinct { has_crossing(vertices, a, b) }
+  } by {
+    order_doesnt_move_a_crossing(a, b)
+  }
+
+  prove every a in segments {
+    every b in segments { has_crossing(vertices, a, b) }
+  } by {
+    direction_doesnt_move_a_crossing(a, b)
+  }
+}
+
+proof fn order_doesnt_move_a_crossing(a: Segment, b: Segment) {
+  claim cell.of_crossing(a, b) == cell.of_crossing(b, a)
+  claim if a == b { cell.of_crossing(a, b) is none }
+
+  if contact(a, b) is :cross(of_a)
+      and contact(b, a) is :cross(of_b)
+      and cell.of_crossing(a, b) is some(p)
+      and cell.of_crossing(b, a) is some(q) {
+    prove of_a.whole == of_b.whole
+    prove scaled(a.start.x, a.end.x, of_a) == scaled(b.start.x, b.end.x, of_b)
+    prove scaled(a.start.y, a.end.y, of_a) == scaled(b.start.y, b.end.y, of_b)
+    one_cell_holds_it(scaled(a.start.x, a.end.x, of_a), of_a.whole, p.x, q.x)
+    one_cell_holds_it(scaled(a.start.y, a.end.y, of_a), of_a.whole, p.y, q.y)
+  }
+}
+
+// A coordinate of a crossing, times `share.whole`.
+spec fn scaled(from: Int, to: Int, share: Share) -> Int {
+  from * share.whole + (to - from) * share.along
+}
+
+// The fraction is n / d.
+proof fn one_cell_holds_it(n: Int, d: Int, center: Int, other: Int) {
+  require -d <= 2 * (n - center * d) < d, -d <= 2 * (n - other * d) < d
+
+  claim center == other
+}
+
+proof fn direction_doesnt_move_a_crossing(a: Segment, b: Segment) {
+  claim cell.of_crossing(a, b) == cell.of_crossing(rightward(a), rightward(b))
+
+  the_second_may_be_reversed(a, b)
+  order_doesnt_move_a_crossing(a, rightward(b))
+  the_second_may_be_reversed(rightward(b), a)
+  order_doesnt_move_a_crossing(rightward(b), rightward(a))
+}
+
+proof fn the_second_may_be_reversed(a: Segment, b: Segment) {
+  claim cell.of_crossing(a, b) == cell.of_crossing(a, rightward(b))
 }
