@@ -1,8 +1,5 @@
 # Notes
 
-## Open questions
-- Should a loose vertex that lies exactly on an edge split it? The ticket on loose dots leaves a loose vertex out of every line's route, but for (0,0,10,0), (4,0,4,0) that puts a vertex inside an edge. Rule 7 forbids that, and the ticket doesn't name it. So rule 7 is kept: that route is [0,1,2] and not [0,2], and the line's shape is the same. If such a dot should have no edges, rule 7 needs an exception for it.
-
 ## Rules that must always hold
 1. Every two segments that have a point in common are reported exactly once, even when they meet on a strip's boundary, and no others are.
 2. Crossing, touching and overlapping are told apart exactly, never by a result that rounding could have changed, however near the miss and however large the coordinates.
@@ -10,7 +7,7 @@
 4. The list and its order are the same at any thread count.
 5. A segment's cut points are all the places inside it where it's crossed or touched, or where an overlap begins or ends. Each is listed once, in order from its start to its end.
 6. A drawing with few intersections is quick, whatever its shape. No drawing makes the package compare every segment with every other, unless they really meet. A network's time also goes with the total length of its routes, and never with the segments times the vertices.
-7. Two edges of a network have nothing in common but a vertex that ends both, and no vertex lies inside an edge.
+7. Two edges of a network have nothing in common but a vertex that ends both, and no vertex lies inside an edge, not even a loose one.
 8. Every segment survives in a network as an unbroken route from its own start to its own end, which never strays more than half a unit from it in x or in y.
 9. A network and its orders are the same at any thread count.
 10. With loose dots, adding or removing a dot never changes the shape of any line.
