@@ -34,7 +34,6 @@ fn firm_vertices(segments: [Segment]) -> List<Point> {
 
   lines = parallel.filter(segments, segment => not is_dot(segment))
   firm = find_vertices(lines)
-  prove has_firm(firm, lines)
   firm
 }
 

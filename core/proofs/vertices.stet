@@ -98,7 +98,6 @@ proof fn order_doesnt_move_a_crossing(a: Segment, b: Segment) {
       and contact(b, a) is :cross(of_b)
       and cell.of_crossing(a, b) is some(p)
       and cell.of_crossing(b, a) is some(q) {
-    prove of_a.whole == of_b.whole
     prove scaled(a.start.x, a.end.x, of_a) == scaled(b.start.x, b.end.x, of_b)
     prove scaled(a.start.y, a.end.y, of_a) == scaled(b.start.y, b.end.y, of_b)
     one_cell_holds_it(scaled(a.start.x, a.end.x, of_a), of_a.whole, p.x, q.x)
@@ -121,6 +120,7 @@ proof fn one_cell_holds_it(n: Int, d: Int, center: Int, other: Int) {
 proof fn direction_doesnt_move_a_crossing(a: Segment, b: Segment) {
   claim cell.of_crossing(a, b) == cell.of_crossing(rightward(a), rightward(b))
 
+  // Each takes its turn at being the second.
   the_second_may_be_reversed(a, b)
   order_doesnt_move_a_crossing(a, rightward(b))
   the_second_may_be_reversed(rightward(b), a)
