@@ -134,7 +134,7 @@ type Rightward { pieces: List<Piece> }
   claim every piece in @pieces { points_right(piece.segment) }
 
 // This relies on a type, and has no `proved require`. If the closure above called `search_strip`
-// itself, the package would still be proved, but its importers wouldn't (test/importers.sh).
+// itself, the package would still be proved, but its importers wouldn't (test/import_*.sh).
 fn search_half(half: Strip, others: Rightward, blocks: Blocks, patience: Size) -> Pairs {
   require half.left < half.right
 

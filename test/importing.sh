@@ -1,7 +1,5 @@
-#!/bin/sh
-# Adds the package to new projects as README.md says, and proves and releases each with no other
-# step. An importer proves some of the package's claims again, and can fail where the package didn't.
-set -e
+# Helpers for the import_*.sh scripts, which add the package to new projects as README.md says. An
+# importer proves some of the package's claims again, and can fail where the package didn't.
 
 package=$PWD
 folder=$(mktemp -d)
@@ -29,20 +27,6 @@ release() {
   got=$(out/main)
   [ "$got" = "$1" ] || { echo "${PWD##*/}: expected $1, but got $got"; exit 1; }
 }
-
-# Takes a language and a number, and prints that block of README.md.
-block() {
-  awk -v fence='```'"$1" -v wanted="$2" '
-    /^```/ { is_inside = $0 == fence && ++seen == wanted; next }
-    is_inside' "$package/README.md"
-}
-
-example_count=$(grep -c '^```stet$' README.md)
-for n in $(seq "$example_count"); do
-  start "example$n" tool
-  block stet "$n" >src/main.stet
-  release "$(block text "$n")"
-done
 
 # This makes every call. Its own claims bring more of the package into its proof.
 every_call='import me/crossings { Dots, ExactPoint, Intersection, Network, Segment }
@@ -72,19 +56,3 @@ fn describe(x: i32) -> Text {
   "{ExactPoint.of(segments[0].start)} {cut.to_floats()} {meets} {counts}"
 }
 '
-
-start program tool
-echo "$every_call
-fn main() { Console.print(describe(5)) }" >src/main.stet
-release "(0, 0) (5, 0.5) true [(4, 1, 2), (3, 1, 0)]"
-
-start library package
-echo "pub module
-
-$every_call
-export fn report(x: i32) -> Text { describe(x) }" >library.stet
-quietly prove
-quietly release
-for host in c python wasm; do
-  quietly release library.stet --lib $host -o dist/$host
-done
