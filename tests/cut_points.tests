@@ -1,10 +1,13 @@
-import crossings { Segment, cut_points, intersections }
+import crossings { Point, Segment, cut_points, intersections }
 import random
+import sim
+import tasks
 import ./drawings { Style, drawing }
 import ./model
 
-fn cuts_of_first(segments: [Segment]) -> Text {
-  cut_points(segments, intersections(segments)).along(0).map(point => "{point}").join(" ")
+fn cuts_as_text(segments: [Segment]) -> List<Text> {
+  cuts = cut_points(segments, intersections(segments))
+  List.filled_by(segments.size, k => cuts.along(k).map(point => "{point}").join(" "))
 }
 
 test "cut points run from a segment's start to its end, once each and without its ends" {
@@ -18,7 +21,47 @@ test "cut points run from a segment's start to its end, once each and without it
     Segment(0, 0, 0, 5),
   ]
 
-  expect cuts_of_first(segments) == "(9, 0) (8, 0) (6, 0) (4, 0) (3/2, 0)"
+  expect cuts_as_text(segments)[0] == "(9, 0) (8, 0) (6, 0) (4, 0) (3/2, 0)"
+}
+
+test "a crossing is the one cut point of each of its segments" {
+  segments = [Segment(0, 0, 3, 2), Segment(0, 1, 3, -3)]
+  [only] = intersections(segments) else panic("there's one pair")
+  :cross(point) = only.meeting else panic("they cross")
+  expect model.place_of(point) == (3, 2, 6) and "{point}" == "(1/2, 1/3)"
+
+  cuts = cut_points(segments, [only])
+  expect cuts.along(0) == [point] and cuts.along(1) == [point]
+}
+
+test "a dot cuts a line unless it's at an end, and is never cut itself" {
+  segments = [Segment(0, 0, 10, 5), Segment(4, 2, 4, 2), Segment(0, 0, 0, 0)]
+  expect model.all_common_of(intersections(segments))
+    == [(0, 1, :touch(Point { x: 4, y: 2 })), (0, 2, :touch(Point { x: 0, y: 0 }))]
+  expect cuts_as_text(segments) == ["(4, 2)", "", ""]
+}
+
+test "overlaps cut a segment where they begin and end, whichever way it points" {
+  segments = [Segment(0, 10, 0, 0), Segment(0, 2, 0, 6), Segment(0, 4, 0, 12)]
+  expect intersections(segments).map(each => (each.first, each.second, each.meeting)) == [
+    (0, 1, :overlap(Segment(0, 2, 0, 6))),
+    (0, 2, :overlap(Segment(0, 4, 0, 10))),
+    (1, 2, :overlap(Segment(0, 4, 0, 6))),
+  ]
+
+  expect cuts_as_text(segments) == ["(0, 6) (0, 4) (0, 2)", "(0, 4)", "(0, 6) (0, 10)"]
+}
+
+test "naming a segment that isn't in the list panics" {
+  segments = [Segment(0, 0, 3, 2), Segment(0, 1, 3, -3)]
+  found = intersections(segments)
+  cuts = cut_points(segments, found)
+  sim.allow_panics(3)
+  expect tasks.isolated(
+    () => cut_points(segments[..1], found).segment_count
+  ) fails tasks.StopReport { .. }
+  expect tasks.isolated(() => cuts.along(2).size) fails tasks.StopReport { .. }
+  expect tasks.isolated(() => cuts.along(-1).size) fails tasks.StopReport { .. }
 }
 
 test "an intersection that the caller leaves out makes no cut" {

@@ -38,6 +38,27 @@ test "overlaps and copies merge" {
   expect edges_of(net) == "0-1 (0f, 2f), 1-2 (0f, 1b, 2f), 2-3 (1b)"
 }
 
+test "two triangles that share a side have one edge there" {
+  lower = [Segment(0, 0, 4, 0), Segment(4, 0, 0, 4), Segment(0, 4, 0, 0)]
+  upper = [Segment(4, 0, 4, 4), Segment(4, 4, 0, 4), Segment(0, 4, 4, 0)]
+  net = network(lower[..] + upper)
+  expect vertices_of(net) == "(0,0), (0,4), (4,0), (4,4)"
+  expect routes_of(net) == "[0,2], [2,1], [1,0], [2,3], [3,1], [1,2]"
+  expect edges_of(net) == "0-1 (2b), 0-2 (0f), 1-2 (1b, 5f), 1-3 (4b), 2-3 (3f)"
+  expect net.around(0) == [1, 0] and net.around(1) == [3, 0, 2]
+  expect net.around(2) == [4, 2, 1] and net.around(3) == [3, 4]
+}
+
+test "close parallels share an edge, though they never meet" {
+  segments = [Segment(0, 0, 1, 10), Segment(0, 1, 1, 11)]
+  expect crossings.intersections(segments).is_empty()
+
+  net = network(segments)
+  expect vertices_of(net) == "(0,0), (0,1), (1,10), (1,11)"
+  expect routes_of(net) == "[0,1,2], [1,2,3]"
+  expect edges_of(net) == "0-1 (0f), 1-2 (0f, 1f), 2-3 (1f)"
+}
+
 test "a segment bends to the vertex of one that it never meets" {
   net = network([Segment(0, 0, 10, 1), Segment(4, 0, 4, -3), Segment(6, 0, 6, -3)])
   expect vertices_of(net) == "(0,0), (4,-3), (4,0), (6,-3), (6,0), (10,1)"
@@ -239,6 +260,15 @@ test "a loose dot that's exactly on an edge splits it" {
   net = network([Segment(0, 0, 10, 0), Segment(4, 0, 4, 0), Segment(10, 0, 0, 0)], dots: :loose)
   expect routes_of(net) == "[0,1,2], [1], [2,1,0]"
   expect edges_of(net) == "0-1 (0f, 2b), 1-2 (0f, 2b)"
+}
+
+test "loose dots split an upright line in the order that it gets to them" {
+  dots = [Segment(0, 3, 0, 3), Segment(0, 6, 0, 6), Segment(1, 5, 1, 5)]
+  net = network([Segment(0, 9, 0, 0)] + dots, dots: :loose)
+  expect vertices_of(net) == "(0,0), (0,3), (0,6), (0,9), (1,5)"
+  expect routes_of(net) == "[3,2,1,0], [1], [2], [4]"
+  expect edges_of(net) == "0-1 (0b), 1-2 (0b), 2-3 (0b)"
+  expect net.around(4).is_empty()
 }
 
 test "it's the bent edge that a loose dot splits, and not the line as it was drawn" {
