@@ -218,7 +218,7 @@ pub proof fn a_loose_vertex_joins_only_an_edge_that_it_is_on(
 ) {
   require cell.is_earlier(s, edge.start, vertex), cell.is_earlier(s, vertex, edge.end)
 
-  claim (loose.side_of(edge, vertex) == 0) == is_on(edge, vertex)
+  claim (loose.passing_of(edge, vertex) is :through) == is_on(edge, vertex)
 }
 
 spec fn is_within(n: Int, limit: Int) -> Bool { 0 <= n <= limit or limit <= n <= 0 }

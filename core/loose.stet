@@ -7,7 +7,8 @@ import parallel
 import ./cell
 import ./geometry { Point, Segment, cross_product, rightward, step }
 import ./groups { Groups }
-import ./routes { find_visits, sort_route }
+import ./piece { Piece }
+import ./routes { Router, sort_route }
 import ./search { Tuning }
 import ./vertices { find_vertices, in_order }
 
@@ -77,32 +78,61 @@ pub inline fn find_loose_routes(
   is_loose: [Bool],
   tuning: Tuning = Tuning {},
 ) -> Groups<Int> {
-  shapes = find_visits(segments, points, tuning, k => not is_loose[k], (_, _) => 0)
-
-  // Shapes don't cross between vertices, so they're in the same order as their stairs.
-  on_shapes = find_visits(
-    segments,
-    points,
-    tuning,
-    k => is_loose[k],
-    (piece, point) => {
-      if not cell.reaches(piece.segment, point) or is_dot(piece.segment) { return 0 }
-      side_of(step_beside(segments[piece.id], shapes.group(piece.id), points, point), point)
-    },
-  )
-
+  shapes = FirmRouter { is_loose }.routes(segments, points, tuning)
+  on_shapes = LooseRouter { segments, points, is_loose, shapes }.routes(segments, points, tuning)
   shapes.joined(on_shapes, 0, (id, edit route) => sort_route(segments[id], points, edit route))
+}
+
+// Finds each line's shape, which is its route among the firm vertices.
+data FirmRouter { is_loose: [Bool] }
+
+FirmRouter is Router {
+  fn wants(self, number: Int) -> Bool { not @is_loose[number] }
+}
+
+// Finds the loose vertices that are exactly on each line's shape, and each loose dot's own. Shapes
+// don't cross between vertices, so they're in the same order as their stairs, as bisection needs.
+data LooseRouter {
+  segments: [Segment],
+  points: [Point],
+  is_loose: [Bool],
+  shapes: read Groups<Int>,
+}
+
+LooseRouter is Router {
+  fn wants(self, number: Int) -> Bool { @is_loose[number] }
+
+  fn reaches(self, piece: Piece, vertex: Point) -> Bool { @passing(piece, vertex) == :through }
+
+  fn passes_below(self, piece: Piece, vertex: Point) -> Bool {
+    cell.passes_below(piece.segment, vertex) or @passing(piece, vertex) == :below
+  }
+
+  fn passes_above(self, piece: Piece, vertex: Point) -> Bool {
+    cell.passes_above(piece.segment, vertex) or @passing(piece, vertex) == :above
+  }
+}
+
+// Returns how a piece's shape passes a loose vertex, or none if the piece doesn't reach its cell.
+inline fn LooseRouter.passing(self, piece: Piece, vertex: Point) -> Passing? {
+  if not cell.reaches(piece.segment, vertex) { return none }
+  if is_dot(piece.segment) { return :through }
+  passing_of(@step_beside(piece.id, vertex), vertex)
 }
 
 // Returns the step of a line's shape that passes a loose vertex whose cell the line reaches. There
 // is one, since both of its ends are firm.
-fn step_beside(line: Segment, shape: [Int], points: [Point], vertex: Point) -> Segment {
-  next = shape.partition_point(k => cell.is_earlier(line, points[k], vertex))
-  Segment { start: points[shape[next - 1]], end: points[shape[next]] }
+fn LooseRouter.step_beside(self, id: u32, vertex: Point) -> Segment {
+  (line, shape) = (@segments[id], @shapes.group(id))
+  next = shape.partition_point(k => cell.is_earlier(line, @points[k], vertex))
+  Segment { start: @points[shape[next - 1]], end: @points[shape[next]] }
 }
 
-// Returns 1 if a point is above the line through a segment, -1 if it's below, and 0 if it's on it.
-pub fn side_of(segment: Segment, point: Point) -> Int {
+// How the line through a segment passes a point. A vertical one is below the points on its left.
+pub type Passing = below | through | above
+
+pub fn passing_of(segment: Segment, point: Point) -> Passing {
   Segment { start, end } = rightward(segment)
-  Int(cross_product(step(start, end), step(start, point)).sign())
+  lift = cross_product(step(start, end), step(start, point))
+  if lift > 0 { :below } else if lift < 0 { :above } else { :through }
 }

@@ -32,22 +32,38 @@ pub fn find_routes(
   vertices: [Point],
   tuning: Tuning = Tuning {},
 ) -> Groups<Int> {
-  find_visits(segments, vertices, tuning, _ => true, (_, _) => 0)
+  PlainRouter {}.routes(segments, vertices, tuning)
 }
 
-// Like `find_routes`, but only for the vertices whose numbers `is_wanted` accepts, and without
-// those that a piece is to pass by.
+// What the search asks about a vertex. The defaults are the plain answers: every vertex is wanted,
+// and a piece reaches it by reaching its cell.
 //
-// `side` is positive if a piece is to pass below a vertex though it reaches its cell, and negative
-// if it's to pass above. Bisection relies on it: a piece that passes below one vertex has to pass
-// below those over it too, and so do the stairs under that piece. The same goes for passing above.
-pub inline fn find_visits(
-  segments: [Segment],
-  vertices: [Point],
-  tuning: Tuning,
-  is_wanted: pure fn(Int) -> Bool,
-  side: pure fn(Piece, Point) -> Int,
-) -> Groups<Int> {
+// Other answers have to suit bisection. A piece that passes below one vertex has to pass below
+// those over it too, and so do the stairs under that piece. The same goes for passing above.
+//
+// Threads ask these, so each says `uses nothing`. Only an importer notices if one doesn't.
+pub trait Router {
+  wants(self, _number: Int) -> Bool uses nothing { true }
+
+  reaches(self, piece: Piece, vertex: Point) -> Bool uses nothing {
+    cell.reaches(piece.segment, vertex)
+  }
+
+  passes_below(self, piece: Piece, vertex: Point) -> Bool uses nothing {
+    cell.passes_below(piece.segment, vertex)
+  }
+
+  passes_above(self, piece: Piece, vertex: Point) -> Bool uses nothing {
+    cell.passes_above(piece.segment, vertex)
+  }
+}
+
+data PlainRouter {}
+
+PlainRouter is Router
+
+// Returns a group for each segment, with the wanted vertices that it reaches, in order.
+pub fn Router.routes(self, segments: [Segment], vertices: [Point], tuning: Tuning) -> Groups<Int> {
   plan = Plan(segments, tuning.strip_size)
   var visits = Visits.new(segments.size)
   visits.add_each(plan.strips.size, 1, (k, edit found) => {
@@ -55,11 +71,11 @@ pub inline fn find_visits(
     first = count_left_of(vertices, strip.left)
     own = vertices[first..count_left_of(vertices, strip.right)]
     var sites = List.filled_by(own.size, at => Site { point: own[at], number: first + at })
-    sites.retain(site => is_wanted(site.number))
+    sites.retain(site => @wants(site.number))
     if sites.is_empty() { return }
     parallel.sort_by_int(edit sites, site => site.point.y)
     pieces = bottom_up(search.gather(segments, plan.ids_in(k), strip))
-    visit_strip(own, sites, pieces, tuning.patience, side, edit found)
+    @visit_strip(own, sites, pieces, tuning.patience, edit found)
   })
 
   visits.into_groups(0, (id, edit route) => sort_route(segments[id], vertices, edit route))
@@ -79,12 +95,12 @@ fn count_left_of(vertices: [Point], x: Int) -> Int { vertices.partition_point(ea
 
 // Adds the visits of these pieces to a strip's vertices. `vertices` has them from left to right,
 // and `sites` has those that are wanted from bottom to top.
-fn visit_strip(
+fn Router.visit_strip(
+  self,
   vertices: [Point],
   sites: [Site],
   nearby: [Piece],
   patience: Size,
-  side: pure fn(Piece, Point) -> Int,
   edit visits: Visits,
 ) {
   if sites.is_empty() { return }
@@ -92,12 +108,12 @@ fn visit_strip(
   var pieces = search.clip(nearby, strip)
   if strip.right <= strip.left + 1 {
     return visits.add_each(pieces.size, share, (at, edit found) => {
-      visit_column(sites, pieces[at], side, edit found)
+      @visit_column(sites, pieces[at], edit found)
     })
   }
 
-  remove_uncrowded(strip, sites, edit pieces, patience, side, edit visits)
-  remove_stairs(strip, sites, edit pieces, side, edit visits)
+  @visit_uncrowded(strip, sites, edit pieces, patience, edit visits)
+  @visit_stairs(strip, sites, edit pieces, edit visits)
   if pieces.is_empty() { return }
 
   middle = max(vertices[vertices.size / 2].x, strip.left + 1)
@@ -107,37 +123,28 @@ fn visit_strip(
   visits.add_each(2, 1, (half, edit found) => {
     own = if half == 0 { vertices[..split] } else { vertices[split..] }
     own_sites = sites.filter(site => Int(site.point.x >= middle) == half)
-    visit_strip(own, own_sites, pieces, patience, side, edit found)
+    @visit_strip(own, own_sites, pieces, patience, edit found)
   })
 }
 
 // In a single column, the cells that a piece reaches are neighbors, so no try is wasted.
-fn visit_column(
-  sites: [Site],
-  piece: Piece,
-  side: pure fn(Piece, Point) -> Int,
-  edit visits: Visits,
-) {
+fn Router.visit_column(self, sites: [Site], piece: Piece, edit visits: Visits) {
   bottom = min(piece.segment.start.y, piece.segment.end.y)
-  below = sites.partition_point(
-    site => site.point.y < bottom
-      or cell.passes_above(piece.segment, site.point)
-      or side(piece, site.point) < 0
-  )
+  below = sites.partition_point(site => site.point.y < bottom or @passes_above(piece, site.point))
   for site in sites[below..] {
-    if not cell.reaches(piece.segment, site.point) or side(piece, site.point) > 0 { break }
+    if not @reaches(piece, site.point) { break }
     visits.add(piece.id, site.number)
   }
 }
 
-// Removes the pieces that have few vertices level with them, and adds their visits. It makes at
-// most `patience` tries for each piece and each vertex.
-fn remove_uncrowded(
+// Adds the visits of the pieces that have few vertices level with them, and removes those pieces.
+// It makes at most `patience` tries for each piece and each vertex.
+fn Router.visit_uncrowded(
+  self,
   strip: Strip,
   sites: [Site],
   edit pieces: List<Piece>,
   patience: Size,
-  side: pure fn(Piece, Point) -> Int,
   edit visits: Visits,
 ) {
   if pieces.is_empty() { return }
@@ -147,9 +154,7 @@ fn remove_uncrowded(
     (from, to) = ranges[at] else return
     piece = pieces[at]
     for site in sites[from..to] {
-      if cell.reaches(piece.segment, site.point) and side(piece, site.point) == 0 {
-        found.add(piece.id, site.number)
-      }
+      if @reaches(piece, site.point) { found.add(piece.id, site.number) }
     }
   })
 
@@ -200,12 +205,12 @@ proof fn a_height_bounds_the_cells(s: Segment, x: Int, floor: Int) {
   }
 }
 
-// Removes as many spanning pieces as don't cross each other, and adds their visits.
-fn remove_stairs(
+// Adds the visits of as many spanning pieces as don't cross each other, and removes those pieces.
+fn Router.visit_stairs(
+  self,
   strip: Strip,
   sites: [Site],
   edit pieces: List<Piece>,
-  side: pure fn(Piece, Point) -> Int,
   edit visits: Visits,
 ) {
   // The first column's cells stick out to the left, and the stairs have to be in order there too.
@@ -216,11 +221,9 @@ fn remove_stairs(
   stairs = places.map(at => pieces[at])
   visits.add_each(sites.size, share, (at, edit found) => {
     site = sites[at]
-    below = stairs.partition_point(
-      stair => cell.passes_below(stair.segment, site.point) or side(stair, site.point) > 0
-    )
+    below = stairs.partition_point(stair => @passes_below(stair, site.point))
     for stair in stairs[below..] {
-      if cell.passes_above(stair.segment, site.point) or side(stair, site.point) < 0 { break }
+      if @passes_above(stair, site.point) { break }
       found.add(stair.id, site.number)
     }
   })

@@ -36,7 +36,22 @@ test "long lines reach or miss the corner of a cell by a hair" (seed: Int) {
   expect_model_agrees(lines + dots, model.vertices_of(lines + dots))
 }
 
-fn side_of_line(piece: Piece, point: Point) -> Int { -Int(model.side(piece.segment, point)) }
+// Wants two vertices in three, and reaches only those that are exactly on a piece.
+data NarrowRouter {}
+
+NarrowRouter is Router {
+  fn wants(self, number: Int) -> Bool { number % 3 != 0 }
+
+  fn reaches(self, piece: Piece, vertex: Point) -> Bool { model.is_on(piece.segment, vertex) }
+
+  fn passes_below(self, piece: Piece, vertex: Point) -> Bool {
+    model.side(piece.segment, vertex) < 0
+  }
+
+  fn passes_above(self, piece: Piece, vertex: Point) -> Bool {
+    model.side(piece.segment, vertex) > 0
+  }
+}
 
 test "a search can be for some of the vertices, and narrower than their cells" (
   style: Style,
@@ -45,7 +60,7 @@ test "a search can be for some of the vertices, and narrower than their cells" (
   segments = dotted_drawing(style, seed, 8)
   vertices = model.vertices_of(segments)
   for patience in [0, 1000] {
-    found = find_visits(segments, vertices, Tuning { patience }, k => k % 3 != 0, side_of_line)
+    found = NarrowRouter {}.routes(segments, vertices, Tuning { patience })
     for id, segment in segments {
       route = model.route_of(segment, vertices)
       expect found.group(id) == route.filter(k => k % 3 != 0 and model.is_on(segment, vertices[k]))

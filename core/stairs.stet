@@ -71,7 +71,7 @@ pub fn remove_stairs(strip: Strip, edit pieces: List<Piece>, edit found: Pairs) 
 // Returns the places of as many spanning pieces as don't cross each other, from bottom to top.
 pub fn places_of_stairs(strip: Strip, pieces: [Piece]) -> List<u32> {
   // This is `are_in`. It's checked, since a library that imports the package can't prove it through
-  // the closures in `routes.visit_strip`'s recursion (test/import_library.sh).
+  // the closures in `Router.visit_strip`'s recursion (test/import_library.sh).
   require strip.left < strip.right
   require pieces.all(each => strip.is_reached_by(each.segment) and not points_left(each.segment))
 
