@@ -79,8 +79,8 @@ pub fn network(segments: [Segment], dots: Dots = :attached) -> Network {
       networks.build_network(routes.find_routes(segments, points), points)
     }
     :loose => {
-      (points, is_loose) = loose.mark_vertices(segments)
-      networks.build_network(loose.find_loose_routes(segments, points, is_loose), points)
+      marked = loose.mark_vertices(segments)
+      networks.build_network(loose.find_loose_routes(segments, marked), marked.points)
     }
   }
 }

@@ -10,32 +10,33 @@ import ./groups { Groups }
 import ./piece { Piece }
 import ./routes { Router, sort_route }
 import ./search { Tuning }
-import ./vertices { find_vertices, in_order }
+import ./vertices { are_in_order, find_vertices, sorted_without_repeats }
 
-// Returns all of a drawing's vertices in order, and whether each is loose.
-pub fn mark_vertices(segments: [Segment]) -> (List<Point>, List<Bool>) {
+// All of a drawing's vertices in order, and whether each is loose.
+pub data MarkedVertices { points: List<Point>, is_loose: List<Bool> }
+
+pub fn mark_vertices(segments: [Segment]) -> MarkedVertices {
   require segments.size <= 1 << 32
 
-  claim are_in_order(result.0) and has_firm(result.0, segments)
-  claim every segment in segments { result.0.has(segment.start) }
-  claim result.1.size == result.0.size and every at, point in result.0 {
-    if result.1[at] { is_clear_of(segments, point) }
+  claim are_in_order(result.points) and has_firm_vertices(result.points, segments)
+  claim every segment in segments { result.points.has(segment.start) }
+  claim result.is_loose.size == result.points.size and every at, point in result.points {
+    if result.is_loose[at] { is_clear_of(segments, point) }
   }
 
   firm = firm_vertices(segments)
   all = with_dots(firm, segments)
-  proof more_have_firm(firm, all, segments)
-  (all, mark_missing(all, firm))
+  proof a_longer_list_has_the_firm_vertices(firm, all, segments)
+  MarkedVertices { is_loose: mark_missing(all, firm), points: all }
 }
 
 fn firm_vertices(segments: [Segment]) -> List<Point> {
   require segments.size <= 1 << 32
 
-  claim are_in_order(result) and has_firm(result, segments)
+  claim are_in_order(result) and has_firm_vertices(result, segments)
 
   lines = parallel.filter(segments, segment => not is_dot(segment))
-  firm = find_vertices(lines)
-  firm
+  find_vertices(lines)
 }
 
 fn with_dots(firm: [Point], segments: [Segment]) -> List<Point> {
@@ -44,7 +45,7 @@ fn with_dots(firm: [Point], segments: [Segment]) -> List<Point> {
     if is_dot(segment) { result.has(segment.start) }
   }
 
-  in_order(firm + segments.filter(is_dot).map(dot => dot.start))
+  sorted_without_repeats(firm + segments.filter(is_dot).map(dot => dot.start))
 }
 
 inline fn is_dot(segment: Segment) -> Bool { segment.start == segment.end }
@@ -74,10 +75,10 @@ fn mark_missing(all: [Point], part: [Point]) -> List<Bool> {
 // many lines pass many dots, that takes the one times the other.
 pub inline fn find_loose_routes(
   segments: [Segment],
-  points: [Point],
-  is_loose: [Bool],
+  marked: MarkedVertices,
   tuning: Tuning = Tuning {},
 ) -> Groups<Int> {
+  MarkedVertices { points, is_loose } = marked
   shapes = FirmRouter { is_loose }.routes(segments, points, tuning)
   on_shapes = LooseRouter { segments, points, is_loose, shapes }.routes(segments, points, tuning)
   shapes.joined(on_shapes, 0, (id, edit route) => sort_route(segments[id], points, edit route))

@@ -4,19 +4,19 @@ import ../tests/model
 
 test "the vertices are the model's, and so are the loose ones" (style: Style, seed: Int) {
   segments = dotted_drawing(style, seed, 8)
-  (all, is_loose) = mark_vertices(segments)
-  expect all == model.vertices_of(segments)
+  marked = mark_vertices(segments)
+  expect marked.points == model.vertices_of(segments)
 
   expected = model.loose_vertices_of(segments)
-  expect is_loose == all.map(vertex => expected.has(vertex))
+  expect marked.is_loose == marked.points.map(vertex => expected.has(vertex))
 }
 
 fn expect_model_agrees(segments: [Segment]) {
-  (all, is_loose) = mark_vertices(segments)
+  marked = mark_vertices(segments)
   expected = model.loose_routes_of(segments)
   for strip_size in [1, 7, 1000] {
     for patience in [0, 1, 1000] {
-      found = find_loose_routes(segments, all, is_loose, Tuning { strip_size, patience })
+      found = find_loose_routes(segments, marked, Tuning { strip_size, patience })
       for k, route in expected { expect found.group(k) == route }
     }
   }

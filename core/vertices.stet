@@ -13,15 +13,14 @@ import ./search
 pub fn find_vertices(segments: [Segment]) -> List<Point> {
   require segments.size <= 1 << 32
 
-  claim every at in 1..result.size { result[at - 1] < result[at] }
-  claim has_ends(result, segments) and has_crossings(result, segments)
+  claim are_in_order(result) and has_ends(result, segments) and has_crossings(result, segments)
 
   // Copies make no vertices of their own, and every two of them would be a pair.
   distinct = without_copies(segments)
   found = search.find_pairs(distinct)
   vertices = of_pairs(distinct, found)
-  proof all_pairs_give_them(vertices, distinct, found)
-  proof copies_have_them(vertices, distinct, segments)
+  proof the_pairs_give_every_vertex(vertices, distinct, found)
+  proof copies_add_no_vertex(vertices, distinct, segments)
   vertices
 }
 
@@ -29,14 +28,20 @@ pub fn find_vertices(segments: [Segment]) -> List<Point> {
 fn of_pairs(segments: [Segment], found: Pairs) -> List<Point> {
   require segments.size <= min(found.blocks.count << found.blocks.bits, 1 << 32)
 
-  claim every at in 1..result.size { result[at - 1] < result[at] }
-  claim every i in 0..segments.size { has_own(result, segments, found, i) }
+  claim are_in_order(result)
+  claim every i in 0..segments.size { has_vertices_on(result, segments, found, i) }
 
   in_blocks = parallel.filled_by(found.blocks.count, block => of_block(segments, found, block))
-  vertices = in_order(in_blocks.flatten())
+  vertices = sorted_without_repeats(in_blocks.flatten())
 
-  prove every i in 0..segments.size { has_own(vertices, segments, found, i) } by {
-    more_have_them(in_blocks[i >> found.blocks.bits], vertices, segments, found, i)
+  prove every i in 0..segments.size { has_vertices_on(vertices, segments, found, i) } by {
+    a_longer_list_has_the_vertices_on(
+      in_blocks[i >> found.blocks.bits],
+      vertices,
+      segments,
+      found,
+      i,
+    )
   }
 
   vertices
@@ -47,7 +52,7 @@ fn of_pairs(segments: [Segment], found: Pairs) -> List<Point> {
 fn of_block(segments: [Segment], found: Pairs, block: Int) -> List<Point> {
   claim every i in 0..segments.size {
     if segments.size <= 1 << 32 and i >> found.blocks.bits == block {
-      has_own(result, segments, found, i)
+      has_vertices_on(result, segments, found, i)
     }
   }
 
@@ -56,17 +61,18 @@ fn of_block(segments: [Segment], found: Pairs, block: Int) -> List<Point> {
   vertices = ends_and_crossings(segments, own, keys)
   prove every i in 0..segments.size {
     if segments.size <= 1 << 32 and i >> found.blocks.bits == block {
-      has_own(vertices, segments, found, i)
+      has_vertices_on(vertices, segments, found, i)
     }
   } by {
-    a_block_has_them(vertices, segments, own, keys, found, i)
+    a_block_has_the_vertices_on(vertices, segments, own, keys, found, i)
   }
 
   vertices
 }
 
 fn ends_and_crossings(segments: [Segment], own: [Segment], keys: [Key]) -> List<Point> {
-  claim has_ends(result, own) and every key in keys { has_key(result, segments, own, key) }
+  claim has_ends(result, own)
+    and every key in keys { has_crossing_of_key(result, segments, own, key) }
 
   var vertices = List<Point>()
   for segment in own {
@@ -76,7 +82,7 @@ fn ends_and_crossings(segments: [Segment], own: [Segment], keys: [Key]) -> List<
 
   for at, key in keys {
     invariant has_ends(vertices, own)
-    invariant every k in 0..at { has_key(vertices, segments, own, keys[k]) }
+    invariant every k in 0..at { has_crossing_of_key(vertices, segments, own, keys[k]) }
 
     if keys.get(at + 32) is some(later) { segments.prefetch(id_of_second(later)) }
     if cell.of_crossing(own[place_of_first(key)], segments[id_of_second(key)]) is some(vertex) {
@@ -84,11 +90,11 @@ fn ends_and_crossings(segments: [Segment], own: [Segment], keys: [Key]) -> List<
     }
   }
 
-  in_order(vertices)
+  sorted_without_repeats(vertices)
 }
 
-pub fn in_order(take vertices: List<Point>) -> List<Point> {
-  claim every at in 1..result.size { result[at - 1] < result[at] }
+pub fn sorted_without_repeats(take vertices: List<Point>) -> List<Point> {
+  claim are_in_order(result)
   claim every vertex in old vertices { result.has(vertex) }
 
   parallel.sort_by_int(edit vertices, vertex => rank(vertex))

@@ -6,7 +6,7 @@ import ../tests/drawings { Style, copied_drawing }
 import ./cell
 import ./geometry { Point, Segment }
 import ./height
-import ./loose
+import ./loose { MarkedVertices }
 import ./routes { find_routes }
 import ./row
 import ./search { Tuning, find_pairs }
@@ -89,10 +89,10 @@ test "long lines aren't tried against every vertex" {
   route_within(segments, net.vertices, visits + 32 * net.vertices.size)
 }
 
-fn route_loosely_within(segments: [Segment], vertices: [Point], is_loose: [Bool], _limit: Int) {
+fn route_loosely_within(segments: [Segment], marked: MarkedVertices, _limit: Int) {
   tested claim cell.passes_below.calls.size + height.height_at.calls.size <= _limit
 
-  _ = loose.find_loose_routes(segments, vertices, is_loose, tuning)
+  _ = loose.find_loose_routes(segments, marked, tuning)
 }
 
 test "lines that all reach the cells of loose dots aren't tried against each of them" {
@@ -105,8 +105,7 @@ test "lines that all reach the cells of loose dots aren't tried against each of 
   }
 
   // Trying all of the lines would take 200 tests for each dot.
-  (vertices, is_loose) = loose.mark_vertices(segments)
-  route_loosely_within(segments, vertices, is_loose, 32 * 2000)
+  route_loosely_within(segments, loose.mark_vertices(segments), 32 * 2000)
 }
 
 fn clean_within(segments: [Segment], dots: Dots, _limit: Int) {

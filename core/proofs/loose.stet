@@ -2,17 +2,12 @@
 
 part of loose
 
-import ../vertices { has_crossing }
-
-pub spec fn are_in_order(points: [Point]) -> Bool {
-  every at in 1..points.size { points[at - 1] < points[at] }
-}
+import ../vertices { has_crossings }
 
 // Whether the list has the vertices for every end of a line, and every crossing.
-pub spec fn has_firm(points: [Point], segments: [Segment]) -> Bool {
-  every i, segment in segments {
-    (segment.start == segment.end or (points.has(segment.start) and points.has(segment.end)))
-      and every j in i + 1..segments.size { has_crossing(points, segment, segments[j]) }
+pub spec fn has_firm_vertices(points: [Point], segments: [Segment]) -> Bool {
+  has_crossings(points, segments) and every segment in segments {
+    segment.start == segment.end or (points.has(segment.start) and points.has(segment.end))
   }
 }
 
@@ -24,8 +19,8 @@ pub spec fn is_clear_of(segments: [Segment], point: Point) -> Bool {
   }
 }
 
-proof fn more_have_firm(fewer: [Point], more: [Point], segments: [Segment]) {
-  require has_firm(fewer, segments), every point in fewer { more.has(point) }
+proof fn a_longer_list_has_the_firm_vertices(fewer: [Point], more: [Point], segments: [Segment]) {
+  require has_firm_vertices(fewer, segments), every point in fewer { more.has(point) }
 
-  claim has_firm(more, segments)
+  claim has_firm_vertices(more, segments)
 }

@@ -1,15 +1,20 @@
-// Shows that no end or crossing is left without its vertex.
+// Says what a list of vertices promises, and shows that no end or crossing is left without one.
 
 part of vertices
 
 import ../geometry { Share, contact, rightward }
+
+// Whether they're sorted by x and then by y, with none twice.
+pub spec fn are_in_order(vertices: [Point]) -> Bool {
+  every at in 1..vertices.size { vertices[at - 1] < vertices[at] }
+}
 
 // Whether the list has the vertex for two segments' crossing, if they cross.
 pub spec fn has_crossing(vertices: [Point], a: Segment, b: Segment) -> Bool {
   if cell.of_crossing(a, b) is some(vertex) { vertices.has(vertex) } else { true }
 }
 
-spec fn has_crossings(vertices: [Point], segments: [Segment]) -> Bool {
+pub spec fn has_crossings(vertices: [Point], segments: [Segment]) -> Bool {
   every i, segment in segments {
     every j in i + 1..segments.size { has_crossing(vertices, segment, segments[j]) }
   }
@@ -19,13 +24,18 @@ spec fn has_ends(vertices: [Point], segments: [Segment]) -> Bool {
   every segment in segments { vertices.has(segment.start) and vertices.has(segment.end) }
 }
 
-spec fn has_key(vertices: [Point], segments: [Segment], own: [Segment], key: Key) -> Bool {
+spec fn has_crossing_of_key(
+  vertices: [Point],
+  segments: [Segment],
+  own: [Segment],
+  key: Key,
+) -> Bool {
   (place, id) = (place_of_first(key), id_of_second(key))
   0 <= place < own.size and id < segments.size and has_crossing(vertices, own[place], segments[id])
 }
 
-// Whether the list has a segment's ends, and each crossing that was found with a later one.
-pub spec fn has_own(vertices: [Point], segments: [Segment], found: Pairs, i: Int) -> Bool {
+// Whether the list has the ends of segment i, and each crossing that was found with a later one.
+pub spec fn has_vertices_on(vertices: [Point], segments: [Segment], found: Pairs, i: Int) -> Bool {
   opaque
 
   0 <= i < segments.size <= 1 << 32
@@ -36,7 +46,7 @@ pub spec fn has_own(vertices: [Point], segments: [Segment], found: Pairs, i: Int
     }
 }
 
-proof fn a_block_has_them(
+proof fn a_block_has_the_vertices_on(
   vertices: [Point],
   segments: [Segment],
   own: [Segment],
@@ -46,24 +56,31 @@ proof fn a_block_has_them(
 ) {
   require 0 <= i < segments.size <= 1 << 32
   require own.get(found.blocks.place_of(u32(i))) == segments[i]
-  require has_ends(vertices, own), every key in keys { has_key(vertices, segments, own, key) }
+  require has_ends(vertices, own),
+    every key in keys { has_crossing_of_key(vertices, segments, own, key) }
   require every j: u32 {
     if found.stores(u32(i), j) {
       any key in keys { pairs.is_key_of(key, found.blocks, u32(i), j) }
     }
   }
 
-  claim has_own(vertices, segments, found, i)
+  claim has_vertices_on(vertices, segments, found, i)
 }
 
-proof fn more_have_them(fewer: [Point], more: [Point], segments: [Segment], found: Pairs, i: Int) {
-  require has_own(fewer, segments, found, i), every vertex in fewer { more.has(vertex) }
+proof fn a_longer_list_has_the_vertices_on(
+  fewer: [Point],
+  more: [Point],
+  segments: [Segment],
+  found: Pairs,
+  i: Int,
+) {
+  require has_vertices_on(fewer, segments, found, i), every vertex in fewer { more.has(vertex) }
 
-  claim has_own(more, segments, found, i)
+  claim has_vertices_on(more, segments, found, i)
 }
 
-proof fn all_pairs_give_them(vertices: [Point], segments: [Segment], found: Pairs) {
-  require every i in 0..segments.size { has_own(vertices, segments, found, i) }
+proof fn the_pairs_give_every_vertex(vertices: [Point], segments: [Segment], found: Pairs) {
+  require every i in 0..segments.size { has_vertices_on(vertices, segments, found, i) }
   require every j in 0..segments.size {
     every i in 0..j { search.is_found(segments, i, j, found) }
   }
@@ -71,7 +88,7 @@ proof fn all_pairs_give_them(vertices: [Point], segments: [Segment], found: Pair
   claim has_ends(vertices, segments) and has_crossings(vertices, segments)
 }
 
-proof fn copies_have_them(vertices: [Point], distinct: [Segment], segments: [Segment]) {
+proof fn copies_add_no_vertex(vertices: [Point], distinct: [Segment], segments: [Segment]) {
   require has_ends(vertices, distinct), has_crossings(vertices, distinct)
   require every segment in segments { distinct.has(rightward(segment)) }
 
