@@ -9,7 +9,7 @@ import ./core/exact
 import ./core/geometry { Point, Segment, contact, rightward }
 import ./core/loose
 import ./core/plan { Plan }
-import ./core/strip { Edge, Strip, tile, whole_plane }
+import ./core/strip { Boundary, Strip, tile, whole_plane }
 import ./core/terms { across, is_end, is_in_cell, is_on, passes_through, turn }
 
 // Whether b's ends are strictly on opposite sides of a's line.
@@ -111,9 +111,9 @@ pub proof fn the_plane_owns_every_pair_that_meets(a: Segment, b: Segment) {
 }
 
 pub proof fn a_split_leaves_one_owner(
-  left: Edge,
-  middle: Edge,
-  right: Edge,
+  left: Boundary,
+  middle: Boundary,
+  right: Boundary,
   a: Segment,
   b: Segment,
 ) {

@@ -5,12 +5,12 @@ import ./geometry { Point, Step, cross_product, step }
 import ./groups { Groups, Pile }
 
 // A thread takes this many edges at a time.
-const share = 1 << 14
+const portion = 1 << 14
 
 // Returns a group for each vertex, with the numbers of its edges in order.
 pub fn edges_around(vertices: [Point], edges: [Edge]) -> Groups<Int> {
   var ends = Pile<Int>.new(vertices.size)
-  ends.add_each(edges.size, share, (k, edit found) => {
+  ends.add_each(edges.size, portion, (k, edit found) => {
     found.add(edges[k].first, k)
     found.add(edges[k].second, k)
   })

@@ -10,7 +10,7 @@ import ./terms { rise_of, run_of }
 
 pub data Clipped {
   enter: F32,      // The share of the segment that's left of the strip.
-  leave: F32,      // The share that's left of the strip's right edge.
+  leave: F32,      // The share that's left of the strip's right boundary.
   low: i32,        // Its least height in the strip, rounded down.
   high: i32,       // Its greatest, rounded up.
   tolerance: F32,  // Its part of the most that rounding can change an estimate by.

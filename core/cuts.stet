@@ -40,8 +40,8 @@ pub fn find_cut_points(segments: [Segment], found: [Intersection]) -> CutPoints 
   CutPoints { segment_count: segments.size, blocks, cuts }
 }
 
-// Returns the order to work on the blocks in. A few long lines can have a large share of the cuts,
-// and if their block came last, the other threads would wait for it.
+// Returns the order to work on the blocks in. A few long lines can have many of the cuts, and if
+// their block came last, the other threads would wait for it.
 fn heaviest_first(bounds: [Int]) -> List<Int> {
   count = bounds.size - 1
   List.filled_by(count, k => k).sorted_by(k => -max(bounds[k + 1] - bounds[k], bounds[count] / 100))
@@ -49,7 +49,7 @@ fn heaviest_first(bounds: [Int]) -> List<Int> {
 
 data Block { segments: [Segment], found: [Intersection], layout: Layout }
 
-// A block with more cuts than this, as one with long lines has, is shared among threads.
+// A block with more cuts than this, as one with long lines has, is divided among threads.
 const chunk_size = 1 << 17
 
 fn Block.sorted_keys(self, take keys: List<Mention>) -> List<Key> {

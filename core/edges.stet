@@ -16,12 +16,12 @@ data Use { second: Int, source: Source }
 const blank = Use { second: 0, source: Source { segment: 0, is_forward: false } }
 
 // A thread takes this many routes or vertices at a time.
-const share = 1 << 10
+const portion = 1 << 10
 
 // Returns the edges in order, and a group for each with its sources.
 pub fn find_edges(routes: Groups<Int>, vertex_count: Size) -> (List<Edge>, Groups<Source>) {
   uses = uses_by_vertex(routes, vertex_count)
-  counts = parallel.filled_by(vertex_count.ceil_div(share), part => {
+  counts = parallel.filled_by(vertex_count.ceil_div(portion), part => {
     var count = 0
     each_edge(uses, part, (_, _, _) => { count += 1 })
     count
@@ -44,11 +44,11 @@ pub fn find_edges(routes: Groups<Int>, vertex_count: Size) -> (List<Edge>, Group
   (edges, Groups { items: parallel.map(uses.items, each => each.source), bounds })
 }
 
-// Calls `visit` for each edge from one share of the vertices, with how many came before it in that
-// share, and where its uses start.
+// Calls `visit` for each edge from one portion of the vertices, with how many came before it in
+// that portion, and where its uses start.
 inline fn each_edge(uses: Groups<Use>, part: Int, visit: fn(Int, Edge, Int)) {
   var count = 0
-  for first in part * share..min((part + 1) * share, uses.bounds.size - 1) {
+  for first in part * portion..min((part + 1) * portion, uses.bounds.size - 1) {
     group = uses.group(first)
     for at, each in group {
       if at > 0 and group[at - 1].second == each.second { continue }
@@ -60,7 +60,7 @@ inline fn each_edge(uses: Groups<Use>, part: Int, visit: fn(Int, Edge, Int)) {
 
 fn uses_by_vertex(routes: Groups<Int>, vertex_count: Size) -> Groups<Use> {
   var uses = Pile<Use>.new(vertex_count)
-  uses.add_each(routes.bounds.size - 1, share, (segment, edit found) => {
+  uses.add_each(routes.bounds.size - 1, portion, (segment, edit found) => {
     route = routes.group(segment)
     for at in 1..route.size {
       (from, to) = (route[at - 1], route[at])

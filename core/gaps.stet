@@ -18,7 +18,7 @@ const far = 1e18
 // This many binary searches go on side by side.
 const group_size = 64
 
-// The part of a segment that's in a strip. Its x coordinates count from the strip's left edge.
+// The part of a segment that's in a strip. Its x coordinates count from the strip's left boundary.
 data Part { x0: F64, y0: F64, x1: F64, y1: F64, slope: F64 }
 
 inline fn Part.of(segment: Segment, strip: Strip) -> Part {
@@ -94,7 +94,7 @@ pub spec fn is_clear_of(stairs: [Piece], s: Segment, strip: Strip) -> Bool {
   not are_in_order_for(stairs, s, strip) or meets_only(s, stairs, 0, 0, strip)
 }
 
-// The stairs' heights at the left edge, and their slopes. They have a floor below them, and are
+// The stairs' heights at the left boundary, and their slopes. They have a floor below them, and are
 // padded with ceilings.
 data Lines { heights: List<F64>, slopes: List<F64> }
 

@@ -9,7 +9,7 @@ pub data Groups<T: Plain> { items: List<T>, bounds: List<Int> }
 pub inline fn Groups.group(self, k: Int) -> [T] { @items[@bounds[k]..@bounds[k + 1]] }
 
 // A thread joins this many groups at a time.
-const joining_share = 1 << 10
+const joining_portion = 1 << 10
 
 // Adds each of `more`'s groups to the end of the same one here, and has `arrange` put those that
 // grew in order. `blank` is as for `into_groups`.
@@ -24,7 +24,7 @@ pub inline fn Groups.joined(
   count = @bounds.size - 1
   bounds = parallel.filled_by(count + 1, k => @bounds[k] + more.bounds[k])
   firsts =
-    List.filled_by(count.ceil_div(joining_share) + 1, part => min(part * joining_share, count))
+    List.filled_by(count.ceil_div(joining_portion) + 1, part => min(part * joining_portion, count))
   var items = List.filled(bounds[count], blank)
   parallel.parts(edit items, firsts.map(k => bounds[k]), (part, edit out) => {
     for k in firsts[part]..firsts[part + 1] {
@@ -73,13 +73,13 @@ fn Pile.sort_waiting(edit self) {
   @waiting.clear()
 }
 
-// Calls `add` for each number in `0..count`. A thread takes `share` of them at a time.
-pub fn Pile.add_each(edit self, count: Size, share: Size, add: pure fn(Int, edit Pile<T>)) {
-  require share > 0
+// Calls `add` for each number in `0..count`. A thread takes `portion` of them at a time.
+pub fn Pile.add_each(edit self, count: Size, portion: Size, add: pure fn(Int, edit Pile<T>)) {
+  require portion > 0
 
-  piles = parallel.filled_by(count.ceil_div(share), part => {
+  piles = parallel.filled_by(count.ceil_div(portion), part => {
     var pile = Pile<T>.new(@group_count)
-    for k in part * share..min((part + 1) * share, count) { add(k, edit pile) }
+    for k in part * portion..min((part + 1) * portion, count) { add(k, edit pile) }
 
     // A batch has a cost for each block, so a few items are left to join others.
     if pile.waiting.size >= most_blocks { pile.sort_waiting() }

@@ -1,8 +1,8 @@
 import random
 
-fn expect_grouped(group_count: Size, groups_of_items: [Int], share: Size) {
+fn expect_grouped(group_count: Size, groups_of_items: [Int], portion: Size) {
   var pile = Pile<Int>.new(group_count)
-  pile.add_each(groups_of_items.size, share, (k, edit part) => part.add(groups_of_items[k], k))
+  pile.add_each(groups_of_items.size, portion, (k, edit part) => part.add(groups_of_items[k], k))
   found = pile.into_groups(0, (group, edit items) => {
     items.sort_by(item => if group % 2 == 0 { item } else { -item })
   })
@@ -18,10 +18,10 @@ fn expect_grouped(group_count: Size, groups_of_items: [Int], share: Size) {
 
 test "there may be no groups, or nothing in them" { expect_grouped(each(0, 1, 5000), [], 1) }
 
-test "each item gets to its group, which is then arranged" (count: u16, share: u8, seed: Int) {
+test "each item gets to its group, which is then arranged" (count: u16, portion: u8, seed: Int) {
   var rng = random.new(seed)
   group_count = Int(count) % 5000 + 1
-  expect_grouped(group_count, List.filled_by(300, _ => rng.below(group_count)), Int(share) + 1)
+  expect_grouped(group_count, List.filled_by(300, _ => rng.below(group_count)), Int(portion) + 1)
 }
 
 test "no item is lost when they fill several batches" {
@@ -37,7 +37,7 @@ fn groups_of(lists: [List<Int>]) -> Groups<Int> {
 }
 
 test "joined groups have the items of both, and are arranged if they grew" {
-  count = each(0, 1, joining_share, 2 * joining_share + 1)
+  count = each(0, 1, joining_portion, 2 * joining_portion + 1)
   own = List.filled_by(count, k => List.filled_by(k % 3, at => k + at))
   added = List.filled_by(count, k => List.filled(k % 4, -k))
   found = groups_of(own).joined(groups_of(added), 0, (_, edit items) => items.reverse())

@@ -1,8 +1,8 @@
-// Cuts the plane into strips that hold similar amounts of work, and says which segments are in
+// Divides the plane into strips that hold similar amounts of work, and says which segments are in
 // each.
 //
 // A sample of the segments proposes narrow columns. Neighboring columns are then joined wherever
-// the edge between them would cut too many segments, since each one that's cut is handled twice.
+// too many segments would straddle the boundary between them, since each of those is handled twice.
 
 part proofs/plan
 
@@ -10,7 +10,7 @@ import parallel
 import ./batch { Batch }
 import ./columns { Columns }
 import ./geometry { Segment }
-import ./strip { Edge, Strip, tile, whole_plane }
+import ./strip { Boundary, Strip, tile, whole_plane }
 
 pub type Plan {
   pub readonly strips: List<Strip>,
@@ -21,7 +21,7 @@ pub type Plan {
   claim tile(@strips, whole_plane.left, whole_plane.right)
 
 // Whether a segment is given to each strip that it reaches.
-pub spec fn Plan.shares_out(self, s: Segment, id: Int) -> Bool {
+pub spec fn Plan.hands_out(self, s: Segment, id: Int) -> Bool {
   opaque
 
   every k, strip in @strips {
@@ -46,7 +46,7 @@ const most_batches = 256
 pub fn Plan.new(segments: [Segment], strip_size: Size) -> Plan {
   require strip_size > 0
 
-  claim every id, segment in segments { result.shares_out(segment, id) }
+  claim every id, segment in segments { result.hands_out(segment, id) }
 
   columns = Columns(segments, segments.size / strip_size)
   batch_size = max(segments.size.ceil_div(most_batches), least_batch_size)
@@ -71,7 +71,7 @@ fn Plan.of(columns: Columns, take surveys: List<Survey>) -> Plan {
   claim every survey in old surveys {
     every s: Segment {
       every id: u32 {
-        if survey.knows(columns, s, id) { result.shares_out(s, id) }
+        if survey.knows(columns, s, id) { result.hands_out(s, id) }
       }
     }
   }
@@ -86,7 +86,7 @@ fn Plan.of(columns: Columns, take surveys: List<Survey>) -> Plan {
   }
 
   entering =
-    parallel.map(surveys, survey => entering_batch(survey.cut, strip_of_column, strips.size))
+    parallel.map(surveys, survey => entering_batch(survey.straddling, strip_of_column, strips.size))
   var starting = List<Batch<u32>>()
   for at, survey in take surveys {
     invariant starting.size == at
@@ -99,11 +99,11 @@ fn Plan.of(columns: Columns, take surveys: List<Survey>) -> Plan {
   prove every at, survey in old surveys {
     every s: Segment {
       every id: u32 {
-        if survey.knows(columns, s, id) { plan.shares_out(s, id) }
+        if survey.knows(columns, s, id) { plan.hands_out(s, id) }
       }
     }
   } by {
-    a_known_segment_is_shared_out(plan, columns, strip_of_column, survey, at, s, id)
+    a_known_segment_is_handed_out(plan, columns, strip_of_column, survey, at, s, id)
   }
 
   plan
@@ -126,44 +126,44 @@ pub fn Plan.ids_in(self, k: Int) -> List<u32> {
 // A segment that reaches from one column to a later one.
 data Reach { id: u32, first: u16, last: u16 }
 
-// Which column each of some segments starts in, and which of them an edge cuts. `changes` says how
-// many more are cut by each column's right edge than by its left.
-data Survey { starting: Batch<u32>, cut: List<Reach>, changes: List<i32> }
+// Which column each of some segments starts in, and which of them straddle a boundary. `changes`
+// says how many more straddle each column's right boundary than its left.
+data Survey { starting: Batch<u32>, straddling: List<Reach>, changes: List<i32> }
 
 simd fn Survey.of(segments: [Segment], first_id: Int, columns: Columns) -> Survey {
   claim every at, segment in segments { result.knows(columns, segment, first_id + at) }
 
   var firsts = List.filled(segments.size, u16(0))
-  var cut_places = List.filled(segments.size, u32(0)), cut_count = 0
+  var straddling_places = List.filled(segments.size, u32(0)), straddling_count = 0
   for at, segment in segments {
     invariant every i in 0..at {
       columns.is_in(firsts[i], right_of(segments[i]))
-        or any j in 0..cut_count { cut_places[j] == i }
+        or any j in 0..straddling_count { straddling_places[j] == i }
     }
 
     first = columns.holding(min(segment.start.x, segment.end.x))
     firsts[at] = first
-    cut_places[cut_count] = u32(at)
-    cut_count += Int(max(segment.start.x, segment.end.x) >= columns.rights[first])
+    straddling_places[straddling_count] = u32(at)
+    straddling_count += Int(max(segment.start.x, segment.end.x) >= columns.rights[first])
   }
 
-  cut = cut_places[..cut_count].map(at => {
+  straddling = straddling_places[..straddling_count].map(at => {
     last = columns.holding(max(segments[at].start.x, segments[at].end.x))
     Reach { id: u32(first_id + at), first: firsts[at], last }
   })
 
   var changes = List.filled(columns.rights.size, i32(0))
-  for reach in cut {
+  for reach in straddling {
     changes[reach.first] += 1
     changes[reach.last] -= 1
   }
 
   ids = List.filled_by(segments.size, at => u32(first_id + at))
-  Survey { starting: Batch.of(ids, firsts, columns.rights.size), cut, changes }
+  Survey { starting: Batch.of(ids, firsts, columns.rights.size), straddling, changes }
 }
 
-// Returns the strips, and each one's first column. An edge is kept only if it cuts no more
-// segments than start in the strip on its left, so there are at most twice as many pieces as
+// Returns the strips, and each one's first column. A boundary is kept only if no more segments
+// straddle it than start in the strip on its left, so there are at most twice as many pieces as
 // segments.
 fn join_columns(columns: Columns, surveys: [Survey]) -> (List<Strip>, List<Int>) {
   claim tile(result.0, whole_plane.left, whole_plane.right)
@@ -178,15 +178,15 @@ fn join_columns(columns: Columns, surveys: [Survey]) -> (List<Strip>, List<Int>)
   }
 
   var strips = List<Strip>(), first_columns: List<Int> = [0]
-  var left: Edge = whole_plane.left, started = 0, cut = 0
+  var left: Boundary = whole_plane.left, started = 0, straddling = 0
   for k, right in columns.rights {
     invariant tile(strips, whole_plane.left, left) and are_joined(strips, first_columns, columns)
     invariant first_columns[strips.size] <= k
       and (k < columns.rights.size or first_columns[strips.size] == k)
 
     started += starts[k]
-    cut += changes[k]
-    if right == whole_plane.right or (started > 0 and cut <= started) {
+    straddling += changes[k]
+    if right == whole_plane.right or (started > 0 and straddling <= started) {
       strips.push(Strip { left, right })
       first_columns.push(k + 1)
       (left, started) = (right, 0)
@@ -196,17 +196,18 @@ fn join_columns(columns: Columns, surveys: [Survey]) -> (List<Strip>, List<Int>)
   (strips, first_columns)
 }
 
-fn entering_batch(cut: [Reach], strip_of_column: [u16], strip_count: Size) -> Batch<u32> {
-  claim every reach in cut {
+fn entering_batch(straddling: [Reach], strip_of_column: [u16], strip_count: Size) -> Batch<u32> {
+  claim every reach in straddling {
     every k in 0..1 << 16 {
       if reach.enters(strip_of_column, k) { result.holds(k, reach.id) }
     }
   }
 
   var ids = List<u32>(), strips = List<u16>()
-  for at, reach in cut {
-    invariant ids.size == strips.size
-      and every i in 0..at { cut[i].is_entered(strip_of_column, ids, strips, 1 << 16) }
+  for at, reach in straddling {
+    invariant ids.size == strips.size and every i in 0..at {
+      straddling[i].is_entered(strip_of_column, ids, strips, 1 << 16)
+    }
 
     for k in Int(strip_of_column[reach.first]) + 1..Int(strip_of_column[reach.last]) + 1 {
       ids.push(reach.id)

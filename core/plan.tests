@@ -3,10 +3,10 @@ import ../tests/drawings { Style, drawing }
 test "strips cover the plane, and hold the segments that reach them" (style: Style, seed: Int) {
   segments = drawing(style, seed, 80)
   plan = Plan(segments, each(1, 10))
-  var edge = whole_plane.left, piece_count = 0
+  var boundary = whole_plane.left, piece_count = 0
   for k, strip in plan.strips {
-    expect edge == strip.left < strip.right
-    edge = strip.right
+    expect boundary == strip.left < strip.right
+    boundary = strip.right
 
     reaching = List.filled_by(segments.size, id => u32(id)).filter(id => {
       (x0, x1) = (segments[id].start.x, segments[id].end.x)
@@ -17,7 +17,7 @@ test "strips cover the plane, and hold the segments that reach them" (style: Sty
     piece_count += reaching.size
   }
 
-  expect edge == whole_plane.right
+  expect boundary == whole_plane.right
   expect piece_count <= 2 * segments.size
 }
 

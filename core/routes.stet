@@ -24,7 +24,7 @@ data Site { point: Point, number: Int }
 type Visits = Pile<Int>
 
 // A thread takes this many pieces or vertices at a time.
-const share = 1 << 14
+const portion = 1 << 14
 
 // Returns a group for each segment, with the numbers of its vertices from its start to its end.
 pub fn find_routes(
@@ -105,9 +105,9 @@ fn Router.visit_strip(
 ) {
   if sites.is_empty() { return }
   strip = Strip { left: vertices[0].x, right: Int(vertices[vertices.size - 1].x) + 1 }
-  var pieces = search.clip(nearby, strip)
+  var pieces = search.pieces_reaching(strip, nearby)
   if strip.right <= strip.left + 1 {
-    return visits.add_each(pieces.size, share, (at, edit found) => {
+    return visits.add_each(pieces.size, portion, (at, edit found) => {
       @visit_column(sites, pieces[at], edit found)
     })
   }
@@ -150,7 +150,7 @@ fn Router.visit_uncrowded(
   if pieces.is_empty() { return }
   allowance = patience * (pieces.size + sites.size) / pieces.size
   ranges = parallel.map(pieces, piece => level_with(strip, sites, piece.segment, allowance))
-  visits.add_each(pieces.size, share, (at, edit found) => {
+  visits.add_each(pieces.size, portion, (at, edit found) => {
     (from, to) = ranges[at] else return
     piece = pieces[at]
     for site in sites[from..to] {
@@ -173,7 +173,7 @@ inline fn level_with(strip: Strip, sites: [Site], segment: Segment, most: Int) -
   (from, to)
 }
 
-// Returns bounds on the y of the cells that a piece reaches in a strip. They may be loose.
+// Returns bounds on the y of the cells that a piece reaches in a strip. They may not be tight.
 inline fn rows_within(strip: Strip, segment: Segment) -> (Int, Int) {
   claim every center: Point {
     if strip.left <= center.x < strip.right and cell.reaches(segment, center) {
@@ -219,7 +219,7 @@ fn Router.visit_stairs(
   if places.is_empty() { return }
 
   stairs = places.map(at => pieces[at])
-  visits.add_each(sites.size, share, (at, edit found) => {
+  visits.add_each(sites.size, portion, (at, edit found) => {
     site = sites[at]
     below = stairs.partition_point(stair => @passes_below(stair, site.point))
     for stair in stairs[below..] {

@@ -21,7 +21,7 @@ pub data Row {
   x1: [i32; lanes],
   y1: [i32; lanes],
   enter: [F32; lanes],  // The share of the segment that's left of the strip.
-  leave: [F32; lanes],  // The share that's left of the strip's right edge.
+  leave: [F32; lanes],  // The share that's left of the strip's right boundary.
   low: [i32; lanes],    // Its least height in the strip, rounded down.
   high: [i32; lanes],   // Its greatest, rounded up.
   tolerance: [F32; lanes],

@@ -1,7 +1,7 @@
 // Finds which pairs of segments meet.
 //
 // Each strip is swept, and reports only the pairs that it owns. If it proves crowded, the pieces
-// that span it without crossing are dealt with as stairs, and the rest are shared between its two
+// that span it without crossing are dealt with as stairs, and the rest are handed to its two
 // halves, where their boxes are smaller.
 
 part proofs/search
@@ -67,7 +67,7 @@ fn search_planned(
 ) -> Pairs {
   require k < plan.strips.size
 
-  spec is_planned = every id, segment in segments { plan.shares_out(segment, id) }
+  spec is_planned = every id, segment in segments { plan.hands_out(segment, id) }
 
   claim if is_planned { has_pairs_of(plan.strips[k], segments, result) }
 
@@ -140,10 +140,10 @@ fn search_half(half: Strip, others: Rightward, blocks: Blocks, patience: Size) -
 
   claim has_searched(half, others.pieces, result)
 
-  search_strip(half, clip(others.pieces, half), blocks, patience)
+  search_strip(half, pieces_reaching(half, others.pieces), blocks, patience)
 }
 
-pub fn clip(pieces: [Piece], strip: Strip) -> List<Piece> {
+pub fn pieces_reaching(strip: Strip, pieces: [Piece]) -> List<Piece> {
   pieces.filter(piece => strip.is_reached_by(piece.segment))
 }
 
@@ -151,8 +151,8 @@ spec fn ends_inside(strip: Strip, s: Segment) -> Bool {
   strip.left < s.start.x < strip.right or strip.left < s.end.x < strip.right
 }
 
-// Returns where to split a strip, or none if no segment ends strictly between its edges. It's the
-// median of every eighth end, so neither half keeps more than about 15 in 16 of them, and the
+// Returns where to split a strip, or none if no segment ends strictly between its boundaries. It's
+// the median of every eighth end, so neither half keeps more than about 15 in 16 of them, and the
 // recursion is shallow for any drawing.
 fn median_end(strip: Strip, pieces: [Piece]) -> i32? {
   claim if result is some(x) { strip.left < x < strip.right }

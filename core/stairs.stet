@@ -17,7 +17,7 @@ import ./piece { Piece, add_if_owned, are_in, is_dealt_with, leaves_only }
 import ./proofs/staircases { are_in_order_for, meets_only }
 import ./strip { Strip }
 
-// A spanning piece, by its place in the strip's list, and its heights at the strip's edges.
+// A spanning piece, by its place in the strip's list, and its heights at the strip's boundaries.
 data Span { at: u32, left: Height, right: Height }
 
 // Removes as many spanning pieces as don't cross each other, and adds the pairs that they're in to
@@ -79,7 +79,8 @@ pub fn places_of_stairs(strip: Strip, pieces: [Piece]) -> List<u32> {
 }
 
 // Adds the pairs of spanning pieces that lie along each other. The strip owns two only if one
-// starts on its left edge. Trying the others would repeat the work in every strip that they span.
+// starts on its left boundary. Trying the others would repeat the work in every strip that they
+// span.
 fn add_overlaps(strip: Strip, pieces: [Piece], spans: [Span], edit found: Pairs) {
   proved require are_spans_of(spans, pieces, strip) and are_sorted(spans)
 
@@ -110,9 +111,9 @@ inline fn coincide(a: Span, b: Span) -> Bool {
   compare(a.left, b.left) == 0 and compare(a.right, b.right) == 0
 }
 
-// Like `remove_stairs`, for a strip that can't be split because no segment ends between its edges.
-// It removes every spanning piece, and leaves those that have nothing to the right of the left
-// edge.
+// Like `remove_stairs`, for a strip that can't be split because no segment ends between its
+// boundaries. It removes every spanning piece, and leaves those that have nothing to the right of
+// the left boundary.
 pub fn remove_spanning(strip: Strip, edit pieces: List<Piece>, edit found: Pairs) {
   proved require are_in(strip, pieces)
   proved require every piece in pieces {
@@ -124,7 +125,7 @@ pub fn remove_spanning(strip: Strip, edit pieces: List<Piece>, edit found: Pairs
 
   spans = sorted_spans(strip, pieces)
 
-  // The other pieces lie on the left edge, and there even spans that cross are in order.
+  // The other pieces lie on the left boundary, and there even spans that cross are in order.
   stairs = spans.map(span => pieces[span.at])
   proof sorted_spans_are_in_order(strip, stairs, spans)
   for at, piece in pieces {
@@ -144,7 +145,8 @@ pub fn remove_spanning(strip: Strip, edit pieces: List<Piece>, edit found: Pairs
 }
 
 // Adds the pairs of spanning pieces that meet at one point. As an insertion sort puts the spans in
-// order at the right edge, each passes just those that it meets in that way before the edge.
+// order at the right boundary, each passes just those that it meets in that way before the
+// boundary.
 fn add_passing_pairs(strip: Strip, pieces: [Piece], spans: [Span], edit found: Pairs) {
   proved require are_spans_of(spans, pieces, strip) and are_sorted(spans)
 
@@ -171,9 +173,9 @@ fn add_passing_pairs(strip: Strip, pieces: [Piece], spans: [Span], edit found: P
   }
 }
 
-// Returns the spanning pieces from bottom to top at the left edge. Those that are level there go
-// from top to bottom at the right edge, so two meet exactly when the first isn't lower on the
-// right.
+// Returns the spanning pieces from bottom to top at the left boundary. Those that are level there
+// go from top to bottom at the right boundary, so two meet exactly when the first isn't lower on
+// the right.
 fn sorted_spans(strip: Strip, pieces: [Piece]) -> List<Span> {
   proved require are_in(strip, pieces)
 
@@ -208,7 +210,7 @@ inline fn goes_before(a: Span, b: Span) -> Bool {
   if order != 0 { order < 0 } else { compare(a.right, b.right) > 0 }
 }
 
-// Returns the longest subsequence in which the heights at the right edge never fall.
+// Returns the longest subsequence in which the heights at the right boundary never fall.
 fn longest_staircase(spans: [Span]) -> List<Span> {
   proved require are_sorted(spans) and every span in spans { span.is_proper() }
 

@@ -31,7 +31,7 @@ test "copies of one line are all stairs, and each overlaps the others" {
   expect ids_in(found) == [(0, 1), (0, 2), (1, 2)]
 }
 
-test "overlapping spans are the strip's if either starts on its left edge" {
+test "overlapping spans are the strip's if either starts on its left boundary" {
   starts: List<i32> = [each(-1, 0), each(-2, 0), each(-3, 0)]
   var found = Pairs(Blocks.of(5)), pieces = pieces_of(starts.map(x => Segment(x, x, 30, 30)))
   if each(true, false) {
@@ -44,12 +44,13 @@ test "overlapping spans are the strip's if either starts on its left edge" {
   expect ids_in(found) == all.filter(((i, j)) => starts[i] == 0 or starts[j] == 0)
 }
 
-test "in a strip with no ends inside it, spanning lines meet each other and its left edge" {
+test "in a strip with no ends inside it, spanning lines meet each other and its left boundary" {
   var found = Pairs(Blocks.of(5))
   var pieces = pieces_of([
     Segment(0, 0, 10, 9),
     Segment(0, 4, 10, 5),
-    Segment(0, 8, 10, 9),  // This touches the first on the right edge, which the next strip owns.
+    // This touches the first on the right boundary, which the next strip owns.
+    Segment(0, 8, 10, 9),
     Segment(0, 3, 0, 5),
     Segment(-7, 0, 0, 8),
   ])

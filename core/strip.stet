@@ -3,11 +3,11 @@
 import ./geometry { Segment, contact }
 import ./terms { points_right, run_of }
 
-// A strip's edge, which may be just past the largest coordinate.
-pub type Edge = Int where -(1 << 31) <= it <= 1 << 31
+// A strip's left or right boundary, which may be just past the largest coordinate.
+pub type Boundary = Int where -(1 << 31) <= it <= 1 << 31
 
 // The points with `left <= x < right`. So a boundary belongs to the strip on its right.
-pub data Strip { left: Edge, right: Edge }
+pub data Strip { left: Boundary, right: Boundary }
 
 pub const whole_plane = Strip { left: -(1 << 31), right: 1 << 31 }
 
@@ -16,7 +16,7 @@ pub inline fn Strip.is_reached_by(self, segment: Segment) -> Bool {
   segment.start.x < @right and segment.end.x >= @left
 }
 
-// Whether a segment that points right goes all the way from one edge to the other.
+// Whether a segment that points right goes all the way from one boundary to the other.
 pub inline fn Strip.is_spanned_by(self, segment: Segment) -> Bool {
   segment.start.x <= @left and segment.end.x >= @right
 }

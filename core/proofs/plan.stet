@@ -16,7 +16,7 @@ spec fn Survey.knows(self, columns: Columns, s: Segment, id: Int) -> Bool {
 spec fn Survey.knows_from(self, columns: Columns, s: Segment, id: u32, first: Int) -> Bool {
   columns.is_in(first, left_of(s))
     and @starting.holds(first, id)
-    and (columns.is_in(first, right_of(s)) or any reach in @cut {
+    and (columns.is_in(first, right_of(s)) or any reach in @straddling {
       reach.id == id and reach.first == first and columns.is_in(reach.last, right_of(s))
     })
 }
@@ -54,7 +54,7 @@ spec fn Reach.is_entered(
   }
 }
 
-proof fn a_known_segment_is_shared_out(
+proof fn a_known_segment_is_handed_out(
   plan: Plan,
   columns: Columns,
   strip_of_column: [u16],
@@ -68,7 +68,7 @@ proof fn a_known_segment_is_shared_out(
     are_strips_of(strip_of_column, plan.first_columns)
   require 0 <= at < min(plan.starting.size, plan.entering.size),
     identical(plan.starting[at], survey.starting)
-  require every reach in survey.cut {
+  require every reach in survey.straddling {
     every k in 0..1 << 16 {
       if reach.enters(strip_of_column, k) { plan.entering[at].holds(k, reach.id) }
     }
@@ -76,7 +76,7 @@ proof fn a_known_segment_is_shared_out(
 
   require survey.knows(columns, s, id)
 
-  claim plan.shares_out(s, id)
+  claim plan.hands_out(s, id)
 
   prove every k, strip in plan.strips {
     if left_of(s) < strip.right and right_of(s) >= strip.left { plan.gives(k, id) }

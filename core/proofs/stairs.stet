@@ -54,7 +54,7 @@ spec fn are_steps_below(step_below: [u32?], spans: [Span]) -> Bool {
   }
 }
 
-// Whether `order` has the first `count` spans, from bottom to top at the right edge.
+// Whether `order` has the first `count` spans, from bottom to top at the right boundary.
 spec fn is_order_at_right(order: [u32], spans: [Span], count: Int) -> Bool {
   (every k in order { k < min(count, spans.size) })
     and (every i in 0..count {
@@ -71,7 +71,8 @@ spec fn has_met(strip: Strip, piece: Piece, stairs: [Piece], found: Pairs) -> Bo
   every stair in stairs { is_dealt_with(strip, piece, stair, found) }
 }
 
-// Whether each of the first `count` that starts on the left edge has met those that lie along it.
+// Whether each of the first `count` that starts on the left boundary has met those that lie along
+// it.
 spec fn have_met_those_along(
   strip: Strip,
   pieces: [Piece],
@@ -88,7 +89,7 @@ spec fn have_met_those_along(
   }
 }
 
-// Whether each of the first `count` has met the earlier ones that are higher at the right edge.
+// Whether each of the first `count` has met the earlier ones that are higher at the right boundary.
 spec fn have_met_those_passed(
   strip: Strip,
   pieces: [Piece],
