@@ -123,9 +123,5 @@ proof fn direction_doesnt_part_them(a: Segment, b: Segment) {
 
   claim owns_either_way(whole_plane, a, b)
 
-  the_plane_owns_them(rightward(a), rightward(b))
-}
-
-proof fn the_plane_owns_them(a: Segment, b: Segment) {
-  claim whole_plane.owns(a, b) == (contact(a, b) is not :apart)
+  prove contact(rightward(a), rightward(b)) is not :apart
 }
