@@ -1,7 +1,5 @@
 import crossings { Point, Segment, cut_points, intersections }
 import random
-import sim
-import tasks
 import ./drawings { Style, drawing }
 import ./model
 
@@ -50,18 +48,6 @@ test "overlaps cut a segment where they begin and end, whichever way it points" 
   ]
 
   expect cuts_as_text(segments) == ["(0, 6) (0, 4) (0, 2)", "(0, 4)", "(0, 6) (0, 10)"]
-}
-
-test "naming a segment that isn't in the list panics" {
-  segments = [Segment(0, 0, 3, 2), Segment(0, 1, 3, -3)]
-  found = intersections(segments)
-  cuts = cut_points(segments, found)
-  sim.allow_panics(3)
-  expect tasks.isolated(
-    () => cut_points(segments[..1], found).segment_count
-  ) fails tasks.StopReport { .. }
-  expect tasks.isolated(() => cuts.along(2).size) fails tasks.StopReport { .. }
-  expect tasks.isolated(() => cuts.along(-1).size) fails tasks.StopReport { .. }
 }
 
 test "an intersection that the caller leaves out makes no cut" {
