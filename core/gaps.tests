@@ -1,6 +1,4 @@
-fn pieces_of(segments: [Segment]) -> List<Piece> {
-  segments.map(segment => Piece { segment, id: 0 })
-}
+import ../tests/pieces { pieces_of }
 
 test "a piece is clear only if it keeps away from the stairs within the strip" {
   stairs = pieces_of([Segment(-5, -5, 15, 15), Segment(0, 10, 10, 20), Segment(0, 30, 10, 20)])

@@ -1,10 +1,7 @@
+import ../tests/pieces { pieces_of }
 import ./batch { Blocks }
 
 const band = Strip { left: 0, right: 10 }
-
-fn pieces_of(segments: [Segment]) -> List<Piece> {
-  List.filled_by(segments.size, id => Piece { segment: segments[id], id: u32(id) })
-}
 
 fn ids_in(take found: Pairs) -> List<(Int, u32)> {
   found.finish().sorted_keys(0).map(key => (pairs.place_of_first(key), pairs.id_of_second(key)))

@@ -1,3 +1,4 @@
+import ../tests/pieces { pieces_of }
 import ./batch { Blocks }
 import ./geometry { Segment }
 
@@ -5,7 +6,7 @@ const band = Strip { left: 0, right: 1 << 31 }
 
 // Returns how many of the segments a sweep finishes before it gives up.
 fn count_finished(segments: [Segment]) -> Int {
-  var pieces = List.filled_by(segments.size, id => Piece { segment: segments[id], id: u32(id) })
+  var pieces = pieces_of(segments)
   var found = Pairs(Blocks.of(segments.size))
   sweep(band, edit pieces, 16, edit found)
   segments.size - pieces.size

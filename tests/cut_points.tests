@@ -1,4 +1,4 @@
-import crossings { Point, Segment, cut_points, intersections }
+import crossings { Intersection, Point, Segment, cut_points, intersections }
 import random
 import ./drawings { Style, drawing }
 import ./model
@@ -6,6 +6,13 @@ import ./model
 fn cuts_as_text(segments: [Segment]) -> List<Text> {
   cuts = cut_points(segments, intersections(segments))
   List.filled_by(segments.size, k => cuts.along(k).map(point => "{point}").join(" "))
+}
+
+fn expect_model_agrees(segments: [Segment], found: [Intersection]) {
+  cuts = cut_points(segments, found)
+  for k, segment in segments {
+    expect cuts.along(k).map(model.place_of) == model.cut_places(segment, segments)
+  }
 }
 
 test "cut points run from a segment's start to its end, once each and without its ends" {
@@ -59,22 +66,17 @@ test "an intersection that the caller leaves out makes no cut" {
 
 expect cut_points([], []).segment_count == 0
 
-fn expect_model_agrees(segments: [Segment]) {
-  cuts = cut_points(segments, intersections(segments))
-  for k, segment in segments {
-    expect cuts.along(k).map(model.place_of) == model.cut_places(segment, segments)
-  }
-}
-
 test "awkward drawings are cut where the model says" (style: Style, seed: Int) {
-  expect_model_agrees(drawing(style, seed, 25))
+  segments = drawing(style, seed, 25)
+  expect_model_agrees(segments, intersections(segments))
 }
 
 test "cuts that no float could tell apart are in order" {
   // These cross the first segment at x = 1000 + 1 / height, which are about 2^-62 apart.
   heights = [5, 2, 7, 1, 4, 2].map(k => i32(0x7fff_fff0 + k))
   across = heights.map(height => Segment(1000, -1, 1001, height))
-  expect_model_agrees([each(Segment(0, 0, 2000, 0), Segment(2000, 0, 0, 0))] + across)
+  segments = [each(Segment(0, 0, 2000, 0), Segment(2000, 0, 0, 0))] + across
+  expect_model_agrees(segments, intersections(segments))
 }
 
 test "each segment of a long list gets its own cuts" {
@@ -97,16 +99,12 @@ test "cuts that are a step or less apart are in order, far from the origin" (see
 
   for cut in [Segment(x, 0, x + 1, 0), Segment(x + 2, 0, -x, 0)] {
     segments = [cut] + across
-    cuts = cut_points(segments, intersections(segments))
-    expect cuts.along(0).map(model.place_of) == model.cut_places(cut, segments)
+    expect_model_agrees(segments, intersections(segments))
   }
 }
 
 test "the intersections may be given in any order, and more than once" {
   segments = drawing(each(Style.all), 1, 25)
   found = intersections(segments)
-  cuts = cut_points(segments, found.reversed() + found)
-  for k, segment in segments {
-    expect cuts.along(k).map(model.place_of) == model.cut_places(segment, segments)
-  }
+  expect_model_agrees(segments, found.reversed() + found)
 }
