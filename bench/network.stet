@@ -3,6 +3,7 @@
 // With `loose`, it leaves the dots loose.
 
 import crossings { Network, Point, Segment }
+import ../tests/inspect { find_bad_joint, shape_of }
 import ./shapes { Shape }
 
 fn main() -> u8 {
@@ -18,7 +19,7 @@ fn main() -> u8 {
     Log.line("network: {(Clock.monotonic() - start).ms()} ms")
     Console.print(summary(net))
     if is_checked {
-      check_edges(net)
+      if find_bad_joint(net) is some((a, b)) { panic("{a} and {b} meet inside one of them") }
       if is_loose { check_shapes(segments, net) } else { check_routes(segments, net) }
     }
 
@@ -56,25 +57,6 @@ fn summary(net: Network) -> Text {
   "{net.vertices.size} vertices, {net.edges.size} edges, {visits} in routes, checksum {checksum.hex(16)}"
 }
 
-// Edges may only touch each other or a vertex at their own ends.
-fn check_edges(net: Network) {
-  var lines = net.edges.map(edge => {
-    Segment { start: net.vertices[edge.first], end: net.vertices[edge.second] }
-  })
-
-  for k, vertex in net.vertices {
-    if net.around(k).is_empty() { lines.push(Segment { start: vertex, end: vertex }) }
-  }
-
-  for each in crossings.intersections(lines) {
-    is_joint = each.meeting is :touch(point)
-      and [lines[each.first], lines[each.second]].all(line => [line.start, line.end].has(point))
-    if not is_joint {
-      panic("edges {each.first} and {each.second} meet inside one of them")
-    }
-  }
-}
-
 // Every route has to join its segment's ends, and some of the segments are tried against every
 // vertex.
 fn check_routes(segments: [Segment], net: Network) {
@@ -102,29 +84,12 @@ fn check_shapes(segments: [Segment], net: Network) {
   var line = 0
   for k, segment in segments {
     if segment.start == segment.end {
-      if corners(net, k) != [segment.start] { panic("dot {k} has moved") }
+      if shape_of(net, k) != [segment.start] { panic("dot {k} has moved") }
     } else {
-      if corners(net, k) != corners(bare, line) { panic("a dot has bent line {k}") }
+      if shape_of(net, k) != shape_of(bare, line) { panic("a dot has bent line {k}") }
       line += 1
     }
   }
-}
-
-// Returns the ends of a segment's route, and the places where it turns.
-fn corners(net: Network, segment: Int) -> List<Point> {
-  var found = List<Point>()
-  for k in net.route(segment) {
-    c = net.vertices[k]
-    if found is [.., a, b]
-        and (i128(b.x) - a.x) * (Int(c.y) - b.y) == (i128(b.y) - a.y) * (Int(c.x) - b.x)
-        and (a < b) == (b < c) {
-      _ = found.pop()
-    }
-
-    found.push(c)
-  }
-
-  found
 }
 
 // A line is in a cell if it parts the corners, or goes through the bottom left one.

@@ -3,22 +3,12 @@
 
 import crossings { Network, Point, Segment, network }
 import ./drawings { Style, dotted_drawing, drawing }
+import ./inspect { find_bad_joint, shape_of }
 import ./model
 
-fn expect_only_ends_meet(net: Network) {
-  lines = net.edges.map(edge => {
-    Segment { start: net.vertices[edge.first], end: net.vertices[edge.second] }
-  }) + net.vertices.map(vertex => Segment { start: vertex, end: vertex })
-
-  for each in crossings.intersections(lines) {
-    expect each.meeting is :touch(point)
-      and [lines[each.first], lines[each.second]].all(line => [line.start, line.end].has(point))
-  }
-}
-
 test "edges meet only at their ends, and no vertex is inside one" (style: Style, seed: Int) {
-  expect_only_ends_meet(network(drawing(style, seed, 16)))
-  expect_only_ends_meet(network(dotted_drawing(style, seed, 8), dots: :loose))
+  expect find_bad_joint(network(drawing(style, seed, 16))) is none
+  expect find_bad_joint(network(dotted_drawing(style, seed, 8), dots: :loose)) is none
 }
 
 fn expect_walkable(segments: [Segment], net: Network) {
@@ -54,21 +44,6 @@ test "each segment can be walked from its start to its end, by edges that stay b
 
   dotted = dotted_drawing(style, seed, 8)
   expect_walkable(dotted, network(dotted, dots: :loose))
-}
-
-// The ends of a segment's route, and the places where it turns.
-fn shape_of(net: Network, segment: Int) -> List<Point> {
-  var corners = List<Point>()
-  for k in net.route(segment) {
-    end = net.vertices[k]
-    if corners is [.., start, last] and model.is_on(Segment { start, end }, last) {
-      _ = corners.pop()
-    }
-
-    corners.push(end)
-  }
-
-  corners
 }
 
 test "loose dots stay where they are, and change no line's shape" (style: Style, seed: Int) {
