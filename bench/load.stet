@@ -1,19 +1,18 @@
-// Times an ordinary caller, which finds all of a drawing's intersections and cut points and reads
+// Use this to time `intersections` and `cut_points`, and main.stet to check their answers.
+//
+// It's an ordinary caller, which finds all of a drawing's intersections and cut points and reads
 // every one, several times over. It prints a checksum, and logs the median time of each part.
 
 import crossings { CutPoints, ExactPoint, Intersection, Point, Segment }
-import ./shapes { Shape }
+import ./shapes
 
 type Part = intersections | cut_points | reading
 
 fn main() -> u8 {
   if Env.args() is [name, count, repeats]
-      and Shape.from_name("{name}") is some(shape)
-      and count.to_int() is some(size)
-      and 0 <= size <= 40_000_000
       and repeats.to_int() is some(round_count)
-      and round_count > 0 {
-    segments = shapes.draw(shape, size)
+      and round_count > 0
+      and shapes.draw_named("{name}", "{count}") is some(segments) {
     rounds = List.filled_by(round_count, _ => run_round(segments))
     if rounds.any(round => round.summary != rounds[0].summary) { panic("the rounds differ") }
     Console.print(rounds[0].summary)
@@ -25,6 +24,7 @@ fn main() -> u8 {
   }
 
   Log.line("usage: load SHAPE SEGMENTS ROUNDS, as in `load map 8000000 10`")
+  shapes.log_usage()
   2
 }
 

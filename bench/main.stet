@@ -1,53 +1,51 @@
-// Times the package on a large drawing. It prints what it found, with a checksum that depends on
-// the order, and logs the time. It panics if a spot check of the list fails.
+// Use this to check the answers of `intersections` and `cut_points` on a large drawing, as
+// test/threads.sh and test/growth.sh do. To time them, use load.stet, which takes several rounds.
+//
+// It prints what it found, with checksums that depend on the order, and logs the time of its one
+// round. It panics if a spot check of the list fails.
 
 import crossings { CutPoints, ExactPoint, Intersection, Segment }
-import ./shapes { Shape }
+import ./checksum { Checksum }
+import ./shapes
 
-type Checksum { value: u64 = 0 }
-
-fn Checksum.add(edit self, n: i128) {
-  @value = (@value.rotate_left(23) ^ u64.wrap(n) ^ u64.wrap(n >> 64)) *% 0x9e37_79b9_7f4a_7c15
-}
-
-fn Checksum.add_point(edit self, point: ExactPoint) {
-  for n in [point.x, point.y, point.denominator] { @add(n) }
+fn add_point(edit sum: Checksum, point: ExactPoint) {
+  for n in [point.x, point.y, point.denominator] { sum.add(u64.wrap(n) ^ u64.wrap(n >> 64)) }
 }
 
 fn summary(found: [Intersection]) -> Text {
-  var checksum = Checksum {}, crosses = 0, touches = 0, overlaps = 0
+  var sum = Checksum {}, crosses = 0, touches = 0, overlaps = 0
   for each in found {
-    checksum.add(each.first)
-    checksum.add(each.second)
+    sum.add(each.first)
+    sum.add(each.second)
     match each.meeting {
       :cross(point) => {
         crosses += 1
-        checksum.add_point(point)
+        add_point(edit sum, point)
       }
       :touch(point) => {
         touches += 1
-        checksum.add_point(ExactPoint.of(point))
+        add_point(edit sum, ExactPoint.of(point))
       }
       :overlap(stretch) => {
         overlaps += 1
-        checksum.add_point(ExactPoint.of(stretch.start))
-        checksum.add_point(ExactPoint.of(stretch.end))
+        add_point(edit sum, ExactPoint.of(stretch.start))
+        add_point(edit sum, ExactPoint.of(stretch.end))
       }
     }
   }
 
-  "{crosses} crossings, {touches} touches, {overlaps} overlaps, checksum {checksum.value.hex(16)}"
+  "{crosses} crossings, {touches} touches, {overlaps} overlaps, checksum {sum}"
 }
 
 fn cuts_summary(cuts: CutPoints, segment_count: Size) -> Text {
-  var checksum = Checksum {}, count = 0
+  var sum = Checksum {}, count = 0
   for segment in 0..segment_count {
     count += cuts.along(segment).size
-    checksum.add(count)
-    for point in cuts.along(segment) { checksum.add_point(point) }
+    sum.add(u64(count))
+    for point in cuts.along(segment) { add_point(edit sum, point) }
   }
 
-  "{count} cut points, checksum {checksum.value.hex(16)}"
+  "{count} cut points, checksum {sum}"
 }
 
 // Tries some of the segments against every later one, and compares that with the list.
@@ -80,14 +78,12 @@ fn run(segments: [Segment]) {
 }
 
 fn main() -> u8 {
-  if Env.args() is [name, count]
-      and Shape.all.first_where(shape => "{name}" == shape.name) is some(shape)
-      and count.to_int() is some(size)
-      and 0 <= size <= 40_000_000 {
-    run(shapes.draw(shape, size))
+  if Env.args() is [name, count] and shapes.draw_named("{name}", "{count}") is some(segments) {
+    run(segments)
     return 0
   }
 
-  Log.line("usage: bench SHAPE SEGMENTS, with a shape from shapes.stet and up to 40000000 segments")
+  Log.line("usage: bench SHAPE SEGMENTS, as in `bench map 8000000`")
+  shapes.log_usage()
   2
 }

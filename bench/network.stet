@@ -4,16 +4,14 @@
 
 import crossings { Network, Point, Segment }
 import ../tests/inspect { find_bad_joint, shape_of }
-import ./shapes { Shape }
+import ./checksum { Checksum }
+import ./shapes
 
 fn main() -> u8 {
   args = Env.args().map(arg => "{arg}")
   (is_loose, is_checked) = (args.has("loose"), args.has("check"))
   if args.filter(arg => arg != "loose" and arg != "check") is [name, count]
-      and Shape.from_name(name) is some(shape)
-      and count.to_int() is some(size)
-      and 0 <= size <= 40_000_000 {
-    segments = shapes.draw(shape, size)
+      and shapes.draw_named(name, count) is some(segments) {
     start = Clock.monotonic()
     net = crossings.network(segments, if is_loose { :loose } else { :attached })
     Log.line("network: {(Clock.monotonic() - start).ms()} ms")
@@ -27,34 +25,31 @@ fn main() -> u8 {
   }
 
   Log.line("usage: network SHAPE SEGMENTS [loose] [check], as in `network map 8000000`")
+  shapes.log_usage()
   2
 }
 
-fn mix(edit checksum: u64, n: Int) {
-  checksum = (checksum.rotate_left(23) ^ u64.wrap(n)) *% 0x9e37_79b9_7f4a_7c15
-}
-
 fn summary(net: Network) -> Text {
-  var checksum: u64 = 0, visits = 0
+  var sum = Checksum {}, visits = 0
   for k, vertex in net.vertices {
-    for n in [vertex.x, vertex.y] { mix(edit checksum, n) }
-    for edge in net.around(k) { mix(edit checksum, edge) }
+    for n in [vertex.x, vertex.y] { sum.add(u64.wrap(n)) }
+    for edge in net.around(k) { sum.add(u64.wrap(edge)) }
   }
 
   for k, edge in net.edges {
-    for n in [edge.first, edge.second] { mix(edit checksum, n) }
+    for n in [edge.first, edge.second] { sum.add(u64.wrap(n)) }
     for each in net.sources(k) {
-      mix(edit checksum, 2 * Int(each.segment) + Int(each.is_forward))
+      sum.add(u64.wrap(2 * Int(each.segment) + Int(each.is_forward)))
     }
   }
 
   for k in 0..net.segment_count {
     visits += net.route(k).size
-    mix(edit checksum, visits)
-    for vertex in net.route(k) { mix(edit checksum, vertex) }
+    sum.add(u64.wrap(visits))
+    for vertex in net.route(k) { sum.add(u64.wrap(vertex)) }
   }
 
-  "{net.vertices.size} vertices, {net.edges.size} edges, {visits} in routes, checksum {checksum.hex(16)}"
+  "{net.vertices.size} vertices, {net.edges.size} edges, {visits} in routes, checksum {sum}"
 }
 
 // Every route has to join its segment's ends, and some of the segments are tried against every

@@ -4,7 +4,7 @@ import crossings { Segment }
 import random { Rng }
 import ./sheets
 
-pub type Shape =
+type Shape =
   | map  // Parcels that are each a closed ring, under roads in towns and lines across the sheet.
   | illustration  // Short strokes in no order, and patches of hatching.
   | scatter  // Short strokes, spread evenly, with about one crossing for each.
@@ -29,7 +29,21 @@ pub type Shape =
   | trips      // Copies of one line, which go there and back by turns.
   | junction   // Copies of those lines and that dot, and of a line that crosses them.
 
-pub fn draw(shape: Shape, size: Size) -> List<Segment> {
+const most_segments = 40_000_000
+
+// Says what `draw_named` accepts, after a program's own line of usage.
+pub fn log_usage() {
+  Log.line("SHAPE is one from bench/shapes.stet, and SEGMENTS is at most {most_segments}.")
+}
+
+// Returns the drawing that a command line asks for, or none if there's no such shape or size.
+pub fn draw_named(name: Str, count: Str) -> List<Segment>? {
+  shape = try Shape.from_name(name)
+  size = try count.to_int()
+  if 0 <= size <= most_segments { draw(shape, size) } else { none }
+}
+
+fn draw(shape: Shape, size: Size) -> List<Segment> {
   var rng = random.new(1)
   match shape {
     :map => sheets.map(edit rng, size)
